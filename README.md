@@ -1,0 +1,2 @@
+# transitions
+Matches boxes between two nested layouts, and carries each from its old place to its new one.
