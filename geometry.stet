@@ -1,0 +1,18 @@
+// Rectangles. All of them are in page coordinates, unless a comment says otherwise.
+
+// Near 2^53 an F64 stops telling one pixel from the next. Staying under that also keeps every
+// distance and transform finite.
+pub const max_coordinate = 1e15
+
+// x and y are the top left corner.
+pub data Rect { x: F64, y: F64, width: F64, height: F64 }
+
+pub fn Rect.new(x: F64, y: F64, width: F64, height: F64) -> Rect { Rect { x, y, width, height } }
+
+// A NaN fails every comparison, so it's refused too.
+internal fn Rect.is_valid(self) -> Bool {
+  @x.abs() <= max_coordinate
+    and @y.abs() <= max_coordinate
+    and 0.0 <= @width <= max_coordinate
+    and 0.0 <= @height <= max_coordinate
+}
