@@ -1,0 +1,38 @@
+// One number that's on its way to a target, such as a box's width.
+//
+// A new target doesn't cancel the moves that are under way. It adds one more, which covers the
+// distance from the old target to the new one. So the number keeps its value and its momentum, and
+// is always a weighted mean of its targets. The weights depend only on when the targets arrived, so
+// two numbers that are the same distance apart in every layout stay that far apart in between.
+
+import ./timeline { Timeline }
+
+data Move { from: F64, distance: F64, began: Duration }
+
+// The moves are those that are under way, oldest first.
+internal type Motion { internal readonly target: F64, moves: List<Move> }
+
+internal fn Motion.resting_at(target: F64) -> Motion { Motion { target, moves: [] } }
+
+internal fn Motion.is_at_rest(self) -> Bool { @moves.is_empty() }
+
+internal fn Motion.value(self, timeline: Timeline) -> F64 {
+  oldest = @moves.first() else return @target
+  var value = oldest.from
+  for move in @moves {
+    if move.began < timeline.now { value += move.distance * timeline.progress(move.began) }
+  }
+
+  value
+}
+
+internal fn Motion.aim_at(edit self, target: F64, timeline: Timeline) {
+  if target == @target { return }
+  @moves.push(Move { from: @target, distance: target - @target, began: timeline.now })
+  @target = target
+}
+
+// This has to be called whenever the timeline advances.
+internal fn Motion.drop_finished_moves(edit self, timeline: Timeline) {
+  @moves.retain(move => not timeline.is_over(move.began))
+}

@@ -1,0 +1,44 @@
+import ./timeline { Easing }
+
+fn at(now: Duration, easing: Easing = :linear) -> Timeline {
+  Timeline { now, duration: 1s, easing }
+}
+
+fn Motion.advance(edit self, timeline: Timeline) -> F64 {
+  @drop_finished_moves(timeline)
+  @value(timeline)
+}
+
+test "a number travels to its target, and ends exactly there" {
+  var motion = Motion.resting_at(0.7)
+  motion.aim_at(0.1, at(5s))
+  expect motion.advance(at(5s)) == 0.7
+  expect (motion.advance(at(5.5s)) - 0.4).abs() < 1e-12 and not motion.is_at_rest()
+  expect motion.advance(at(6s)) == 0.1 and motion.is_at_rest()
+}
+
+test "a second target adds a move to the first" {
+  var motion = Motion.resting_at(0.0)
+  motion.aim_at(100.0, at(0s))
+  motion.aim_at(20.0, at(500ms))
+  expect motion.advance(at(500ms)) == 50.0
+  expect motion.advance(at(750ms)) == 55.0
+  expect motion.advance(at(1s)) == 60.0
+  expect motion.advance(at(1.5s)) == 20.0 and motion.is_at_rest()
+}
+
+test "the same target again doesn't delay the end" {
+  var motion = Motion.resting_at(0.0)
+  motion.aim_at(100.0, at(0s))
+  motion.aim_at(100.0, at(900ms))
+  expect motion.advance(at(1s)) == 100.0 and motion.is_at_rest()
+}
+
+test "a number that eases in and out keeps its speed when it's turned around" {
+  var motion = Motion.resting_at(0.0)
+  motion.aim_at(100.0, at(0s, :ease_in_out))
+  before = motion.advance(at(499ms, :ease_in_out))
+  motion.aim_at(0.0, at(500ms, :ease_in_out))
+  after = motion.advance(at(501ms, :ease_in_out))
+  expect ((after - 50.0) - (50.0 - before)).abs() < 0.001 and after > 50.1
+}
