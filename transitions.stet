@@ -3,10 +3,69 @@
 
 pub module
 
+import ./actor { Actor }
+import ./frame
 import ./geometry
 import ./layout
+import ./timeline { Timeline }
+
+pub type PositiveDuration = timeline.PositiveDuration
 
 pub type Rect = geometry.Rect
 pub type Node = layout.Node
 pub type Layout = layout.Layout
 pub type LayoutError = layout.LayoutError
+pub type Easing = timeline.Easing
+pub type Placement = frame.Placement
+
+// A page's boxes, on their way to the latest layout that it was given.
+//
+// A time is a Duration since any fixed start. One that's earlier than a time that was already given
+// counts as no time passing, since an event's time and a frame's often arrive a little out of
+// order.
+pub type Transition {
+  timeline: Timeline,
+  actors: Map<Text, Actor>,  // These are in tree order.
+}
+
+// Starts at rest in a layout. Each later layout takes `duration` to reach.
+pub fn Transition.new(
+  first: Layout,
+  duration: PositiveDuration = 300ms,
+  easing: Easing = :ease_in_out,
+) -> Transition {
+  var actors = Map<Text, Actor>()
+  for key, slot in first.slots { actors[key] = Actor.resting_in(slot) }
+
+  Transition { timeline: Timeline { now: earliest_time, duration, easing }, actors }
+}
+
+const earliest_time = Duration.from_ms(Int.min_value())
+
+// Sends the boxes to a new layout, from wherever they are at `now`.
+pub fn Transition.set_layout(edit self, next: Layout, now: Duration) {
+  @advance(now)
+  var actors = Map<Text, Actor>()
+  for key, slot in next.slots {
+    var actor = @actors.swap_remove(key) else Actor.resting_in(slot)
+    actor.move_to(slot, @timeline)
+    actors[key] = actor
+  }
+
+  @actors = actors
+}
+
+// Returns what to draw at `now`, from back to front.
+pub fn Transition.frame(edit self, now: Duration) -> List<Placement> {
+  @advance(now)
+  frame.draw(@actors, @timeline)
+}
+
+// Whether everything had come to rest by the latest time that was given. If so, all frames are the
+// same until the next layout.
+pub fn Transition.is_settled(self) -> Bool { @actors.all((_, actor) => actor.is_at_rest()) }
+
+fn Transition.advance(edit self, now: Duration) {
+  @timeline.now = max(@timeline.now, now)
+  for _, edit actor in @actors { actor.advance(@timeline) }
+}

@@ -1,0 +1,63 @@
+import transitions { Layout, Transition }
+import ./helpers { between, find, keys, node, rect }
+
+fn sliding() -> Transition {
+  between([node("a", rect(0, 0, 10, 10))], [node("a", rect(100, 40, 30, 50))])
+}
+
+test "the first layout is drawn as it is, at any time" {
+  var transition = Transition(Layout([node("a", rect(1, 2, 3, 4), [node("b", rect(5, 6, 7, 8))])]))
+  expect transition.is_settled()
+  frame = transition.frame(each(-1h, 0s, 1h))
+  expect keys(frame) == "a b" and frame[1].parent == "a" and frame[1].on_screen == rect(5, 6, 7, 8)
+}
+
+test "a box travels from its old rectangle to its new one" {
+  var transition = sliding()
+  expect transition.frame(0s)[0].on_screen == rect(0, 0, 10, 10)
+  expect transition.frame(500ms)[0].on_screen == rect(50, 20, 20, 30)
+  expect not transition.is_settled()
+  expect transition.frame(1s)[0].on_screen == rect(100, 40, 30, 50)
+  expect transition.is_settled()
+}
+
+test "boxes are matched by key and not by position" {
+  (top, bottom) = (rect(0, 0, 10, 10), rect(0, 40, 10, 10))
+  var transition = between([node("a", top), node("b", bottom)], [node("b", top), node("a", bottom)])
+  frame = transition.frame(250ms)
+  expect keys(frame) == "b a"
+  expect find(frame, "a").on_screen.y == 10.0 and find(frame, "b").on_screen.y == 30.0
+}
+
+test "a layout that arrives midway starts from where the box is" {
+  var transition = sliding()
+  transition.set_layout(Layout([node("a", rect(0, 200, 10, 10))]), 500ms)
+  expect transition.frame(500ms)[0].on_screen == rect(50, 20, 20, 30)
+  expect transition.frame(1.5s)[0].on_screen == rect(0, 200, 10, 10)
+}
+
+test "giving the same layout on every frame changes nothing" {
+  var repeated = sliding(), left_alone = sliding()
+  for step in 0..=10 {
+    repeated.set_layout(Layout([node("a", rect(100, 40, 30, 50))]), step * 100ms)
+    expect repeated.frame(step * 100ms) == left_alone.frame(step * 100ms)
+  }
+
+  expect repeated.is_settled()
+}
+
+test "a time from the past counts as no time passing" {
+  var transition = sliding()
+  midway = transition.frame(500ms)
+  expect transition.frame(400ms) == midway
+  transition.set_layout(Layout([node("a", rect(0, 0, 10, 10))]), 100ms)
+  expect transition.frame(500ms)[0].on_screen == midway[0].on_screen
+}
+
+test "times may be negative, or far in the future" {
+  start = each(-1h, 100_000_000h)
+  var transition = Transition(Layout([node("a", rect(0, 0, 10, 10))]))
+  transition.set_layout(Layout([node("a", rect(100, 0, 10, 10))]), start)
+  expect transition.frame(start + 150ms)[0].on_screen.x == 50.0
+  expect transition.frame(start + 300ms)[0].on_screen.x == 100.0 and transition.is_settled()
+}
