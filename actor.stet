@@ -45,6 +45,8 @@ internal fn Actor.is_at_rest(self) -> Bool {
   @x.is_at_rest() and @y.is_at_rest() and @width.is_at_rest() and @height.is_at_rest()
 }
 
+internal fn Actor.target(self) -> Rect { Rect(@x.target, @y.target, @width.target, @height.target) }
+
 internal fn Actor.on_screen(self, timeline: Timeline) -> Rect {
   // Rounding can take a size that's nearly zero just below it.
   Rect {

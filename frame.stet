@@ -3,19 +3,45 @@
 import ./actor { Actor }
 import ./geometry { Rect }
 import ./timeline { Timeline }
+import ./transform { Pose, Transform, page }
 
 // How to draw one box in one frame.
 pub data Placement {
   key: Text,
-  parent: Text?,    // The box to draw this one inside, which comes earlier in the frame.
-  on_screen: Rect,  // Where the box appears.
+  parent: Text?,  // The box to draw this one inside, which comes earlier in the frame.
+  // Where to lay the box out. It's the supplied rectangle, except that a width or a height that's
+  // too near zero to scale to or from is replaced by the one on the screen.
+  rect: Rect,
+  transform: Transform,  // Inside its ancestors' transforms, this takes `rect` to `on_screen`.
+  on_screen: Rect,       // Where the box appears.
 }
 
 // Returns the boxes from back to front. The actors have to be in tree order.
 internal fn draw(actors: Map<Text, Actor>, timeline: Timeline) -> List<Placement> {
-  actors.map((key, actor) => Placement {
-    key,
-    parent: actor.parent,
-    on_screen: actor.on_screen(timeline),
-  })
+  var placements = List<Placement>()
+  for key, actor in actors {
+    placement = if actor.parent is some(parent) {
+      at = actors.position(parent) else panic("a box's parent is on the page")
+      place(key, actor, placements[at], timeline)
+    } else {
+      place(key, actor, none, timeline)
+    }
+
+    placements.push(placement)
+  }
+
+  placements
 }
+
+fn place(key: Str, actor: Actor, parent: read Placement?, timeline: Timeline) -> Placement {
+  pose = Pose(actor.target(), actor.on_screen(timeline))
+  Placement {
+    key,
+    parent: parent?.key,
+    rect: pose.rect,
+    transform: pose.transform_inside(parent?.pose() else page),
+    on_screen: pose.on_screen,
+  }
+}
+
+fn Placement.pose(self) -> Pose { Pose { rect: @rect, on_screen: @on_screen } }

@@ -8,6 +8,7 @@ import ./frame
 import ./geometry
 import ./layout
 import ./timeline { Timeline }
+import ./transform
 
 pub type PositiveDuration = timeline.PositiveDuration
 
@@ -17,6 +18,7 @@ pub type Layout = layout.Layout
 pub type LayoutError = layout.LayoutError
 pub type Easing = timeline.Easing
 pub type Placement = frame.Placement
+pub type Transform = transform.Transform
 
 // A page's boxes, on their way to the latest layout that it was given.
 //

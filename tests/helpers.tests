@@ -20,3 +20,26 @@ pub fn find(frame: [Placement], key: Str) -> Placement {
 }
 
 pub fn keys(frame: [Placement]) -> Text { frame.map(placement => placement.key).join(" ") }
+
+// Finds where a nested renderer would put a box, from the rectangles and local transforms alone.
+pub fn rendered(frame: [Placement], key: Str) -> Rect {
+  var place = find(frame, key).rect, next: Text? = key
+  while next is some(current) {
+    box = find(frame, current)
+    place = Rect {
+      x: box.rect.x + box.transform.dx + (place.x - box.rect.x) * box.transform.scale_x,
+      y: box.rect.y + box.transform.dy + (place.y - box.rect.y) * box.transform.scale_y,
+      width: place.width * box.transform.scale_x,
+      height: place.height * box.transform.scale_y,
+    }
+
+    next = box.parent
+  }
+
+  place
+}
+
+// Allows for rounding. A NaN isn't near anything.
+pub fn is_near(a: Rect, b: Rect) -> Bool {
+  [a.x - b.x, a.y - b.y, a.width - b.width, a.height - b.height].all(gap => gap.abs() < 1e-6)
+}
