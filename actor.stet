@@ -8,6 +8,7 @@ import ./timeline { Timeline }
 // The motions are in page coordinates, so a box's course doesn't depend on its ancestors'.
 internal type Actor {
   internal readonly parent: Text?,
+  internal readonly clips_children: Bool,
   x: Motion,
   y: Motion,
   width: Motion,
@@ -17,6 +18,7 @@ internal type Actor {
 internal fn Actor.resting_in(slot: Slot) -> Actor {
   Actor {
     parent: slot.parent,
+    clips_children: slot.clips_children,
     x: Motion.resting_at(slot.rect.x),
     y: Motion.resting_at(slot.rect.y),
     width: Motion.resting_at(slot.rect.width),
@@ -27,6 +29,7 @@ internal fn Actor.resting_in(slot: Slot) -> Actor {
 // Sends the box to its place in a new layout.
 internal fn Actor.move_to(edit self, slot: Slot, timeline: Timeline) {
   @parent = slot.parent
+  @clips_children = slot.clips_children
   @x.aim_at(slot.rect.x, timeline)
   @y.aim_at(slot.rect.y, timeline)
   @width.aim_at(slot.rect.width, timeline)

@@ -13,7 +13,9 @@ pub data Placement {
   // too near zero to scale to or from is replaced by the one on the screen.
   rect: Rect,
   transform: Transform,  // Inside its ancestors' transforms, this takes `rect` to `on_screen`.
-  on_screen: Rect,       // Where the box appears.
+  on_screen: Rect,  // Where the box appears.
+  clip: Rect?,  // The part of the screen that its ancestors let it draw in, if any of them clips.
+  clips_children: Bool,  // A renderer that nests its boxes can use this in place of `clip`.
 }
 
 // Returns the boxes from back to front. The actors have to be in tree order.
@@ -41,7 +43,14 @@ fn place(key: Str, actor: Actor, parent: read Placement?, timeline: Timeline) ->
     rect: pose.rect,
     transform: pose.transform_inside(parent?.pose() else page),
     on_screen: pose.on_screen,
+    clip: parent?.clip_for_children(),
+    clips_children: actor.clips_children,
   }
 }
 
 fn Placement.pose(self) -> Pose { Pose { rect: @rect, on_screen: @on_screen } }
+
+fn Placement.clip_for_children(self) -> Rect? {
+  if not @clips_children { return @clip }
+  @clip?.intersection(@on_screen) else @on_screen
+}

@@ -16,3 +16,12 @@ internal fn Rect.is_valid(self) -> Bool {
     and 0.0 <= @width <= max_coordinate
     and 0.0 <= @height <= max_coordinate
 }
+
+// The part that two rectangles share. If there's none, its width or its height is zero.
+pub fn Rect.intersection(self, other: Rect) -> Rect {
+  x = max(@x, other.x)
+  y = max(@y, other.y)
+  right = min(@x + @width, other.x + other.width)
+  bottom = min(@y + @height, other.y + other.height)
+  Rect { x, y, width: max(right - x, 0.0), height: max(bottom - y, 0.0) }
+}

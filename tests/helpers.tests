@@ -8,6 +8,10 @@ pub fn node(key: Str, place: Rect, take children: List<Node> = []) -> Node {
   Node { key, rect: place, children }
 }
 
+pub fn clipping(key: Str, place: Rect, take children: List<Node> = []) -> Node {
+  Node { key, rect: place, clips_children: true, children }
+}
+
 // Moves at a steady speed for a second, so that the expected numbers are easy to work out.
 pub fn between(before: List<Node>, after: List<Node>) -> Transition {
   var transition = Transition(Layout(before), 1s, :linear)
