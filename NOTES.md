@@ -10,3 +10,9 @@
 3. Only a box that changes parents is lifted, and nothing clips it while it is.
 4. At the end, every box is exactly at its supplied rectangle, with no transform left over.
 5. A box is never stretched or dragged off its course by its ancestors: the local transforms, applied one inside another, put it where it belongs.
+
+## Other rules
+- A box starts or stops clipping its children, and siblings change their drawing order, as soon as the new layout arrives.
+- Parents are compared by key. Becoming a root, or ceasing to be one, is a change of parent.
+- A box stays lifted for one duration after its latest change of parent, even if it doesn't move. Layouts that keep its parent neither shorten nor extend that.
+- Lifted boxes are drawn in the order that they have in the latest layout.

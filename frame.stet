@@ -8,7 +8,11 @@ import ./transform { Pose, Transform, page }
 // How to draw one box in one frame.
 pub data Placement {
   key: Text,
-  parent: Text?,  // The box to draw this one inside, which comes earlier in the frame.
+
+  // The box to draw this one inside, which comes earlier in the frame. A root has none, and nor
+  // does a box that's lifted.
+  parent: Text?,
+  is_lifted: Bool,  // It's changing parents, so it's drawn above the page, and nothing clips it.
   // Where to lay the box out. It's the supplied rectangle, except that a width or a height that's
   // too near zero to scale to or from is replaced by the one on the screen.
   rect: Rect,
@@ -18,20 +22,29 @@ pub data Placement {
   clips_children: Bool,  // A renderer that nests its boxes can use this in place of `clip`.
 }
 
+// The page is layer 0. Each lifted box has a layer above that, which its descendants share.
+data Layered { layer: Int, placement: Placement }
+
 // Returns the boxes from back to front. The actors have to be in tree order.
 internal fn draw(actors: Map<Text, Actor>, timeline: Timeline) -> List<Placement> {
-  var placements = List<Placement>()
+  var boxes = List<Layered>()
   for key, actor in actors {
-    placement = if actor.parent is some(parent) {
-      at = actors.position(parent) else panic("a box's parent is on the page")
-      place(key, actor, placements[at], timeline)
+    box = if actor.is_lifted() {
+      Layered { layer: boxes.size + 1, placement: place(key, actor, none, timeline) }
+    } else if actor.parent is some(parent_key) {
+      parent = boxes[actors.position(parent_key) else panic("a box's parent is on the page")]
+      Layered { layer: parent.layer, placement: place(key, actor, parent.placement, timeline) }
     } else {
-      place(key, actor, none, timeline)
+      Layered { layer: 0, placement: place(key, actor, none, timeline) }
     }
 
-    placements.push(placement)
+    boxes.push(box)
   }
 
+  // The sort is stable, so each layer stays in tree order.
+  boxes.sort_by_int(box => box.layer)
+  var placements = List<Placement>()
+  for box in take boxes { placements.push(take box.placement) }
   placements
 }
 
@@ -40,6 +53,7 @@ fn place(key: Str, actor: Actor, parent: read Placement?, timeline: Timeline) ->
   Placement {
     key,
     parent: parent?.key,
+    is_lifted: actor.is_lifted(),
     rect: pose.rect,
     transform: pose.transform_inside(parent?.pose() else page),
     on_screen: pose.on_screen,
