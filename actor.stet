@@ -14,6 +14,7 @@ internal type Actor {
   y: Motion,
   width: Motion,
   height: Motion,
+  opacity: Motion,
 }
 
 internal fn Actor.resting_in(slot: Slot) -> Actor {
@@ -25,18 +26,31 @@ internal fn Actor.resting_in(slot: Slot) -> Actor {
     y: Motion.resting_at(slot.rect.y),
     width: Motion.resting_at(slot.rect.width),
     height: Motion.resting_at(slot.rect.height),
+    opacity: Motion.resting_at(1.0),
   }
 }
 
-// Sends the box to its place in a new layout.
-internal fn Actor.move_to(edit self, slot: Slot, timeline: Timeline) {
-  if slot.parent != @parent { @lifted_at = timeline.now }
-  @parent = slot.parent
-  @clips_children = slot.clips_children
-  @x.aim_at(slot.rect.x, timeline)
-  @y.aim_at(slot.rect.y, timeline)
-  @width.aim_at(slot.rect.width, timeline)
-  @height.aim_at(slot.rect.height, timeline)
+// A box with no old place fades in, and keeps its distance from its parent's top left corner.
+internal fn Actor.entering(slot: Slot, parent: read Actor?, timeline: Timeline) -> Actor {
+  var actor = Actor { ..Actor.resting_in(slot), opacity: Motion.resting_at(0.0) }
+  actor.opacity.aim_at(1.0, timeline)
+  if parent is some(carrier) {
+    actor.x = carrier.x.parallel_to(slot.rect.x)
+    actor.y = carrier.y.parallel_to(slot.rect.y)
+  }
+
+  actor
+}
+
+// Returns the box as it sets off for its place in a new layout.
+internal fn Actor.moved_to(self, slot: Slot, timeline: Timeline) -> Actor {
+  var actor = Actor { ..self, parent: slot.parent, clips_children: slot.clips_children }
+  if slot.parent != @parent { actor.lifted_at = timeline.now }
+  actor.x.aim_at(slot.rect.x, timeline)
+  actor.y.aim_at(slot.rect.y, timeline)
+  actor.width.aim_at(slot.rect.width, timeline)
+  actor.height.aim_at(slot.rect.height, timeline)
+  actor
 }
 
 // This has to be called whenever the timeline advances.
@@ -46,6 +60,7 @@ internal fn Actor.advance(edit self, timeline: Timeline) {
   @y.drop_finished_moves(timeline)
   @width.drop_finished_moves(timeline)
   @height.drop_finished_moves(timeline)
+  @opacity.drop_finished_moves(timeline)
 }
 
 internal fn Actor.is_lifted(self) -> Bool { @lifted_at is not none }
@@ -56,6 +71,7 @@ internal fn Actor.is_at_rest(self) -> Bool {
     and @y.is_at_rest()
     and @width.is_at_rest()
     and @height.is_at_rest()
+    and @opacity.is_at_rest()
 }
 
 internal fn Actor.target(self) -> Rect { Rect(@x.target, @y.target, @width.target, @height.target) }
@@ -68,4 +84,8 @@ internal fn Actor.on_screen(self, timeline: Timeline) -> Rect {
     width: max(@width.value(timeline), 0.0),
     height: max(@height.value(timeline), 0.0),
   }
+}
+
+internal fn Actor.opacity_at(self, timeline: Timeline) -> F64 {
+  @opacity.value(timeline).clamp(0.0, 1.0)  // Only rounding can take it out of this range.
 }

@@ -13,6 +13,7 @@ pub data Placement {
   // does a box that's lifted.
   parent: Text?,
   is_lifted: Bool,  // It's changing parents, so it's drawn above the page, and nothing clips it.
+
   // Where to lay the box out. It's the supplied rectangle, except that a width or a height that's
   // too near zero to scale to or from is replaced by the one on the screen.
   rect: Rect,
@@ -20,6 +21,7 @@ pub data Placement {
   on_screen: Rect,  // Where the box appears.
   clip: Rect?,  // The part of the screen that its ancestors let it draw in, if any of them clips.
   clips_children: Bool,  // A renderer that nests its boxes can use this in place of `clip`.
+  opacity: F64,  // From 0 to 1. It's for the box's own paint, and its children don't inherit it.
 }
 
 // The page is layer 0. Each lifted box has a layer above that, which its descendants share.
@@ -59,6 +61,7 @@ fn place(key: Str, actor: Actor, parent: read Placement?, timeline: Timeline) ->
     on_screen: pose.on_screen,
     clip: parent?.clip_for_children(),
     clips_children: actor.clips_children,
+    opacity: actor.opacity_at(timeline),
   }
 }
 

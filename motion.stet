@@ -14,6 +14,12 @@ internal type Motion { internal readonly target: F64, moves: List<Move> }
 
 internal fn Motion.resting_at(target: F64) -> Motion { Motion { target, moves: [] } }
 
+// A number that stays the same distance from this one, all the way to its own target.
+internal fn Motion.parallel_to(self, target: F64) -> Motion {
+  offset = target - @target
+  Motion { target, moves: @moves.map(move => Move { ..move, from: move.from + offset }) }
+}
+
 internal fn Motion.is_at_rest(self) -> Bool { @moves.is_empty() }
 
 internal fn Motion.value(self, timeline: Timeline) -> F64 {

@@ -49,9 +49,11 @@ pub fn Transition.set_layout(edit self, next: Layout, now: Duration) {
   @advance(now)
   var actors = Map<Text, Actor>()
   for key, slot in next.slots {
-    var actor = @actors.swap_remove(key) else Actor.resting_in(slot)
-    actor.move_to(slot, @timeline)
-    actors[key] = actor
+    actors[key] = if @actors.get(key) is some(actor) {
+      actor.moved_to(slot, @timeline)
+    } else {
+      Actor.entering(slot, parent_in(actors, slot.parent), @timeline)
+    }
   }
 
   @actors = actors
@@ -70,4 +72,10 @@ pub fn Transition.is_settled(self) -> Bool { @actors.all((_, actor) => actor.is_
 fn Transition.advance(edit self, now: Duration) {
   @timeline.now = max(@timeline.now, now)
   for _, edit actor in @actors { actor.advance(@timeline) }
+}
+
+fn parent_in(actors: Map<Text, Actor>, parent: Str?) -> read Actor? {
+  from actors
+
+  actors.get(try parent) else panic("a parent comes before its children")
 }
