@@ -15,4 +15,7 @@
 - A box starts or stops clipping its children, and siblings change their drawing order, as soon as the new layout arrives.
 - Parents are compared by key. Becoming a root, or ceasing to be one, is a change of parent.
 - A box stays lifted for one duration after its latest change of parent, even if it doesn't move. Layouts that keep its parent neither shorten nor extend that.
-- Lifted boxes are drawn in the order that they have in the latest layout.
+- Lifted boxes are drawn in the order that they'd have if none were lifted.
+- A box that's fading in or out keeps its size, and its distance from its parent's top left corner, apart from any moves of its own that were under way.
+- A box that's fading out is drawn just over the nearest sibling that was under it and is staying, or under all its siblings if there's none.
+- A key that returns before it has faded out is matched, and sets off from where it is. One that returns later is new.

@@ -50,6 +50,25 @@ internal fn Actor.moved_to(self, slot: Slot, timeline: Timeline) -> Actor {
   actor.y.aim_at(slot.rect.y, timeline)
   actor.width.aim_at(slot.rect.width, timeline)
   actor.height.aim_at(slot.rect.height, timeline)
+  actor.opacity.aim_at(1.0, timeline)  // It may have been fading out.
+  actor
+}
+
+// A box with no new place fades out, and goes as far as its parent's top left corner does. The two
+// parents are that one box, before and after the new layout.
+internal fn Actor.leaving(
+  self,
+  old_parent: read Actor?,
+  new_parent: read Actor?,
+  timeline: Timeline,
+) -> Actor {
+  var actor = copy self
+  actor.opacity.aim_at(0.0, timeline)
+  if old_parent is some(before) and new_parent is some(after) {
+    actor.x.aim_at(@x.target + (after.x.target - before.x.target), timeline)
+    actor.y.aim_at(@y.target + (after.y.target - before.y.target), timeline)
+  }
+
   actor
 }
 
@@ -64,6 +83,10 @@ internal fn Actor.advance(edit self, timeline: Timeline) {
 }
 
 internal fn Actor.is_lifted(self) -> Bool { @lifted_at is not none }
+
+internal fn Actor.is_leaving(self) -> Bool { @opacity.target == 0.0 }
+
+internal fn Actor.is_gone(self) -> Bool { @is_leaving() and @opacity.is_at_rest() }
 
 internal fn Actor.is_at_rest(self) -> Bool {
   not @is_lifted()

@@ -1,6 +1,7 @@
 // Turns the boxes' state at one moment into instructions for drawing them.
 
 import ./actor { Actor }
+import ./cast { Cast, position_in }
 import ./geometry { Rect }
 import ./timeline { Timeline }
 import ./transform { Pose, Transform, page }
@@ -12,7 +13,8 @@ pub data Placement {
   // The box to draw this one inside, which comes earlier in the frame. A root has none, and nor
   // does a box that's lifted.
   parent: Text?,
-  is_lifted: Bool,  // It's changing parents, so it's drawn above the page, and nothing clips it.
+  is_lifted: Bool,   // It's changing parents, so it's drawn above the page, and nothing clips it.
+  is_leaving: Bool,  // It isn't in the latest layout, and is only drawn until it has faded out.
 
   // Where to lay the box out. It's the supplied rectangle, except that a width or a height that's
   // too near zero to scale to or from is replaced by the one on the screen.
@@ -27,14 +29,14 @@ pub data Placement {
 // The page is layer 0. Each lifted box has a layer above that, which its descendants share.
 data Layered { layer: Int, placement: Placement }
 
-// Returns the boxes from back to front. The actors have to be in tree order.
-internal fn draw(actors: Map<Text, Actor>, timeline: Timeline) -> List<Placement> {
+// Returns the boxes from back to front.
+internal fn draw(cast: Cast, timeline: Timeline) -> List<Placement> {
   var boxes = List<Layered>()
-  for key, actor in actors {
+  for key, actor in cast {
     box = if actor.is_lifted() {
       Layered { layer: boxes.size + 1, placement: place(key, actor, none, timeline) }
     } else if actor.parent is some(parent_key) {
-      parent = boxes[actors.position(parent_key) else panic("a box's parent is on the page")]
+      parent = boxes[position_in(cast, parent_key)]
       Layered { layer: parent.layer, placement: place(key, actor, parent.placement, timeline) }
     } else {
       Layered { layer: 0, placement: place(key, actor, none, timeline) }
@@ -56,6 +58,7 @@ fn place(key: Str, actor: Actor, parent: read Placement?, timeline: Timeline) ->
     key,
     parent: parent?.key,
     is_lifted: actor.is_lifted(),
+    is_leaving: actor.is_leaving(),
     rect: pose.rect,
     transform: pose.transform_inside(parent?.pose() else page),
     on_screen: pose.on_screen,

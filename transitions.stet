@@ -4,6 +4,7 @@
 pub module
 
 import ./actor { Actor }
+import ./cast { Cast, recast }
 import ./frame
 import ./geometry
 import ./layout
@@ -25,10 +26,7 @@ pub type Transform = transform.Transform
 // A time is a Duration since any fixed start. One that's earlier than a time that was already given
 // counts as no time passing, since an event's time and a frame's often arrive a little out of
 // order.
-pub type Transition {
-  timeline: Timeline,
-  actors: Map<Text, Actor>,  // These are in tree order.
-}
+pub type Transition { timeline: Timeline, cast: Cast }
 
 // Starts at rest in a layout. Each later layout takes `duration` to reach.
 pub fn Transition.new(
@@ -36,10 +34,10 @@ pub fn Transition.new(
   duration: PositiveDuration = 300ms,
   easing: Easing = :ease_in_out,
 ) -> Transition {
-  var actors = Map<Text, Actor>()
-  for key, slot in first.slots { actors[key] = Actor.resting_in(slot) }
+  var cast = Cast()
+  for key, slot in first.slots { cast[key] = Actor.resting_in(slot) }
 
-  Transition { timeline: Timeline { now: earliest_time, duration, easing }, actors }
+  Transition { timeline: Timeline { now: earliest_time, duration, easing }, cast }
 }
 
 const earliest_time = Duration.from_ms(Int.min_value())
@@ -47,35 +45,21 @@ const earliest_time = Duration.from_ms(Int.min_value())
 // Sends the boxes to a new layout, from wherever they are at `now`.
 pub fn Transition.set_layout(edit self, next: Layout, now: Duration) {
   @advance(now)
-  var actors = Map<Text, Actor>()
-  for key, slot in next.slots {
-    actors[key] = if @actors.get(key) is some(actor) {
-      actor.moved_to(slot, @timeline)
-    } else {
-      Actor.entering(slot, parent_in(actors, slot.parent), @timeline)
-    }
-  }
-
-  @actors = actors
+  @cast = recast(@cast, next, @timeline)
 }
 
 // Returns what to draw at `now`, from back to front.
 pub fn Transition.frame(edit self, now: Duration) -> List<Placement> {
   @advance(now)
-  frame.draw(@actors, @timeline)
+  frame.draw(@cast, @timeline)
 }
 
 // Whether everything had come to rest by the latest time that was given. If so, all frames are the
 // same until the next layout.
-pub fn Transition.is_settled(self) -> Bool { @actors.all((_, actor) => actor.is_at_rest()) }
+pub fn Transition.is_settled(self) -> Bool { @cast.all((_, actor) => actor.is_at_rest()) }
 
 fn Transition.advance(edit self, now: Duration) {
   @timeline.now = max(@timeline.now, now)
-  for _, edit actor in @actors { actor.advance(@timeline) }
-}
-
-fn parent_in(actors: Map<Text, Actor>, parent: Str?) -> read Actor? {
-  from actors
-
-  actors.get(try parent) else panic("a parent comes before its children")
+  for _, edit actor in @cast { actor.advance(@timeline) }
+  @cast.retain((_, actor) => not actor.is_gone())
 }
