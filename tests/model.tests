@@ -1,0 +1,219 @@
+// Plays random layouts at random times, and holds every frame against the rules and a plain model.
+
+import random
+import transitions { Easing, Layout, Node, Placement, Rect, Transition }
+import ./helpers { find, is_near, rendered }
+
+const duration = 1s
+
+// With few keys, layouts share most of them. "a" is in every layout.
+const all_keys = ["a", "b", "c", "d", "e", "f", "g"]
+
+data Entry { key: Text, parent: Text?, rect: Rect, clips: Bool }
+
+// A layout as a flat list, with parents before their children.
+data Page { at: Duration, entries: List<Entry> }
+
+fn Page.entry(self, key: Str) -> Entry? { @entries.first_where(entry => entry.key == key) }
+
+fn Page.nodes_in(self, parent: Text?) -> List<Node> {
+  @entries.filter(entry => entry.parent == parent).map(entry => Node {
+    key: entry.key,
+    rect: entry.rect,
+    clips_children: entry.clips,
+    children: @nodes_in(entry.key),
+  })
+}
+
+fn Page.layout(self) -> Layout { Layout(@nodes_in(none)) }
+
+fn random_rect(edit rng: random.Rng) -> Rect {
+  width = if rng.chance(0.15) { 0.0 } else { 1.0 + rng.float() * 300.0 }
+  height = if rng.chance(0.15) { 0.0 } else { 1.0 + rng.float() * 300.0 }
+  Rect(rng.float() * 400.0 - 200.0, rng.float() * 400.0 - 200.0, width, height)
+}
+
+// Each box usually keeps its parent, and often its rectangle.
+fn random_layout(edit rng: random.Rng, previous: Page, at: Duration) -> Page {
+  var order = all_keys, next = Page { at, entries: [] }
+  if rng.chance(0.3) { rng.shuffle(edit order) }
+  for key in order {
+    if key != "a" and rng.chance(0.25) { continue }
+    was = previous.entry(key)
+    can_stay =
+      was is some(old_entry) and (old_entry.parent.map(p => next.entry(p) is not none) else true)
+    parent: Text? = if can_stay and rng.chance(0.8) {
+      was?.parent
+    } else if rng.chance(0.8) {
+      rng.choice(next.entries)?.key
+    } else {
+      none
+    }
+
+    rect = if was is some(same) and rng.chance(0.5) { same.rect } else { random_rect(edit rng) }
+    next.entries.push(Entry { key, parent, rect, clips: rng.chance(0.4) })
+  }
+
+  next
+}
+
+// The model keeps no state. It works each answer out from all the layouts so far.
+data History { layouts: List<Page>, easing: Easing }
+
+// How much of the layout at `index` has taken effect.
+fn History.progress(self, index: Int, now: Duration) -> F64 {
+  if index == @layouts.size { return 0.0 }
+  t = min((now - @layouts[index].at).float_seconds() / duration.float_seconds(), 1.0)
+  match @easing {
+    :ease_in_out => 3.0 * t.powi(2) - 2.0 * t.powi(3)
+    :ease_out => 1.0 - (1.0 - t).powi(3)
+    :linear => t
+  }
+}
+
+fn History.weighted_mean(self, now: Duration, of: fn(Page) -> F64) -> F64 {
+  var mean = 0.0
+  for index, page in @layouts {
+    weight = @progress(index, now) - @progress(index + 1, now)
+    if weight != 0.0 { mean += weight * of(page) }
+  }
+
+  mean
+}
+
+// Whether one of the first `count` layouts had the key, and no later one had long dropped it.
+fn History.is_on_page(self, key: Str, count: Int, now: Duration) -> Bool {
+  last = @layouts[..count].find_last_where(page => page.entry(key) is not none) else return false
+  last == count - 1 or now - @layouts[last + 1].at < duration
+}
+
+fn History.latest_entry(self, key: Str, count: Int) -> Entry? {
+  @layouts[..count].filter_map(page => page.entry(key)).last()
+}
+
+fn History.is_lifted(self, key: Str, now: Duration) -> Bool {
+  for index, page in @layouts {
+    entry = page.entry(key) else continue
+    if now - page.at >= duration or not @is_on_page(key, index, page.at) { continue }
+    if @latest_entry(key, index)?.parent != entry.parent { return true }
+  }
+
+  false
+}
+
+fn History.expect_frame(self, frame: [Placement], now: Duration) {
+  count = @layouts.size
+  for key in all_keys {
+    expect frame.count(box => box.key == key) == if @is_on_page(key, count, now) { 1 } else { 0 }
+  }
+
+  for box in frame {
+    entry = @latest_entry(box.key, count) else panic("it's on the page")
+    expect box.is_lifted == @is_lifted(box.key, now)
+    expect box.is_leaving == (@layouts[count - 1].entry(box.key) is none)
+    expect box.parent == if box.is_lifted { none } else { entry.parent }
+    expect box.clips_children == entry.clips
+
+    opacity = @weighted_mean(now, page => if page.entry(box.key) is none { 0.0 } else { 1.0 })
+    expect (box.opacity - opacity).abs() < 1e-9
+    if @mean_rect(box.key, now) is some(mean) { expect is_near(box.on_screen, mean) }
+    expect is_near(rendered(frame, box.key), box.on_screen)
+    expect_clip(frame, box)
+  }
+
+  expect_nesting(frame)
+}
+
+// This is none unless the key is in all the layouts that still count.
+fn History.mean_rect(self, key: Str, now: Duration) -> Rect? {
+  missing = 0.0 / 0.0
+  mean = Rect {
+    x: @weighted_mean(now, page => page.entry(key)?.rect.x else missing),
+    y: @weighted_mean(now, page => page.entry(key)?.rect.y else missing),
+    width: @weighted_mean(now, page => page.entry(key)?.rect.width else missing),
+    height: @weighted_mean(now, page => page.entry(key)?.rect.height else missing),
+  }
+
+  if mean.x.is_nan() { none } else { mean }
+}
+
+fn expect_clip(frame: [Placement], box: Placement) {
+  var clips = List<Rect>(), next = box.parent
+  while next is some(key) {
+    ancestor = find(frame, key)
+    if ancestor.clips_children { clips.push(ancestor.on_screen) }
+    next = ancestor.parent
+  }
+
+  expect (box.clip is none) == clips.is_empty()
+  clip = box.clip else return
+  (x, y) = (largest(clips, r => r.x), largest(clips, r => r.y))
+  (right, bottom) = (-largest(clips, r => -r.x - r.width), -largest(clips, r => -r.y - r.height))
+  expect is_near(clip, Rect(x, y, max(right - x, 0.0), max(bottom - y, 0.0)))
+}
+
+fn largest(rects: [Rect], of: fn(Rect) -> F64) -> F64 {
+  var most = -F64.infinity()
+  for rect in rects { most = max(most, of(rect)) }
+  most
+}
+
+// Each box is followed by all its descendants, and only lifted boxes start after a lifted one.
+fn expect_nesting(frame: [Placement]) {
+  var open = List<Text>(), is_above_page = false
+  for box in frame {
+    while not open.is_empty() and open.last() != box.parent { _ = open.pop() }
+    expect open.last() == box.parent
+    open.push(box.key)
+    if box.parent is none and is_above_page { expect box.is_lifted }
+    if box.is_lifted { is_above_page = true }
+  }
+}
+
+// Nothing that was showing has moved or faded, and nothing else shows yet.
+fn expect_no_jump(before: [Placement], after: [Placement]) {
+  for box in before {
+    expect find(after, box.key).on_screen == box.on_screen
+    expect find(after, box.key).opacity == box.opacity
+  }
+
+  expect after.all(box => box.opacity == 0.0 or before.any(earlier => earlier.key == box.key))
+}
+
+// Returns what a frame should be when it's at rest, in the order of the caller's trees.
+fn resting(nodes: [Node]) -> List<(Text, Rect)> {
+  nodes.flat_map(node => [(node.key, node.rect)] + resting(node.children))
+}
+
+test "random layouts at random times follow every rule" (seed: Int) {
+  var rng = random.new(seed), now = 0s
+  easing = rng.choice(Easing.all) else panic("there are easings")
+  var latest = random_layout(edit rng, Page { at: -1h, entries: [] }, -1h)
+  var history = History { layouts: [latest], easing }
+  var transition = Transition(latest.layout(), duration, easing)
+  for _ in 0..20 {
+    // Round steps make layouts arrive together, and just as earlier changes end.
+    waits = [0s, 1us, 250ms, 250ms, 500ms, 1s, rng.below(400_000) * 1us]
+    now += waits[rng.below(waits.size)]
+    before = transition.frame(now)
+    history.expect_frame(before, now)
+    if rng.chance(0.3) {
+      transition.set_layout(latest.layout(), now)
+      expect transition.frame(now) == before
+      continue
+    }
+
+    latest = random_layout(edit rng, latest, now)
+    history.layouts.push(latest)
+    transition.set_layout(latest.layout(), now)
+    after = transition.frame(now)
+    history.expect_frame(after, now)
+    expect_no_jump(before, after)
+  }
+
+  end = transition.frame(latest.at + duration)
+  expect transition.is_settled()
+  expect end.map(box => (box.key, box.rect)) == resting(latest.nodes_in(none))
+  expect end.all(box => box.on_screen == box.rect and box.transform.is_identity())
+  expect end.all(box => box.opacity == 1.0 and not box.is_lifted)
+}
