@@ -32,6 +32,8 @@ internal fn Actor.resting_in(slot: Slot) -> Actor {
 
 // A box with no old place fades in, and keeps its distance from its parent's top left corner.
 internal fn Actor.entering(slot: Slot, parent: read Actor?, timeline: Timeline) -> Actor {
+  claim result.opacity_at(timeline) == 0.0
+
   var actor = Actor { ..Actor.resting_in(slot), opacity: Motion.resting_at(0.0) }
   actor.opacity.aim_at(1.0, timeline)
   if parent is some(carrier) {
@@ -44,6 +46,8 @@ internal fn Actor.entering(slot: Slot, parent: read Actor?, timeline: Timeline) 
 
 // Returns the box as it sets off for its place in a new layout.
 internal fn Actor.moved_to(self, slot: Slot, timeline: Timeline) -> Actor {
+  claim result.looks_like(self, timeline)
+
   var actor = Actor { ..self, parent: slot.parent, clips_children: slot.clips_children }
   if slot.parent != @parent { actor.lifted_at = timeline.now }
   actor.x.aim_at(slot.rect.x, timeline)
@@ -62,6 +66,8 @@ internal fn Actor.leaving(
   new_parent: read Actor?,
   timeline: Timeline,
 ) -> Actor {
+  claim result.looks_like(self, timeline)
+
   var actor = copy self
   actor.opacity.aim_at(0.0, timeline)
   if old_parent is some(before) and new_parent is some(after) {
@@ -111,4 +117,13 @@ internal fn Actor.on_screen(self, timeline: Timeline) -> Rect {
 
 internal fn Actor.opacity_at(self, timeline: Timeline) -> F64 {
   @opacity.value(timeline).clamp(0.0, 1.0)  // Only rounding can take it out of this range.
+}
+
+// Whether two boxes are at the same place, and as opaque, at this moment.
+internal spec fn Actor.looks_like(self, other: Actor, timeline: Timeline) -> Bool {
+  identical(@x.value_at(timeline), other.x.value_at(timeline))
+    and identical(@y.value_at(timeline), other.y.value_at(timeline))
+    and identical(@width.value_at(timeline), other.width.value_at(timeline))
+    and identical(@height.value_at(timeline), other.height.value_at(timeline))
+    and identical(@opacity.value_at(timeline), other.opacity.value_at(timeline))
 }

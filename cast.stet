@@ -7,10 +7,24 @@ import ./timeline { Timeline }
 // The actors by key, in tree order: each is followed by its descendants, and then its next sibling.
 internal type Cast = Map<Text, Actor>
 
-// Pairs the boxes on the page with those of a new layout.
+// Returns the boxes that are on the page just after a new layout arrives.
 internal fn recast(before: Cast, layout: Layout, timeline: Timeline) -> Cast {
+  claim is_recast(before, result, layout, timeline)
+
+  after = paired(before, layout, timeline)
+  if after.size == layout.slots.size { return after }  // Nothing is leaving, so it's in order.
+  sorted_by_rank(after, tree_ranks(after, sibling_order(before, after)))
+}
+
+// Returns the layout's boxes in its order, and then those that are leaving in their old order.
+fn paired(before: Cast, layout: Layout, timeline: Timeline) -> Cast {
+  claim is_recast(before, result, layout, timeline)
+
   var after = Cast()
   for key, slot in layout.slots {
+    invariant every k: Text { after.has(k) == (layout.slots.has(k) and not _rest.has(k)) }
+    invariant every k, actor in after { follows(before, k, actor, timeline) }
+
     after[key] = if before.get(key) is some(actor) {
       actor.moved_to(slot, timeline)
     } else {
@@ -19,13 +33,18 @@ internal fn recast(before: Cast, layout: Layout, timeline: Timeline) -> Cast {
   }
 
   for key, actor in before {
+    invariant every k: Text {
+      after.has(k) == (layout.slots.has(k) or (before.has(k) and not _rest.has(k)))
+    }
+
+    invariant every k, each in after { follows(before, k, each, timeline) }
+
     if layout.slots.has(key) { continue }
     after[key] =
       actor.leaving(parent_in(before, actor.parent), parent_in(after, actor.parent), timeline)
   }
 
-  if after.size == layout.slots.size { return after }
-  sorted_by_rank(after, tree_ranks(after, sibling_order(before, after)))
+  after
 }
 
 fn parent_in(cast: Cast, parent: Str?) -> read Actor? {
@@ -60,7 +79,7 @@ fn sibling_order(before: Cast, after: Cast) -> List<Int> {
 }
 
 // Returns each box's position in tree order.
-fn tree_ranks(cast: Cast, siblings: [Int]) -> List<Int> {
+fn tree_ranks(cast: Cast, siblings: [Int]) -> Map<Text, Int> {
   // These are stacks, with the first to be drawn on top.
   var pending = List<Int>(), children = List.filled(cast.size, List<Int>())
   for at in reverse siblings {
@@ -71,21 +90,35 @@ fn tree_ranks(cast: Cast, siblings: [Int]) -> List<Int> {
     }
   }
 
-  var ranks = List.filled(cast.size, 0)
+  var ranks = Map<Text, Int>()
   for rank in 0..cast.size {
     at = pending.pop() else panic("every box descends from a root")
-    ranks[at] = rank
+    ranks[cast.key_at(at)] = rank
     pending.extend(children[at])
   }
 
   ranks
 }
 
-fn sorted_by_rank(take cast: Cast, ranks: [Int]) -> Cast {
-  var ranked = List<(Int, Text, Actor)>()
-  for at, (key, actor) in take cast.into_list() { ranked.push((ranks[at], key, actor)) }
-  ranked.sort_by_int(entry => entry.0)
-  var sorted = Cast()
-  for (_, key, actor) in take ranked { sorted.put(key, actor) }
-  sorted
+fn sorted_by_rank(take cast: Cast, ranks: Map<Text, Int>) -> Cast {
+  claim every key: Text { identical(result.get(key), (old cast).get(key)) }
+
+  var entries = cast.into_list()
+  entries.sort_by_int(((key, _)) => ranks[key])
+  Map.of_pairs(entries)
+}
+
+// The page has every box that it had or that the layout has, and no others.
+internal spec fn is_recast(before: Cast, after: Cast, layout: Layout, timeline: Timeline) -> Bool {
+  (every key: Text { after.has(key) == (before.has(key) or layout.slots.has(key)) })
+    and every key, actor in after { follows(before, key, actor, timeline) }
+}
+
+// A box that was on the page looks as it did, and a new one doesn't show yet.
+spec fn follows(before: Cast, key: Text, actor: Actor, timeline: Timeline) -> Bool {
+  if before.get(key) is some(was) {
+    actor.looks_like(was, timeline)
+  } else {
+    actor.opacity_at(timeline) == 0.0
+  }
 }

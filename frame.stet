@@ -31,8 +31,21 @@ data Layered { layer: Int, placement: Placement }
 
 // Returns the boxes from back to front.
 internal fn draw(cast: Cast, timeline: Timeline) -> List<Placement> {
+  claim every key, _ in cast { result.count(box => box.key == key) == 1 }
+  claim every box in result {
+    cast.get(box.key) is some(actor) and box.shows(actor, timeline)
+  }
+
   var boxes = List<Layered>()
   for key, actor in cast {
+    invariant every k: Text {
+      boxes.count(box => box.placement.key == k) == Int(cast.has(k) and not _rest.has(k))
+    }
+
+    invariant every box in boxes {
+      cast.get(box.placement.key) is some(a) and box.placement.shows(a, timeline)
+    }
+
     box = if actor.is_lifted() {
       Layered { layer: boxes.size + 1, placement: place(key, actor, none, timeline) }
     } else if actor.parent is some(parent_key) {
@@ -48,7 +61,13 @@ internal fn draw(cast: Cast, timeline: Timeline) -> List<Placement> {
   // The sort is stable, so each layer stays in tree order.
   boxes.sort_by_int(box => box.layer)
   var placements = List<Placement>()
-  for box in take boxes { placements.push(take box.placement) }
+  spec sorted = boxes
+  for done, box in take boxes {
+    invariant identical(placements, sorted[..done].map(each => each.placement))
+
+    placements.push(take box.placement)
+  }
+
   placements
 }
 
@@ -73,4 +92,9 @@ fn Placement.pose(self) -> Pose { Pose { rect: @rect, on_screen: @on_screen } }
 fn Placement.clip_for_children(self) -> Rect? {
   if not @clips_children { return @clip }
   @clip?.intersection(@on_screen) else @on_screen
+}
+
+internal spec fn Placement.shows(self, actor: Actor, timeline: Timeline) -> Bool {
+  identical(@on_screen, actor.on_screen(timeline))
+    and identical(@opacity, actor.opacity_at(timeline))
 }

@@ -23,9 +23,13 @@ internal fn Motion.parallel_to(self, target: F64) -> Motion {
 internal fn Motion.is_at_rest(self) -> Bool { @moves.is_empty() }
 
 internal fn Motion.value(self, timeline: Timeline) -> F64 {
+  claim identical(result, @value_at(timeline))
+
   oldest = @moves.first() else return @target
   var value = oldest.from
-  for move in @moves {
+  for done, move in @moves {
+    invariant identical(value, moved(oldest.from, @moves[..done], timeline))
+
     if move.began < timeline.now { value += move.distance * timeline.progress(move.began) }
   }
 
@@ -33,7 +37,9 @@ internal fn Motion.value(self, timeline: Timeline) -> F64 {
 }
 
 internal fn Motion.aim_at(edit self, target: F64, timeline: Timeline) {
-  if target == @target { return }
+  claim identical(@value_at(timeline), (old self).value_at(timeline))
+
+  if target.bits() == @target.bits() { return }
   @moves.push(Move { from: @target, distance: target - @target, began: timeline.now })
   @target = target
 }
@@ -41,4 +47,18 @@ internal fn Motion.aim_at(edit self, target: F64, timeline: Timeline) {
 // This has to be called whenever the timeline advances.
 internal fn Motion.drop_finished_moves(edit self, timeline: Timeline) {
   @moves.retain(move => not timeline.is_over(move.began))
+}
+
+internal spec fn Motion.value_at(self, timeline: Timeline) -> F64 {
+  if @moves.size == 0 { @target } else { moved(@moves[0].from, @moves, timeline) }
+}
+
+spec fn moved(start: F64, moves: [Move], timeline: Timeline) -> F64 {
+  last = moves.last() else return start
+  before = moved(start, moves[..moves.size - 1], timeline)
+  if last.began < timeline.now {
+    before + last.distance * timeline.progress(last.began)
+  } else {
+    before
+  }
 }

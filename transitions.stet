@@ -59,7 +59,8 @@ pub fn Transition.frame(edit self, now: Duration) -> List<Placement> {
 pub fn Transition.is_settled(self) -> Bool { @cast.all((_, actor) => actor.is_at_rest()) }
 
 fn Transition.advance(edit self, now: Duration) {
-  @timeline.now = max(@timeline.now, now)
+  if now <= @timeline.now { return }
+  @timeline.now = now
   for _, edit actor in @cast { actor.advance(@timeline) }
   @cast.retain((_, actor) => not actor.is_gone())
 }
