@@ -32,7 +32,7 @@ internal fn Actor.resting_in(slot: Slot) -> Actor {
 
 // A box with no old place fades in, and keeps its distance from its parent's top left corner.
 internal fn Actor.entering(slot: Slot, parent: read Actor?, timeline: Timeline) -> Actor {
-  claim result.opacity_at(timeline) == 0.0
+  claim result.opacity_at(timeline) == 0.0 and result.is_bound_for(slot)
 
   var actor = Actor { ..Actor.resting_in(slot), opacity: Motion.resting_at(0.0) }
   actor.opacity.aim_at(1.0, timeline)
@@ -46,7 +46,7 @@ internal fn Actor.entering(slot: Slot, parent: read Actor?, timeline: Timeline) 
 
 // Returns the box as it sets off for its place in a new layout.
 internal fn Actor.moved_to(self, slot: Slot, timeline: Timeline) -> Actor {
-  claim result.looks_like(self, timeline)
+  claim result.looks_like(self, timeline) and result.is_bound_for(slot)
 
   var actor = Actor { ..self, parent: slot.parent, clips_children: slot.clips_children }
   if slot.parent != @parent { actor.lifted_at = timeline.now }
@@ -66,7 +66,7 @@ internal fn Actor.leaving(
   new_parent: read Actor?,
   timeline: Timeline,
 ) -> Actor {
-  claim result.looks_like(self, timeline)
+  claim result.looks_like(self, timeline) and result.is_leaving()
 
   var actor = copy self
   actor.opacity.aim_at(0.0, timeline)
@@ -126,4 +126,8 @@ internal spec fn Actor.looks_like(self, other: Actor, timeline: Timeline) -> Boo
     and identical(@width.value_at(timeline), other.width.value_at(timeline))
     and identical(@height.value_at(timeline), other.height.value_at(timeline))
     and identical(@opacity.value_at(timeline), other.opacity.value_at(timeline))
+}
+
+internal spec fn Actor.is_bound_for(self, slot: Slot) -> Bool {
+  identical(@target(), slot.rect) and @parent == slot.parent and @opacity.target == 1.0
 }

@@ -10,6 +10,7 @@ internal type Cast = Map<Text, Actor>
 // Returns the boxes that are on the page just after a new layout arrives.
 internal fn recast(before: Cast, layout: Layout, timeline: Timeline) -> Cast {
   claim is_recast(before, result, layout, timeline)
+  claim is_bound_for(result, layout)
 
   after = paired(before, layout, timeline)
   if after.size == layout.slots.size { return after }  // Nothing is leaving, so it's in order.
@@ -19,11 +20,14 @@ internal fn recast(before: Cast, layout: Layout, timeline: Timeline) -> Cast {
 // Returns the layout's boxes in its order, and then those that are leaving in their old order.
 fn paired(before: Cast, layout: Layout, timeline: Timeline) -> Cast {
   claim is_recast(before, result, layout, timeline)
+  claim is_bound_for(result, layout)
 
   var after = Cast()
   for key, slot in layout.slots {
     invariant every k: Text { after.has(k) == (layout.slots.has(k) and not _rest.has(k)) }
-    invariant every k, actor in after { follows(before, k, actor, timeline) }
+    invariant every k, actor in after {
+      follows(before, k, actor, timeline) and has_goal(layout, k, actor)
+    }
 
     after[key] = if before.get(key) is some(actor) {
       actor.moved_to(slot, timeline)
@@ -37,7 +41,9 @@ fn paired(before: Cast, layout: Layout, timeline: Timeline) -> Cast {
       after.has(k) == (layout.slots.has(k) or (before.has(k) and not _rest.has(k)))
     }
 
-    invariant every k, each in after { follows(before, k, each, timeline) }
+    invariant every k, each in after {
+      follows(before, k, each, timeline) and has_goal(layout, k, each)
+    }
 
     if layout.slots.has(key) { continue }
     after[key] =
@@ -121,4 +127,14 @@ spec fn follows(before: Cast, key: Text, actor: Actor, timeline: Timeline) -> Bo
   } else {
     actor.opacity_at(timeline) == 0.0
   }
+}
+
+// Each of the layout's boxes is on its way to its slot, and any other box is leaving.
+internal spec fn is_bound_for(cast: Cast, layout: Layout) -> Bool {
+  (every key, _ in layout.slots { cast.has(key) })
+    and every key, actor in cast { has_goal(layout, key, actor) }
+}
+
+spec fn has_goal(layout: Layout, key: Text, actor: Actor) -> Bool {
+  if layout.slots.get(key) is some(slot) { actor.is_bound_for(slot) } else { actor.is_leaving() }
 }

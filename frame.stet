@@ -31,7 +31,7 @@ data Layered { layer: Int, placement: Placement }
 
 // Returns the boxes from back to front.
 internal fn draw(cast: Cast, timeline: Timeline) -> List<Placement> {
-  claim every key, _ in cast { result.count(box => box.key == key) == 1 }
+  claim every key: Text { result.count(box => box.key == key) == Int(cast.has(key)) }
   claim every box in result {
     cast.get(box.key) is some(actor) and box.shows(actor, timeline)
   }
@@ -97,4 +97,5 @@ fn Placement.clip_for_children(self) -> Rect? {
 internal spec fn Placement.shows(self, actor: Actor, timeline: Timeline) -> Bool {
   identical(@on_screen, actor.on_screen(timeline))
     and identical(@opacity, actor.opacity_at(timeline))
+    and @is_leaving == actor.is_leaving()
 }

@@ -38,6 +38,7 @@ internal fn Motion.value(self, timeline: Timeline) -> F64 {
 
 internal fn Motion.aim_at(edit self, target: F64, timeline: Timeline) {
   claim identical(@value_at(timeline), (old self).value_at(timeline))
+  claim identical(@target, target)
 
   if target.bits() == @target.bits() { return }
   @moves.push(Move { from: @target, distance: target - @target, began: timeline.now })

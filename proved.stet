@@ -1,32 +1,34 @@
-// The package's rules, stated in terms of the frames that a caller sees. Each function makes the
-// real calls on any Transition, and is only here for its proof.
+// The package's rules that take more than one call to state. This file is only here for its proofs.
 
-import ./transitions { Layout, Transition }
+import ./transitions { Layout, Placement, Transition }
 
-pub fn a_new_layout_makes_nothing_jump(
-  take transition: Transition,
+// Returns the frames just before and just after a new layout, whatever was under way.
+pub fn frames_around_a_layout(
+  edit transition: Transition,
   next: Layout,
   now: Duration,
-) -> ProofOnly<Bool> {
-  claim result
+) -> (List<Placement>, List<Placement>) {
+  spec before = result.0
+  spec after = result.1
 
-  var page = transition
-  before = page.frame(now)
-  page.set_layout(next, now)
-  after = page.frame(now)
-  proof_only(
-    (every was in before {
-      any box in after { box.key == was.key }
-    })
-      and (every was in before {
-        every box in after {
-          if box.key == was.key {
-            identical(box.on_screen, was.on_screen) and identical(box.opacity, was.opacity)
-          }
-        }
-      })
-      and every box in after {
-        box.opacity == 0.0 or any was in before { was.key == box.key }
+  // Every box is still drawn, at the same place and as opaque, and a new box doesn't show yet.
+  claim every was in before {
+    any box in after { box.key == was.key }
+  }
+
+  claim every was in before {
+    every box in after {
+      if box.key == was.key {
+        identical(box.on_screen, was.on_screen) and identical(box.opacity, was.opacity)
       }
-  )
+    }
+  }
+
+  claim every box in after {
+    box.opacity == 0.0 or any was in before { was.key == box.key }
+  }
+
+  first = transition.frame(now)
+  transition.set_layout(next, now)
+  (first, transition.frame(now))
 }

@@ -4,7 +4,7 @@
 pub module
 
 import ./actor { Actor }
-import ./cast { Cast, recast }
+import ./cast { Cast, is_bound_for, recast }
 import ./frame
 import ./geometry
 import ./layout
@@ -26,7 +26,8 @@ pub type Transform = transform.Transform
 // A time is a Duration since any fixed start. One that's earlier than a time that was already given
 // counts as no time passing, since an event's time and a frame's often arrive a little out of
 // order.
-pub type Transition { timeline: Timeline, cast: Cast }
+pub type Transition { timeline: Timeline, cast: Cast, latest: ProofOnly<Layout> }
+  claim is_bound_for(@cast, @latest)
 
 // Starts at rest in a layout. Each later layout takes `duration` to reach.
 pub fn Transition.new(
@@ -34,22 +35,38 @@ pub fn Transition.new(
   duration: PositiveDuration = 300ms,
   easing: Easing = :ease_in_out,
 ) -> Transition {
+  claim identical(result.latest, first)
+
   var cast = Cast()
   for key, slot in first.slots { cast[key] = Actor.resting_in(slot) }
 
-  Transition { timeline: Timeline { now: earliest_time, duration, easing }, cast }
+  Transition {
+    timeline: Timeline { now: earliest_time, duration, easing },
+    cast,
+    latest: proof_only(first),
+  }
 }
 
 const earliest_time = Duration.from_ms(Int.min_value())
 
 // Sends the boxes to a new layout, from wherever they are at `now`.
 pub fn Transition.set_layout(edit self, next: Layout, now: Duration) {
+  claim identical(@latest, next)
+
   @advance(now)
   @cast = recast(@cast, next, @timeline)
+  @latest = proof_only(next)
 }
 
 // Returns what to draw at `now`, from back to front.
 pub fn Transition.frame(edit self, now: Duration) -> List<Placement> {
+  claim identical(@latest, old @latest)
+
+  // Each of the latest layout's keys is drawn exactly once, and no key is drawn twice.
+  claim every key, _ in @latest.slots { result.count(box => box.key == key) == 1 }
+  claim every key: Text { result.count(box => box.key == key) <= 1 }
+  claim every box in result { box.is_leaving == not @latest.slots.has(box.key) }
+
   @advance(now)
   frame.draw(@cast, @timeline)
 }
