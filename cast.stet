@@ -26,7 +26,7 @@ fn paired(before: Cast, layout: Layout, timeline: Timeline) -> Cast {
   for key, slot in layout.slots {
     invariant every k: Text { after.has(k) == (layout.slots.has(k) and not _rest.has(k)) }
     invariant every k, actor in after {
-      follows(before, k, actor, timeline) and has_goal(layout, k, actor)
+      follows(before, k, actor, layout, timeline) and has_goal(layout, k, actor)
     }
 
     after[key] = if before.get(key) is some(actor) {
@@ -42,7 +42,7 @@ fn paired(before: Cast, layout: Layout, timeline: Timeline) -> Cast {
     }
 
     invariant every k, each in after {
-      follows(before, k, each, timeline) and has_goal(layout, k, each)
+      follows(before, k, each, layout, timeline) and has_goal(layout, k, each)
     }
 
     if layout.slots.has(key) { continue }
@@ -117,15 +117,18 @@ fn sorted_by_rank(take cast: Cast, ranks: Map<Text, Int>) -> Cast {
 // The page has every box that it had or that the layout has, and no others.
 internal spec fn is_recast(before: Cast, after: Cast, layout: Layout, timeline: Timeline) -> Bool {
   (every key: Text { after.has(key) == (before.has(key) or layout.slots.has(key)) })
-    and every key, actor in after { follows(before, key, actor, timeline) }
+    and every key, actor in after { follows(before, key, actor, layout, timeline) }
 }
 
-// A box that was on the page looks as it did, and a new one doesn't show yet.
-spec fn follows(before: Cast, key: Text, actor: Actor, timeline: Timeline) -> Bool {
+// A box that was on the page looks as it did, and a new one doesn't show yet. Only a change of
+// parent lifts a box.
+spec fn follows(before: Cast, key: Text, actor: Actor, layout: Layout, timeline: Timeline) -> Bool {
   if before.get(key) is some(was) {
     actor.looks_like(was, timeline)
+      and actor.is_lifted()
+        == (was.is_lifted() or (layout.slots.get(key) is some(slot) and slot.parent != was.parent))
   } else {
-    actor.opacity_at(timeline) == 0.0
+    actor.opacity_at(timeline) == 0.0 and not actor.is_lifted()
   }
 }
 

@@ -38,6 +38,8 @@ internal fn draw(cast: Cast, timeline: Timeline) -> List<Placement> {
 
   var boxes = List<Layered>()
   for key, actor in cast {
+    invariant boxes.size == cast.size - _rest.size()
+    invariant every at, box in boxes { box.placement.key == cast.key_at(at) }
     invariant every k: Text {
       boxes.count(box => box.placement.key == k) == Int(cast.has(k) and not _rest.has(k))
     }
@@ -98,4 +100,6 @@ internal spec fn Placement.shows(self, actor: Actor, timeline: Timeline) -> Bool
   identical(@on_screen, actor.on_screen(timeline))
     and identical(@opacity, actor.opacity_at(timeline))
     and @is_leaving == actor.is_leaving()
+    and @is_lifted == actor.is_lifted()
+    and if @is_lifted { @parent is none and @clip is none } else { @parent == actor.parent }
 }

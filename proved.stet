@@ -28,7 +28,32 @@ pub fn frames_around_a_layout(
     box.opacity == 0.0 or any was in before { was.key == box.key }
   }
 
+  // A box is lifted just when it already was, or the new layout gives it another parent.
+  claim every box in after {
+    box.is_lifted == any was in before {
+      was.key == box.key
+        and (was.is_lifted or (next.slots.get(was.key) is some(slot) and slot.parent != was.parent))
+    }
+  }
+
   first = transition.frame(now)
   transition.set_layout(next, now)
   (first, transition.frame(now))
+}
+
+// Returns two frames with no layout between them.
+pub fn frames_in_a_row(
+  edit transition: Transition,
+  now: Duration,
+  later: Duration,
+) -> (List<Placement>, List<Placement>) {
+  // Time alone lifts nothing.
+  claim every box in result.1 {
+    if box.is_lifted {
+      any was in result.0 { was.key == box.key and was.is_lifted }
+    }
+  }
+
+  first = transition.frame(now)
+  (first, transition.frame(later))
 }

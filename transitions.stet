@@ -35,7 +35,7 @@ pub fn Transition.new(
   duration: PositiveDuration = 300ms,
   easing: Easing = :ease_in_out,
 ) -> Transition {
-  claim identical(result.latest, first)
+  claim identical(result.latest, first) and result.is_settled()
 
   var cast = Cast()
   for key, slot in first.slots { cast[key] = Actor.resting_in(slot) }
@@ -67,6 +67,15 @@ pub fn Transition.frame(edit self, now: Duration) -> List<Placement> {
   claim every key: Text { result.count(box => box.key == key) <= 1 }
   claim every box in result { box.is_leaving == not @latest.slots.has(box.key) }
 
+  // A lifted box has no parent and no clip. Any other is inside the parent that it was given.
+  claim every box in result {
+    if box.is_lifted {
+      box.parent is none and box.clip is none
+    } else if @latest.slots.get(box.key) is some(slot) {
+      box.parent == slot.parent
+    }
+  }
+
   @advance(now)
   frame.draw(@cast, @timeline)
 }
@@ -76,6 +85,10 @@ pub fn Transition.frame(edit self, now: Duration) -> List<Placement> {
 pub fn Transition.is_settled(self) -> Bool { @cast.all((_, actor) => actor.is_at_rest()) }
 
 fn Transition.advance(edit self, now: Duration) {
+  claim every key, actor in @cast {
+    if actor.is_lifted() { (old @cast).get(key) is some(was) and was.is_lifted() }
+  }
+
   if now <= @timeline.now { return }
   @timeline.now = now
   for _, edit actor in @cast { actor.advance(@timeline) }
