@@ -33,6 +33,9 @@ internal fn Actor.resting_in(slot: Slot) -> Actor {
 // A box with no old place fades in, and keeps its distance from its parent's top left corner.
 internal fn Actor.entering(slot: Slot, parent: read Actor?, timeline: Timeline) -> Actor {
   claim result.opacity_at(timeline) == 0.0 and result.is_bound_for(slot)
+  claim if parent?.is_current(timeline, timeline.now) else true {
+    result.is_current(timeline, timeline.now)
+  }
 
   var actor = Actor { ..Actor.resting_in(slot), opacity: Motion.resting_at(0.0) }
   actor.opacity.aim_at(1.0, timeline)
@@ -47,6 +50,7 @@ internal fn Actor.entering(slot: Slot, parent: read Actor?, timeline: Timeline) 
 // Returns the box as it sets off for its place in a new layout.
 internal fn Actor.moved_to(self, slot: Slot, timeline: Timeline) -> Actor {
   claim result.looks_like(self, timeline) and result.is_bound_for(slot)
+  claim if @is_current(timeline, timeline.now) { result.is_current(timeline, timeline.now) }
 
   var actor = Actor { ..self, parent: slot.parent, clips_children: slot.clips_children }
   if slot.parent != @parent { actor.lifted_at = timeline.now }
@@ -67,6 +71,8 @@ internal fn Actor.leaving(
   timeline: Timeline,
 ) -> Actor {
   claim result.looks_like(self, timeline) and result.is_leaving()
+  claim if @is_current(timeline, timeline.now) { result.is_current(timeline, timeline.now) }
+  claim if result.is_gone() { @is_gone() }
 
   var actor = copy self
   actor.opacity.aim_at(0.0, timeline)
@@ -78,8 +84,9 @@ internal fn Actor.leaving(
   actor
 }
 
-// This has to be called whenever the timeline advances.
-internal fn Actor.advance(edit self, timeline: Timeline) {
+internal fn Actor.drop_finished(edit self, timeline: Timeline) {
+  claim @continues(old self, timeline)
+
   if @lifted_at is some(began) and timeline.is_over(began) { @lifted_at = none }
   @x.drop_finished_moves(timeline)
   @y.drop_finished_moves(timeline)
@@ -130,4 +137,31 @@ internal spec fn Actor.looks_like(self, other: Actor, timeline: Timeline) -> Boo
 
 internal spec fn Actor.is_bound_for(self, slot: Slot) -> Bool {
   identical(@target(), slot.rect) and @parent == slot.parent and @opacity.target == 1.0
+}
+
+// Whether all of the box's changes began no later than `latest`, and it has dropped those that are
+// over.
+internal spec fn Actor.is_current(self, timeline: Timeline, latest: Duration) -> Bool {
+  (if @lifted_at is some(began) { timeline.is_running(began, latest) } else { true })
+    and @x.is_current(timeline, latest)
+    and @y.is_current(timeline, latest)
+    and @width.is_current(timeline, latest)
+    and @height.is_current(timeline, latest)
+    and @opacity.is_current(timeline, latest)
+}
+
+// Whether this is the same box with the same goal, and with just its changes that aren't over.
+internal spec fn Actor.continues(self, was: Actor, timeline: Timeline) -> Bool {
+  @parent == was.parent
+    and @lifted_at
+      == (if was.lifted_at is some(began) and timeline.is_over(began) {
+        none
+      } else {
+        was.lifted_at
+      })
+    and @x.continues(was.x, timeline)
+    and @y.continues(was.y, timeline)
+    and @width.continues(was.width, timeline)
+    and @height.continues(was.height, timeline)
+    and @opacity.continues(was.opacity, timeline)
 }

@@ -11,6 +11,7 @@ internal type Cast = Map<Text, Actor>
 internal fn recast(before: Cast, layout: Layout, timeline: Timeline) -> Cast {
   claim is_recast(before, result, layout, timeline)
   claim is_bound_for(result, layout)
+  claim if is_current(before, timeline, timeline.now) { is_current(result, timeline, timeline.now) }
 
   after = paired(before, layout, timeline)
   if after.size == layout.slots.size { return after }  // Nothing is leaving, so it's in order.
@@ -21,9 +22,14 @@ internal fn recast(before: Cast, layout: Layout, timeline: Timeline) -> Cast {
 fn paired(before: Cast, layout: Layout, timeline: Timeline) -> Cast {
   claim is_recast(before, result, layout, timeline)
   claim is_bound_for(result, layout)
+  claim if is_current(before, timeline, timeline.now) { is_current(result, timeline, timeline.now) }
 
   var after = Cast()
   for key, slot in layout.slots {
+    invariant if is_current(before, timeline, timeline.now) {
+      is_current(after, timeline, timeline.now)
+    }
+
     invariant every k: Text { after.has(k) == (layout.slots.has(k) and not _rest.has(k)) }
     invariant every k, actor in after {
       follows(before, k, actor, layout, timeline) and has_goal(layout, k, actor)
@@ -37,6 +43,10 @@ fn paired(before: Cast, layout: Layout, timeline: Timeline) -> Cast {
   }
 
   for key, actor in before {
+    invariant if is_current(before, timeline, timeline.now) {
+      is_current(after, timeline, timeline.now)
+    }
+
     invariant every k: Text {
       after.has(k) == (layout.slots.has(k) or (before.has(k) and not _rest.has(k)))
     }
@@ -51,6 +61,18 @@ fn paired(before: Cast, layout: Layout, timeline: Timeline) -> Cast {
   }
 
   after
+}
+
+// Drops the changes that are over, and the boxes that have faded out. This has to be called
+// whenever the timeline advances.
+internal fn drop_finished(edit cast: Cast, timeline: Timeline) {
+  claim every key, was in old cast { cast.has(key) or was.is_leaving() }
+  claim every key, actor in cast {
+    (old cast).get(key) is some(was) and actor.continues(was, timeline) and not actor.is_gone()
+  }
+
+  for _, edit actor in cast { actor.drop_finished(timeline) }
+  cast.retain((_, actor) => not actor.is_gone())
 }
 
 fn parent_in(cast: Cast, parent: Str?) -> read Actor? {
@@ -140,4 +162,9 @@ internal spec fn is_bound_for(cast: Cast, layout: Layout) -> Bool {
 
 spec fn has_goal(layout: Layout, key: Text, actor: Actor) -> Bool {
   if layout.slots.get(key) is some(slot) { actor.is_bound_for(slot) } else { actor.is_leaving() }
+}
+
+// The page has no box that has faded out, and no change that's over or began after `latest`.
+internal spec fn is_current(cast: Cast, timeline: Timeline, latest: Duration) -> Bool {
+  every _, actor in cast { actor.is_current(timeline, latest) and not actor.is_gone() }
 }

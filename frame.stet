@@ -36,8 +36,18 @@ internal fn draw(cast: Cast, timeline: Timeline) -> List<Placement> {
     cast.get(box.key) is some(actor) and box.shows(actor, timeline)
   }
 
+  claim if is_still(cast) {
+    every box in result { box.rests_at(cast[box.key].target()) }
+  }
+
   var boxes = List<Layered>()
   for key, actor in cast {
+    invariant if is_still(cast) {
+      every box in boxes {
+        cast.get(box.placement.key) is some(a) and box.placement.rests_at(a.target())
+      }
+    }
+
     invariant boxes.size == cast.size - _rest.size()
     invariant every at, box in boxes { box.placement.key == cast.key_at(at) }
     invariant every k: Text {
@@ -74,6 +84,12 @@ internal fn draw(cast: Cast, timeline: Timeline) -> List<Placement> {
 }
 
 fn place(key: Str, actor: Actor, parent: read Placement?, timeline: Timeline) -> Placement {
+  claim if actor.is_at_rest()
+      and actor.target().is_valid()
+      and (parent?.pose().is_still() else true) {
+    result.rests_at(actor.target())
+  }
+
   pose = Pose(actor.target(), actor.on_screen(timeline))
   Placement {
     key,
@@ -102,4 +118,12 @@ internal spec fn Placement.shows(self, actor: Actor, timeline: Timeline) -> Bool
     and @is_leaving == actor.is_leaving()
     and @is_lifted == actor.is_lifted()
     and if @is_lifted { @parent is none and @clip is none } else { @parent == actor.parent }
+}
+
+internal spec fn Placement.rests_at(self, target: Rect) -> Bool {
+  @pose().is_still() and @rect == target and @on_screen == target and @transform.is_identity()
+}
+
+internal spec fn is_still(cast: Cast) -> Bool {
+  every _, actor in cast { actor.is_at_rest() and actor.target().is_valid() }
 }

@@ -31,6 +31,7 @@ pub type Layout {
   // These are in tree order: each box is followed by its descendants, and then its next sibling.
   internal readonly slots: Map<Text, Slot>,
 }
+  claim every _, slot in @slots { slot.rect.is_valid() }
 
 type Visit { node: read Node, parent: Str? }
 

@@ -63,3 +63,12 @@ spec fn moved(start: F64, moves: [Move], timeline: Timeline) -> F64 {
     before
   }
 }
+
+internal spec fn Motion.is_current(self, timeline: Timeline, latest: Duration) -> Bool {
+  every move in @moves { timeline.is_running(move.began, latest) }
+}
+
+internal spec fn Motion.continues(self, was: Motion, timeline: Timeline) -> Bool {
+  identical(@target, was.target)
+    and identical(@moves, was.moves.filter(move => not timeline.is_over(move.began)))
+}

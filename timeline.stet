@@ -22,3 +22,8 @@ internal fn Timeline.is_over(self, began: Duration) -> Bool { @now - began >= @d
 internal fn Timeline.progress(self, began: Duration) -> F64 {
   eased(@easing, F64((@now - began).micros()) / F64(@duration.micros()))
 }
+
+// Whether a change began no later than `latest`, and isn't over yet.
+internal spec fn Timeline.is_running(self, began: Duration, latest: Duration) -> Bool {
+  began <= latest and not @is_over(began)
+}

@@ -34,7 +34,12 @@ fn laid_out_size(target: F64, shown: F64) -> F64 {
   if shown <= target * max_stretch and target <= shown * max_stretch { target } else { shown }
 }
 
+internal fn Pose.is_still(self) -> Bool { @on_screen == @rect }
+
 internal fn Pose.transform_inside(self, parent: Pose) -> Transform {
+  claim if @is_still() and parent.is_still() { result.is_identity() }
+
+  if @is_still() and parent.is_still() { return Transform {} }
   inherited_x = stretch(parent.rect.width, parent.on_screen.width)
   inherited_y = stretch(parent.rect.height, parent.on_screen.height)
   Transform {

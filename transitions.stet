@@ -4,7 +4,7 @@
 pub module
 
 import ./actor { Actor }
-import ./cast { Cast, is_bound_for, recast }
+import ./cast { Cast, drop_finished, is_bound_for, is_current, recast }
 import ./frame
 import ./geometry
 import ./layout
@@ -26,8 +26,14 @@ pub type Transform = transform.Transform
 // A time is a Duration since any fixed start. One that's earlier than a time that was already given
 // counts as no time passing, since an event's time and a frame's often arrive a little out of
 // order.
-pub type Transition { timeline: Timeline, cast: Cast, latest: ProofOnly<Layout> }
+pub type Transition {
+  timeline: Timeline,
+  cast: Cast,
+  latest: ProofOnly<Layout>,
+  arrived: ProofOnly<Duration>,  // When the latest layout did.
+}
   claim is_bound_for(@cast, @latest)
+  claim @arrived <= @timeline.now and is_current(@cast, @timeline, @arrived)
 
 // Starts at rest in a layout. Each later layout takes `duration` to reach.
 pub fn Transition.new(
@@ -44,6 +50,7 @@ pub fn Transition.new(
     timeline: Timeline { now: earliest_time, duration, easing },
     cast,
     latest: proof_only(first),
+    arrived: proof_only(earliest_time),
   }
 }
 
@@ -51,16 +58,17 @@ const earliest_time = Duration.from_ms(Int.min_value())
 
 // Sends the boxes to a new layout, from wherever they are at `now`.
 pub fn Transition.set_layout(edit self, next: Layout, now: Duration) {
-  claim identical(@latest, next)
+  claim identical(@latest, next) and @arrived == max(now, old @timeline.now)
 
   @advance(now)
   @cast = recast(@cast, next, @timeline)
   @latest = proof_only(next)
+  @arrived = proof_only(@timeline.now)
 }
 
 // Returns what to draw at `now`, from back to front.
 pub fn Transition.frame(edit self, now: Duration) -> List<Placement> {
-  claim identical(@latest, old @latest)
+  claim identical(@latest, old @latest) and @arrived == old @arrived
 
   // Each of the latest layout's keys is drawn exactly once, and no key is drawn twice.
   claim every key, _ in @latest.slots { result.count(box => box.key == key) == 1 }
@@ -76,6 +84,19 @@ pub fn Transition.frame(edit self, now: Duration) -> List<Placement> {
     }
   }
 
+  // One duration after the latest layout, every box is exactly where that layout put it.
+  claim if now - @arrived >= @timeline.duration { @is_settled() }
+  claim if @is_settled() {
+    every box in result {
+      @latest.slots.get(box.key) is some(slot)
+        and box.rect == slot.rect
+        and box.on_screen == slot.rect
+        and box.transform.is_identity()
+        and box.opacity == 1.0
+        and not box.is_lifted
+    }
+  }
+
   @advance(now)
   frame.draw(@cast, @timeline)
 }
@@ -85,12 +106,7 @@ pub fn Transition.frame(edit self, now: Duration) -> List<Placement> {
 pub fn Transition.is_settled(self) -> Bool { @cast.all((_, actor) => actor.is_at_rest()) }
 
 fn Transition.advance(edit self, now: Duration) {
-  claim every key, actor in @cast {
-    if actor.is_lifted() { (old @cast).get(key) is some(was) and was.is_lifted() }
-  }
-
   if now <= @timeline.now { return }
   @timeline.now = now
-  for _, edit actor in @cast { actor.advance(@timeline) }
-  @cast.retain((_, actor) => not actor.is_gone())
+  drop_finished(edit @cast, @timeline)
 }
