@@ -44,6 +44,6 @@ pub fn rendered(frame: [Placement], key: Str) -> Rect {
 }
 
 // Allows for rounding. A NaN isn't near anything.
-pub fn is_near(a: Rect, b: Rect) -> Bool {
-  [a.x - b.x, a.y - b.y, a.width - b.width, a.height - b.height].all(gap => gap.abs() < 1e-6)
+pub fn is_near(a: Rect, b: Rect, tolerance: F64 = 1e-6) -> Bool {
+  [a.x - b.x, a.y - b.y, a.width - b.width, a.height - b.height].all(gap => gap.abs() < tolerance)
 }

@@ -180,6 +180,18 @@ fn expect_no_jump(before: [Placement], after: [Placement]) {
   expect after.all(box => box.opacity == 0.0 or before.any(earlier => earlier.key == box.key))
 }
 
+// In a microsecond no box goes far, even as a change begins or ends, and none vanishes while it
+// shows.
+fn expect_small_step(before: [Placement], after: [Placement]) {
+  for box in before {
+    if after.first_where(later => later.key == box.key) is some(later) {
+      expect is_near(later.on_screen, box.on_screen, 0.01)
+    } else {
+      expect box.opacity < 1e-4
+    }
+  }
+}
+
 // Returns what a frame should be when it's at rest, in the order of the caller's trees.
 fn resting(nodes: [Node]) -> List<(Text, Rect)> {
   nodes.flat_map(node => [(node.key, node.rect)] + resting(node.children))
@@ -195,7 +207,9 @@ test "random layouts at random times follow every rule" (seed: Int) {
     // Round steps make layouts arrive together, and just as earlier changes end.
     waits = [0s, 1us, 250ms, 250ms, 500ms, 1s, rng.below(400_000) * 1us]
     now += waits[rng.below(waits.size)]
+    just_earlier = transition.frame(now - 1us)
     before = transition.frame(now)
+    expect_small_step(just_earlier, before)
     history.expect_frame(before, now)
     if rng.chance(0.3) {
       transition.set_layout(latest.layout(), now)
