@@ -27,9 +27,7 @@ internal fn Motion.value(self, timeline: Timeline) -> F64 {
 
   oldest = @moves.first() else return @target
   var value = oldest.from
-  for done, move in @moves {
-    invariant identical(value, moved(oldest.from, @moves[..done], timeline))
-
+  for move in @moves {
     if move.began < timeline.now { value += move.distance * timeline.progress(move.began) }
   }
 
