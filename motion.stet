@@ -39,7 +39,14 @@ internal fn Motion.aim_at(edit self, target: F64, timeline: Timeline) {
   claim identical(@target, target)
 
   if target.bits() == @target.bits() { return }
-  @moves.push(Move { from: @target, distance: target - @target, began: timeline.now })
+
+  // Targets that arrive together share a move, so that moves can't pile up while time is paused.
+  if edit @moves.last() is some(newest) and newest.began == timeline.now {
+    newest.distance = target - newest.from
+  } else {
+    @moves.push(Move { from: @target, distance: target - @target, began: timeline.now })
+  }
+
   @target = target
 }
 

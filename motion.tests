@@ -42,3 +42,9 @@ test "a number that eases in and out keeps its speed when it's turned around" {
   after = motion.advance(at(501ms, :ease_in_out))
   expect ((after - 50.0) - (50.0 - before)).abs() < 0.001 and after > 50.1
 }
+
+test "targets that arrive while time is paused take no more memory" {
+  var motion = Motion.resting_at(0.0)
+  for target in 1..=1000 { motion.aim_at(F64(target), at(0s)) }
+  expect motion.moves.size == 1 and motion.advance(at(500ms)) == 500.0
+}
