@@ -11,12 +11,11 @@ import ./layout
 import ./timeline { Timeline }
 import ./transform
 
-pub type PositiveDuration = timeline.PositiveDuration
-
 pub type Rect = geometry.Rect
 pub type Node = layout.Node
 pub type Layout = layout.Layout
 pub type LayoutError = layout.LayoutError
+pub type PositiveDuration = timeline.PositiveDuration
 pub type Easing = timeline.Easing
 pub type Placement = frame.Placement
 pub type Transform = transform.Transform
@@ -29,8 +28,10 @@ pub type Transform = transform.Transform
 pub type Transition {
   timeline: Timeline,
   cast: Cast,
+
+  // The latest layout, and the time when it arrived.
   latest: ProofOnly<Layout>,
-  arrived: ProofOnly<Duration>,  // When the latest layout did.
+  arrived: ProofOnly<Duration>,
 }
   claim is_bound_for(@cast, @latest)
   claim @arrived <= @timeline.now and is_current(@cast, @timeline, @arrived)
@@ -42,6 +43,7 @@ pub fn Transition.new(
   easing: Easing = :ease_in_out,
 ) -> Transition {
   claim identical(result.latest, first) and result.is_settled()
+  claim result.timeline == Timeline { now: earliest_time, duration, easing }
 
   var cast = Cast()
   for key, slot in first.slots { cast[key] = Actor.resting_in(slot) }
@@ -58,7 +60,8 @@ const earliest_time = Duration.from_ms(Int.min_value())
 
 // Sends the boxes to a new layout, from wherever they are at `now`.
 pub fn Transition.set_layout(edit self, next: Layout, now: Duration) {
-  claim identical(@latest, next) and @arrived == max(now, old @timeline.now)
+  claim identical(@latest, next) and @arrived == @timeline.now
+  claim @timeline == Timeline { ..old @timeline, now: max(now, old @timeline.now) }
 
   @advance(now)
   @cast = recast(@cast, next, @timeline)
@@ -69,6 +72,7 @@ pub fn Transition.set_layout(edit self, next: Layout, now: Duration) {
 // Returns what to draw at `now`, from back to front.
 pub fn Transition.frame(edit self, now: Duration) -> List<Placement> {
   claim identical(@latest, old @latest) and @arrived == old @arrived
+  claim @timeline == Timeline { ..old @timeline, now: max(now, old @timeline.now) }
 
   // Each of the latest layout's keys is drawn exactly once, and no key is drawn twice.
   claim every key, _ in @latest.slots { result.count(box => box.key == key) == 1 }
@@ -91,7 +95,7 @@ pub fn Transition.frame(edit self, now: Duration) -> List<Placement> {
       @latest.slots.get(box.key) is some(slot)
         and box.rect == slot.rect
         and box.on_screen == slot.rect
-        and box.transform.is_identity()
+        and box.transform == Transform { dx: 0.0, dy: 0.0, scale_x: 1.0, scale_y: 1.0 }
         and box.opacity == 1.0
         and not box.is_lifted
     }

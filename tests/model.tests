@@ -207,6 +207,7 @@ test "random layouts at random times follow every rule" (seed: Int) {
     // Round steps make layouts arrive together, and just as earlier changes end.
     waits = [0s, 1us, 250ms, 250ms, 500ms, 1s, rng.below(400_000) * 1us]
     now += waits[rng.below(waits.size)]
+    var undrawn = copy transition
     just_earlier = transition.frame(now - 1us)
     before = transition.frame(now)
     expect_small_step(just_earlier, before)
@@ -223,6 +224,10 @@ test "random layouts at random times follow every rule" (seed: Int) {
     after = transition.frame(now)
     history.expect_frame(after, now)
     expect_no_jump(before, after)
+
+    // It makes no difference whether a frame was drawn just before the layout arrived.
+    undrawn.set_layout(latest.layout(), now)
+    expect undrawn.frame(now) == after
   }
 
   end = transition.frame(latest.at + duration)

@@ -62,3 +62,13 @@ test "the largest and smallest rectangles give finite transforms" {
     }
   }
 }
+
+test "a transform that moves or scales isn't the identity" {
+  moved = each(
+    Transform { dx: 1.0 },
+    Transform { dy: 1.0 },
+    Transform { scale_x: 2.0 },
+    Transform { scale_y: 2.0 },
+  )
+  expect not moved.is_identity()
+}
