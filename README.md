@@ -1,2 +1,69 @@
 # transitions
-Matches boxes between two nested layouts, and carries each from its old place to its new one.
+A Stet package that matches boxes between two nested layouts by their keys, and carries each from its old place to its new one. It lifts a box that changes parents above any clipping, cancels the stretching that a box would inherit from its ancestors, and takes a new layout at any moment. It draws nothing and reads no clock: you give it layouts and times, and it returns what to draw.
+
+Add it to your program with `stet add PATH_TO_THIS_FOLDER ui/transitions`.
+
+```stet
+import ui/transitions { Layout, Node, Rect, Transition }
+
+fn main() {
+  thumbnail = Node { key: "photo", rect: Rect(20.0, 200.0, 60.0, 60.0) }
+  list = Rect(0.0, 180.0, 320.0, 100.0)
+  gallery = Layout([Node { key: "list", rect: list, clips_children: true, children: [thumbnail] }])
+  detail = Layout([Node { key: "photo", rect: Rect(0.0, 0.0, 320.0, 240.0) }])
+
+  var transition = Transition(gallery, 300ms), now = 0s
+  transition.set_layout(detail, now)
+  while not transition.is_settled() {
+    now += 150ms
+    for box in transition.frame(now) {
+      Console.print("{now} {box.key}: {box.on_screen.width} wide, opacity {box.opacity}")
+    }
+  }
+}
+```
+```
+150ms list: 320 wide, opacity 0.5
+150ms photo: 190 wide, opacity 1
+300ms photo: 320 wide, opacity 1
+```
+
+demo/main.stet is a fuller start, with a renderer. It prints an SVG filmstrip of a thumbnail that opens, and of one that's closed again midway:
+
+    stet build demo/main.stet -o tmp/demo && tmp/demo > tmp/film.svg
+
+## Calls
+| Call | What it does |
+|-|-|
+| `Layout(roots)` | Checks trees of `Node`s. Every rectangle is in page coordinates, and later siblings are drawn over earlier ones. It fails on a repeated key, a negative size, or a number that isn't within 1e15 of zero. |
+| `Transition(layout, duration, easing)` | Starts at rest. The duration is above zero, and 300ms by default. The easing is `:ease_in_out` (the default), `:ease_out` or `:linear`. To show a layout at once, make a new Transition. |
+| `set_layout(layout, now)` | Sends the boxes to a new layout. Moves that are under way run on, and the new one is added to them, so a box keeps its momentum. Giving the same layout again changes nothing. |
+| `frame(now)` | Returns a `Placement` for each box, from back to front. |
+| `is_settled()` | Says whether you can stop drawing frames until the next layout. |
+
+A time is a Duration since any fixed start, such as `Clock.monotonic() - started`. One that's earlier than a time you've already given counts as no time passing.
+
+A key that only one layout has fades in or out, and moves with its parent. Keep its content for as long as frames have it, which they mark with `is_leaving`.
+
+## Drawing a frame
+- **With nested elements,** put each box inside its `parent`, or on the page if it has none, as when it `is_lifted`. Lay it out at `rect`, which is in page coordinates, and apply `transform` about its top left corner. In CSS that's `translate(dx, dy) scale(scale_x, scale_y)` with `transform-origin: 0 0`. If it `clips_children`, clip them to `rect`.
+- **With a flat list,** paint each box at `on_screen`, cut to its `clip` if it has one.
+
+Either way, apply `opacity` to the box's own paint, and not to its children. `rect` is the rectangle that you supplied, with one exception. Children can't undo a scale of zero or infinity, so where a width or a height would be scaled more than a million times either way, `rect` has the size on the screen instead.
+
+With 100,000 moving boxes, a frame took about 70 ms and a new layout about 200 ms, whether the tree was wide or deep (test/large.stet). Both grow with the number of boxes, and with the number of layouts that are under way.
+
+## What's proved
+These hold after any series of layouts and times, for every call that returns. The claims are on `Transition.frame` and in proved.stet.
+- **No jump.** The frames just before and just after a new layout, for the same time, show every box at exactly the same place and opacity. A new box doesn't show yet.
+- **Drawn once.** Every frame has each key of the latest layout exactly once, and no key twice.
+- **Lifting.** A box is lifted when a new layout gives it another parent, and nothing else lifts one. A lifted box has no parent and no clip.
+- **An exact end.** One duration after the latest layout, the transition is settled. Only that layout's boxes are drawn, each opaque, inside its own parent, exactly at its rectangle and with the identity transform.
+
+## What's only tested
+tests/model.tests plays random layouts at random times against a plain model, and the other tests are examples.
+- `Layout` reads your trees faithfully. The proofs start from the Layout that it makes.
+- Boxes move smoothly, along the right path, and a lifted one lands on time.
+- The local transforms, applied one inside another, put each box at `on_screen`, apart from rounding.
+- The clips and the drawing order are right, with lifted boxes on top.
+- No call panics. That a box never outlasts its parent is checked at run time.
