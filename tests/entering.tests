@@ -20,6 +20,15 @@ test "a new box rides in with its parent, at its own size" {
   expect find(frame, "link").on_screen == rect(65, 120, 5, 5)
 }
 
+test "a new box rides in with a parent that's lifted" {
+  photo = node("photo", rect(100, 200, 80, 80), [node("caption", rect(110, 220, 50, 10))])
+  var transition =
+    between([node("list", rect(0, 0, 50, 50), [node("photo", rect(0, 0, 20, 20))])], [photo])
+  frame = transition.frame(500ms)
+  expect find(frame, "photo").is_lifted
+  expect find(frame, "caption").on_screen == rect(60, 120, 50, 10)
+}
+
 test "a box that's added midway joins its parent's flight" {
   card = rect(100, 0, 20, 20)
   var transition = between([node("card", rect(0, 0, 20, 20))], [node("card", card)])

@@ -25,6 +25,22 @@ test "a removed box rides with its parent, inside its clip, through every later 
   expect tag.opacity == 0.5 and not tag.is_lifted
 }
 
+test "a removed box rides with a parent that's fading out too" {
+  card = node("card", rect(10, 10, 40, 40), [node("tag", rect(15, 20, 10, 10))])
+  var transition =
+    between([node("page", rect(0, 0, 90, 90), [card])], [node("page", rect(100, 200, 90, 90))])
+  frame = transition.frame(500ms)
+  expect find(frame, "card").on_screen == rect(60, 110, 40, 40)
+  expect find(frame, "tag").on_screen == rect(65, 120, 10, 10)
+}
+
+test "a box that's removed in midair still rides with its parent" {
+  var transition = between(row("ap"), [node("p", square, row("a"))])
+  transition.set_layout(Layout([node("p", rect(100, 200, 10, 10))]), 250ms)
+  flying = find(transition.frame(750ms), "a")
+  expect flying.is_lifted and flying.is_leaving and flying.on_screen == rect(50, 100, 10, 10)
+}
+
 test "a removed box keeps its place in the drawing order" {
   (before, after, drawn) = each(
     ("abc", "ac", "a b c"),
@@ -39,6 +55,14 @@ test "a removed box keeps its place in the drawing order" {
   var nested =
     between([node("p", square, row(before))] + row("q"), [node("p", square, row(after))] + row("q"))
   expect keys(nested.frame(500ms)) == "p {drawn} q"
+}
+
+test "a sibling that goes to another parent doesn't take a removed box's place with it" {
+  var transition = between(
+    [node("p", square, row("abcd")), node("q", square)],
+    [node("p", square, row("ad")), node("q", square, row("b"))],
+  )
+  expect keys(transition.frame(500ms)) == "p a c d q b"
 }
 
 test "a removed box is drawn over all that's inside the sibling under it" {

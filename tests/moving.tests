@@ -21,6 +21,16 @@ test "a box travels from its old rectangle to its new one" {
   expect transition.is_settled()
 }
 
+test "by default a move takes 300ms, and eases in and out" {
+  var transition = Transition(Layout([node("a", rect(0, 0, 10, 10))]))
+  transition.set_layout(Layout([node("a", rect(64, 0, 10, 10))]), 0s)
+  expect transition.frame(75ms)[0].on_screen.x == 10.0
+  expect transition.frame(225ms)[0].on_screen.x == 54.0
+  _ = transition.frame(299_999us)
+  expect not transition.is_settled()
+  expect transition.frame(300ms)[0].on_screen.x == 64.0 and transition.is_settled()
+}
+
 test "boxes are matched by key and not by position" {
   (top, bottom) = (rect(0, 0, 10, 10), rect(0, 40, 10, 10))
   var transition = between([node("a", top), node("b", bottom)], [node("b", top), node("a", bottom)])

@@ -40,6 +40,15 @@ test "children are undistorted in a parent that grows from nothing or shrinks to
   }
 }
 
+test "a box is laid out at its supplied size, unless that takes a scale of over a million" {
+  (shown, supplied, laid_out) =
+    each((1_000_000, 1, 1), (1_000_001, 1, 1_000_001), (1, 1_000_000, 1_000_000), (1, 1_000_001, 1))
+  var wide = between([node("a", rect(0, 0, shown, 5))], [node("a", rect(3, 4, supplied, 7))])
+  var tall = between([node("a", rect(0, 0, 5, shown))], [node("a", rect(3, 4, 7, supplied))])
+  expect wide.frame(0s)[0].rect == rect(3, 4, laid_out, 7)
+  expect tall.frame(0s)[0].rect == rect(3, 4, 7, laid_out)
+}
+
 test "no transform is left at the end, even for numbers that round" {
   after = card(Rect(0.1, 0.7, 1.0 / 3.0, 0.0))
   var transition = between(card(Rect(1e9 / 7.0, -0.3, 99.9, 1e-3)), after)
