@@ -71,11 +71,12 @@ fn History.progress(self, index: Int, now: Duration) -> F64 {
   }
 }
 
-fn History.weighted_mean(self, now: Duration, of: fn(Page) -> F64) -> F64 {
+// Averages a number over the layouts, which `of` is given by their indexes.
+fn History.weighted_mean(self, now: Duration, of: fn(Int) -> F64) -> F64 {
   var mean = 0.0
-  for index, page in @layouts {
+  for index in 0..@layouts.size {
     weight = @progress(index, now) - @progress(index + 1, now)
-    if weight != 0.0 { mean += weight * of(page) }
+    if weight != 0.0 { mean += weight * of(index) }
   }
 
   mean
@@ -114,27 +115,91 @@ fn History.expect_frame(self, frame: [Placement], now: Duration) {
     expect box.parent == if box.is_lifted { none } else { entry.parent }
     expect box.clips_children == entry.clips
 
-    opacity = @weighted_mean(now, page => if page.entry(box.key) is none { 0.0 } else { 1.0 })
+    opacity =
+      @weighted_mean(now, index => if @layouts[index].entry(box.key) is none { 0.0 } else { 1.0 })
     expect (box.opacity - opacity).abs() < 1e-9
-    if @mean_rect(box.key, now) is some(mean) { expect is_near(box.on_screen, mean) }
+    expect is_near(box.on_screen, @mean_rect(box.key, now))
+    expect_laid_out(box, @place(box.key, count - 1, count))
     expect is_near(rendered(frame, box.key), box.on_screen)
     expect_clip(frame, box)
   }
 
+  expect frame.map(box => box.key) == @drawing_order(now)
   expect_nesting(frame)
 }
 
-// This is none unless the key is in all the layouts that still count.
-fn History.mean_rect(self, key: Str, now: Duration) -> Rect? {
-  missing = 0.0 / 0.0
-  mean = Rect {
-    x: @weighted_mean(now, page => page.entry(key)?.rect.x else missing),
-    y: @weighted_mean(now, page => page.entry(key)?.rect.y else missing),
-    width: @weighted_mean(now, page => page.entry(key)?.rect.width else missing),
-    height: @weighted_mean(now, page => page.entry(key)?.rect.height else missing),
+fn History.mean_rect(self, key: Str, now: Duration) -> Rect {
+  count = @layouts.size
+  Rect {
+    x: @weighted_mean(now, index => @place(key, index, count).x),
+    y: @weighted_mean(now, index => @place(key, index, count).y),
+    width: @weighted_mean(now, index => @place(key, index, count).width),
+    height: @weighted_mean(now, index => @place(key, index, count).height),
+  }
+}
+
+// Where the layout at `index` puts a box that's on the page after `count` layouts. One that's from
+// before the box entered, or that has dropped it, keeps its size and its distance from its parent.
+fn History.place(self, key: Str, index: Int, count: Int) -> Rect {
+  var source = count - 1
+  while @layouts[source].entry(key) is none
+      or (source > index and @is_on_page(key, source, @layouts[source].at)) {
+    source -= 1
   }
 
-  if mean.x.is_nan() { none } else { mean }
+  entry = @layouts[source].entry(key) else panic("the loop stopped at one")
+  parent = entry.parent else return entry.rect
+  if source == index { return entry.rect }
+  from = @place(parent, source, source + 1)
+  to = @place(parent, index, max(source, index) + 1)
+  Rect { ..entry.rect, x: entry.rect.x + to.x - from.x, y: entry.rect.y + to.y - from.y }
+}
+
+// A parent's children after `count` layouts, from back to front. One that's leaving is just over
+// the nearest that was under it and is staying.
+fn History.children(self, parent: Text?, count: Int, now: Duration) -> List<Text> {
+  if count == 0 { return [] }
+  page = @layouts[count - 1]
+  staying = page.entries.filter(entry => entry.parent == parent).map(entry => entry.key)
+  var under: Text? = none, leaving = List<(Text?, Text)>()
+  for key in @children(parent, count - 1, page.at) {
+    if staying.has(key) {
+      under = key
+    } else if page.entry(key) is none and @is_on_page(key, count, now) {
+      leaving.push((under, key))
+    }
+  }
+
+  over(leaving, none) + staying.flat_map(key => [key] + over(leaving, key))
+}
+
+fn over(leaving: [(Text?, Text)], under: Text?) -> List<Text> {
+  leaving.filter(pair => pair.0 == under).map(pair => pair.1)
+}
+
+// A parent's descendants in tree order, without the `skipped` ones and all that's inside those.
+fn History.descendants(self, parent: Text?, skipped: [Text], now: Duration) -> List<Text> {
+  drawn = @children(parent, @layouts.size, now).filter(key => not skipped.has(key))
+  drawn.flat_map(key => [key] + @descendants(key, skipped, now))
+}
+
+// The page comes first, and then the lifted boxes, in the order that they'd have on the page.
+fn History.drawing_order(self, now: Duration) -> List<Text> {
+  lifted = @descendants(none, [], now).filter(key => @is_lifted(key, now))
+  @descendants(none, lifted, now) + lifted.flat_map(key => [key] + @descendants(key, lifted, now))
+}
+
+// A box is laid out where it's going, and at that size unless the scale would be over a million.
+fn expect_laid_out(box: Placement, goal: Rect) {
+  expect is_near(box.rect, Rect {
+    ..goal,
+    width: usable_size(goal.width, box.on_screen.width),
+    height: usable_size(goal.height, box.on_screen.height),
+  })
+}
+
+fn usable_size(supplied: F64, shown: F64) -> F64 {
+  if max(supplied, shown) > min(supplied, shown) * 1e6 { shown } else { supplied }
 }
 
 fn expect_clip(frame: [Placement], box: Placement) {
