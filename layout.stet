@@ -37,11 +37,34 @@ type Visit { node: read Node, parent: Str? }
 
 // Checks a page's trees. Later roots are drawn over earlier ones.
 pub fn Layout.new(roots: [Node]) -> Layout fails LayoutError {
+  spec supplied = flattened(roots, none)
+
+  // The layout has just the trees' boxes, in their order, each with its own rectangle and parent.
+  claim if succeeds { identical(result.slots.entry_list(), supplied) }
+
+  // Trees are only refused for a repeated key or an invalid rectangle.
+  claim succeeds
+    == (supplied.all_distinct(box => box.key) and supplied.all(box => box.value.rect.is_valid()))
+
+  claim never panics
+  claim terminates
+
   // The walk keeps its own stack, so that a deep tree can't overflow the call stack.
   var slots = Map<Text, Slot>(), pending = List<Visit>()
-  for root in reverse roots { pending.push(Visit { node: root, parent: none }) }
+  for at, root in reverse roots {
+    invariant identical(unvisited(pending), flattened(roots[at..], none))
+
+    pending.push(Visit { node: root, parent: none })
+  }
+
   while pending.pop() is some(visit) {
+    invariant identical(slots.entry_list() + unvisited(pending), supplied)
+    invariant every box in slots.entry_list() { box.value.rect.is_valid() }
+    decreases unvisited(pending).size
+
     node = visit.node
+    prove identical(supplied[slots.size].value.rect, node.rect)
+    prove supplied[slots.size].key == node.key
     if not node.rect.is_valid() { fail :invalid_rect(node.key) }
     if slots.has(node.key) { fail :duplicate_key(node.key) }
     slots[node.key] = Slot {
@@ -50,8 +73,32 @@ pub fn Layout.new(roots: [Node]) -> Layout fails LayoutError {
       clips_children: node.clips_children,
     }
 
-    for child in reverse node.children { pending.push(Visit { node: child, parent: node.key }) }
+    spec later = unvisited(pending)
+    for at, child in reverse node.children {
+      invariant identical(unvisited(pending), flattened(node.children[at..], node.key) + later)
+
+      pending.push(Visit { node: child, parent: node.key })
+    }
   }
 
+  prove identical(slots.entry_list(), supplied)
+  prove every at in 0..supplied.size { supplied[at].value.rect.is_valid() }
   Layout { slots }
+}
+
+// Some trees' boxes in tree order, each with the key of the box that it's directly inside.
+internal spec fn flattened(nodes: [Node], parent: Text?) -> [MapEntry<Text, Slot>] {
+  nodes.flat_map(node => subtree(node, parent))
+}
+
+spec fn subtree(node: Node, parent: Text?) -> [MapEntry<Text, Slot>] {
+  slot = Slot { parent, rect: node.rect, clips_children: node.clips_children }
+  [MapEntry { key: node.key, value: slot }]
+    + node.children.flat_map(child => subtree(child, node.key))
+}
+
+// The boxes that a walk has yet to reach, in the order that it will reach them.
+spec fn unvisited(pending: [Visit]) -> [MapEntry<Text, Slot>] {
+  next = pending.last() else return []
+  subtree(next.node, next.parent) + unvisited(pending[..pending.size - 1])
 }

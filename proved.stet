@@ -1,6 +1,7 @@
 // The package's rules that take more than one call to state. This file is only here for its proofs.
 
-import ./transitions { Layout, Placement, Transition }
+import ./layout { flattened }
+import ./transitions { Layout, LayoutError, Node, Placement, Transition }
 
 // Returns the frames just before and just after a new layout, whatever was under way.
 pub fn frames_around_a_layout(
@@ -56,4 +57,35 @@ pub fn frames_in_a_row(
 
   first = transition.frame(now)
   (first, transition.frame(later))
+}
+
+// Returns a frame at some time after a caller's trees arrived, whatever was under way.
+pub fn frame_after_trees(
+  edit transition: Transition,
+  roots: [Node],
+  now: Duration,
+  later: Duration,
+) -> List<Placement> fails LayoutError {
+  spec supplied = flattened(roots, none)
+
+  // Once it has settled, the frame has just the trees' boxes, each where its tree puts it.
+  claim if succeeds and transition.is_settled() {
+    every node in supplied {
+      any box in result {
+        box.key == node.key
+          and box.parent == node.value.parent
+          and box.rect == node.value.rect
+          and box.transform.is_identity()
+      }
+    }
+  }
+
+  claim if succeeds and transition.is_settled() {
+    every box in result {
+      any node in supplied { node.key == box.key }
+    }
+  }
+
+  transition.set_layout(Layout(roots), now)
+  transition.frame(later)
 }
