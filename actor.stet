@@ -73,6 +73,7 @@ internal fn Actor.leaving(
   claim result.looks_like(self, timeline) and result.is_leaving()
   claim if @is_current(timeline, timeline.now) { result.is_current(timeline, timeline.now) }
   claim if result.is_gone() { @is_gone() }
+  claim result.is_dropped_from(self, timeline)
 
   var actor = copy self
   actor.opacity.aim_at(0.0, timeline)
@@ -164,4 +165,20 @@ internal spec fn Actor.continues(self, was: Actor, timeline: Timeline) -> Bool {
     and @width.continues(was.width, timeline)
     and @height.continues(was.height, timeline)
     and @opacity.continues(was.opacity, timeline)
+}
+
+// Whether the other box will have faded out by the time that this one has.
+internal spec fn Actor.outlasts(self, other: Actor) -> Bool {
+  not @is_leaving() or (identical(other.opacity.target, 0.0) and other.opacity.ends_by(@opacity))
+}
+
+// Whether this is the same box, just after a layout that doesn't have it.
+internal spec fn Actor.is_dropped_from(self, was: Actor, timeline: Timeline) -> Bool {
+  @parent == was.parent
+    and identical(@opacity.target, 0.0)
+    and if identical(was.opacity.target, 0.0) {
+      identical(@opacity, was.opacity)
+    } else {
+      @opacity.has_move_from(timeline.now)
+    }
 }

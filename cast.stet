@@ -1,5 +1,7 @@
 // The boxes that are on the page: those of the latest layout, and those that are still fading out.
 
+part proofs/cast
+
 import ./actor { Actor }
 import ./layout { Layout }
 import ./timeline { Timeline }
@@ -9,9 +11,14 @@ internal type Cast = Map<Text, Actor>
 
 // Returns the boxes that are on the page just after a new layout arrives.
 internal fn recast(before: Cast, layout: Layout, timeline: Timeline) -> Cast {
+  proved require lists_parents_first(before)
+  claim lists_parents_first(result)
   claim is_recast(before, result, layout, timeline)
   claim is_bound_for(result, layout)
   claim if is_current(before, timeline, timeline.now) { is_current(result, timeline, timeline.now) }
+  claim if is_current(before, timeline, timeline.now) and parents_outlast(before) {
+    parents_outlast(result)
+  }
 
   after = paired(before, layout, timeline)
   if after.size == layout.slots.size { return after }  // Nothing is leaving, so it's in order.
@@ -20,12 +27,18 @@ internal fn recast(before: Cast, layout: Layout, timeline: Timeline) -> Cast {
 
 // Returns the layout's boxes in its order, and then those that are leaving in their old order.
 fn paired(before: Cast, layout: Layout, timeline: Timeline) -> Cast {
+  proved require lists_parents_first(before)
+  claim lists_parents_first(result)
   claim is_recast(before, result, layout, timeline)
   claim is_bound_for(result, layout)
   claim if is_current(before, timeline, timeline.now) { is_current(result, timeline, timeline.now) }
+  claim if is_current(before, timeline, timeline.now) and parents_outlast(before) {
+    parents_outlast(result)
+  }
 
   var after = Cast()
   for key, slot in layout.slots {
+    invariant lists_parents_first(after)
     invariant if is_current(before, timeline, timeline.now) {
       is_current(after, timeline, timeline.now)
     }
@@ -43,6 +56,13 @@ fn paired(before: Cast, layout: Layout, timeline: Timeline) -> Cast {
   }
 
   for key, actor in before {
+    invariant every k, each in after {
+      if not layout.slots.has(k) {
+        before.get(k) is some(was) and each.is_dropped_from(was, timeline)
+      }
+    }
+
+    invariant lists_parents_first(after)
     invariant if is_current(before, timeline, timeline.now) {
       is_current(after, timeline, timeline.now)
     }
@@ -66,13 +86,34 @@ fn paired(before: Cast, layout: Layout, timeline: Timeline) -> Cast {
 // Drops the changes that are over, and the boxes that have faded out. This has to be called
 // whenever the timeline advances.
 internal fn drop_finished(edit cast: Cast, timeline: Timeline) {
+  proved require lists_parents_first(cast) and parents_outlast(cast)
+  claim lists_parents_first(cast) and parents_outlast(cast)
   claim every key, was in old cast { cast.has(key) or was.is_leaving() }
   claim every key, actor in cast {
     (old cast).get(key) is some(was) and actor.continues(was, timeline) and not actor.is_gone()
   }
 
   for _, edit actor in cast { actor.drop_finished(timeline) }
+  spec advanced = cast
+  prove every key, was in old cast {
+    advanced.get(key) is some(actor) and actor.continues(was, timeline)
+  }
+
+  prove every at in 0..cast.size {
+    cast.key_at(at) == (old cast).key_at(at)
+      and cast.value_at(at).parent == (old cast).value_at(at).parent
+  }
+
+  prove parents_outlast(advanced)
+  prove lists_parents_first(advanced) and lists_no_parent_late(advanced)
   cast.retain((_, actor) => not actor.is_gone())
+  prove every key, actor in advanced {
+    if not actor.is_gone() { identical(cast.get(key), actor) }
+  }
+
+  prove every key, actor in cast { identical(advanced.get(key), actor) and not actor.is_gone() }
+  proof parents_go_last(advanced, cast)
+  prove lists_no_parent_late(cast)
 }
 
 fn parent_in(cast: Cast, parent: Str?) -> read Actor? {
@@ -89,6 +130,9 @@ internal fn position_in(cast: Cast, key: Str) -> Int {
 // leaving goes just over the nearest one that was under it and is staying, so that it doesn't pop
 // in front of its neighbors or behind them.
 fn sibling_order(before: Cast, after: Cast) -> List<Int> {
+  proved require every key, _ in before { after.has(key) }
+  claim lists_each_once(result, after.size)
+
   var anchors = List.filled_by(after.size, at => at), last_staying = Map<Text?, Int>()
   for key, was in before {
     at = position_in(after, key)
@@ -108,9 +152,28 @@ fn sibling_order(before: Cast, after: Cast) -> List<Int> {
 
 // Returns each box's position in tree order.
 fn tree_ranks(cast: Cast, siblings: [Int]) -> Map<Text, Int> {
+  proved require lists_parents_first(cast) and lists_each_once(siblings, cast.size)
+  claim ranks_parents_first(cast, result)
+
   // These are stacks, with the first to be drawn on top.
   var pending = List<Int>(), children = List.filled(cast.size, List<Int>())
-  for at in reverse siblings {
+  for done, at in reverse siblings {
+    invariant children.size == cast.size
+    invariant every i: Int {
+      pending.count_of(i) == if is_child(cast, i, none) { siblings[done..].count_of(i) } else { 0 }
+    }
+
+    invariant every parent_at in 0..cast.size {
+      every i: Int {
+        children[parent_at].count_of(i)
+          == if is_child(cast, i, cast.key_at(parent_at)) {
+            siblings[done..].count_of(i)
+          } else {
+            0
+          }
+      }
+    }
+
     if cast.value_at(at).parent is some(parent) {
       children[position_in(cast, parent)].push(at)
     } else {
@@ -120,20 +183,50 @@ fn tree_ranks(cast: Cast, siblings: [Int]) -> Map<Text, Int> {
 
   var ranks = Map<Text, Int>()
   for rank in 0..cast.size {
+    invariant ranks.size == rank
+    invariant every key, given in ranks { given < rank and is_ranked(cast, ranks, key) }
+    invariant every i: Int { pending.count_of(i) == Int(is_ready(cast, ranks, i)) }
+
+    prove pending.size > 0 by {
+      if pending.size == 0 { none_ready_means_all_ranked(cast, ranks) }
+    }
+
     at = pending.pop() else panic("every box descends from a root")
     ranks[cast.key_at(at)] = rank
     pending.extend(children[at])
   }
 
+  proof pigeonhole(ranks.keys(), key => key, cast.keys())
   ranks
 }
 
 fn sorted_by_rank(take cast: Cast, ranks: Map<Text, Int>) -> Cast {
+  proved require ranks_parents_first(cast, ranks)
   claim every key: Text { identical(result.get(key), (old cast).get(key)) }
+  claim lists_parents_first(result)
 
   var entries = cast.into_list()
   entries.sort_by_int(((key, _)) => ranks[key])
-  Map.of_pairs(entries)
+  spec listed = entries
+  prove listed.all_distinct(entry => entry.0)
+
+  // `Map.of_pairs` would do the same, but doesn't claim to keep the order.
+  var sorted = Cast()
+  sorted.reserve(entries.size)
+  for done, (key, actor) in take entries {
+    invariant sorted.size == done
+    invariant every at in 0..done {
+      sorted.key_at(at) == listed[at].0 and identical(sorted.value_at(at), listed[at].1)
+    }
+
+    sorted.put(key, actor)
+  }
+
+  prove every j in 0..sorted.size {
+    every i in 0..j { ranks[sorted.key_at(i)] <= ranks[sorted.key_at(j)] }
+  }
+
+  sorted
 }
 
 // The page has every box that it had or that the layout has, and no others.
@@ -167,4 +260,18 @@ spec fn has_goal(layout: Layout, key: Text, actor: Actor) -> Bool {
 // The page has no box that has faded out, and no change that's over or began after `latest`.
 internal spec fn is_current(cast: Cast, timeline: Timeline, latest: Duration) -> Bool {
   every _, actor in cast { actor.is_current(timeline, latest) and not actor.is_gone() }
+}
+
+// Each box's parent is on the page, and comes before it.
+internal spec fn lists_parents_first(cast: Cast) -> Bool {
+  every at in 0..cast.size {
+    if cast.value_at(at).parent is some(parent) { cast.position(parent) is some(i) and i < at }
+  }
+}
+
+// No box will stay on the page longer than its parent.
+internal spec fn parents_outlast(cast: Cast) -> Bool {
+  every _, actor in cast {
+    if actor.parent is some(key) { cast.get(key) is some(parent) and parent.outlasts(actor) }
+  }
 }

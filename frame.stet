@@ -1,7 +1,7 @@
 // Turns the boxes' state at one moment into instructions for drawing them.
 
 import ./actor { Actor }
-import ./cast { Cast, position_in }
+import ./cast { Cast, lists_parents_first, position_in }
 import ./geometry { Rect }
 import ./timeline { Timeline }
 import ./transform { Pose, Transform, page }
@@ -31,6 +31,7 @@ data Layered { layer: Int, placement: Placement }
 
 // Returns the boxes from back to front.
 internal fn draw(cast: Cast, timeline: Timeline) -> List<Placement> {
+  proved require lists_parents_first(cast)
   claim every key: Text { result.count(box => box.key == key) == Int(cast.has(key)) }
   claim every box in result {
     cast.get(box.key) is some(actor) and box.shows(actor, timeline)

@@ -32,6 +32,7 @@ pub type Layout {
   internal readonly slots: Map<Text, Slot>,
 }
   claim every _, slot in @slots { slot.rect.is_valid() }
+  claim lists_parents_first(@slots)
 
 type Visit { node: read Node, parent: Str? }
 
@@ -53,6 +54,7 @@ pub fn Layout.new(roots: [Node]) -> Layout fails LayoutError {
   var slots = Map<Text, Slot>(), pending = List<Visit>()
   for at, root in reverse roots {
     invariant identical(unvisited(pending), flattened(roots[at..], none))
+    invariant has_parents_of(slots, pending)
 
     pending.push(Visit { node: root, parent: none })
   }
@@ -60,6 +62,7 @@ pub fn Layout.new(roots: [Node]) -> Layout fails LayoutError {
   while pending.pop() is some(visit) {
     invariant identical(slots.entry_list() + unvisited(pending), supplied)
     invariant every box in slots.entry_list() { box.value.rect.is_valid() }
+    invariant lists_parents_first(slots) and has_parents_of(slots, pending)
     decreases unvisited(pending).size
 
     node = visit.node
@@ -76,6 +79,7 @@ pub fn Layout.new(roots: [Node]) -> Layout fails LayoutError {
     spec later = unvisited(pending)
     for at, child in reverse node.children {
       invariant identical(unvisited(pending), flattened(node.children[at..], node.key) + later)
+      invariant has_parents_of(slots, pending)
 
       pending.push(Visit { node: child, parent: node.key })
     }
@@ -101,4 +105,16 @@ spec fn subtree(node: Node, parent: Text?) -> [MapEntry<Text, Slot>] {
 spec fn unvisited(pending: [Visit]) -> [MapEntry<Text, Slot>] {
   next = pending.last() else return []
   subtree(next.node, next.parent) + unvisited(pending[..pending.size - 1])
+}
+
+spec fn lists_parents_first(slots: Map<Text, Slot>) -> Bool {
+  every at in 0..slots.size {
+    if slots.value_at(at).parent is some(parent) { slots.position(parent) is some(i) and i < at }
+  }
+}
+
+spec fn has_parents_of(slots: Map<Text, Slot>, pending: [Visit]) -> Bool {
+  every visit in pending {
+    if visit.parent is some(parent) { slots.has(parent) }
+  }
 }

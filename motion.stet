@@ -77,3 +77,17 @@ internal spec fn Motion.continues(self, was: Motion, timeline: Timeline) -> Bool
   identical(@target, was.target)
     and identical(@moves, was.moves.filter(move => not timeline.is_over(move.began)))
 }
+
+// Whether some move began at this time or later.
+internal spec fn Motion.has_move_from(self, time: Duration) -> Bool {
+  any move in @moves { move.began >= time }
+}
+
+// Whether this number will be at rest by the time that the other is.
+internal spec fn Motion.ends_by(self, other: Motion) -> Bool {
+  claim if result and other.is_at_rest() { @is_at_rest() }
+
+  prove @moves.size == 0 or not other.is_at_rest() or not other.has_move_from(@moves[0].began)
+
+  every move in @moves { other.has_move_from(move.began) }
+}

@@ -4,7 +4,9 @@
 pub module
 
 import ./actor { Actor }
-import ./cast { Cast, drop_finished, is_bound_for, is_current, recast }
+import ./cast {
+  Cast, drop_finished, is_bound_for, is_current, lists_parents_first, parents_outlast, recast,
+}
 import ./frame
 import ./geometry
 import ./layout
@@ -35,6 +37,7 @@ pub type Transition {
 }
   claim is_bound_for(@cast, @latest)
   claim @arrived <= @timeline.now and is_current(@cast, @timeline, @arrived)
+  claim lists_parents_first(@cast) and parents_outlast(@cast)
 
 // Starts at rest in a layout. Each later layout takes `duration` to reach.
 pub fn Transition.new(
@@ -44,6 +47,8 @@ pub fn Transition.new(
 ) -> Transition {
   claim identical(result.latest, first) and result.is_settled()
   claim result.timeline == Timeline { now: earliest_time, duration, easing }
+  claim never panics
+  claim terminates
 
   var cast = Cast()
   for key, slot in first.slots { cast[key] = Actor.resting_in(slot) }
@@ -62,6 +67,8 @@ const earliest_time = Duration.from_ms(Int.min_value())
 pub fn Transition.set_layout(edit self, next: Layout, now: Duration) {
   claim identical(@latest, next) and @arrived == @timeline.now
   claim @timeline == Timeline { ..old @timeline, now: max(now, old @timeline.now) }
+  claim never panics
+  claim terminates
 
   @advance(now)
   @cast = recast(@cast, next, @timeline)
@@ -73,6 +80,8 @@ pub fn Transition.set_layout(edit self, next: Layout, now: Duration) {
 pub fn Transition.frame(edit self, now: Duration) -> List<Placement> {
   claim identical(@latest, old @latest) and @arrived == old @arrived
   claim @timeline == Timeline { ..old @timeline, now: max(now, old @timeline.now) }
+  claim never panics
+  claim terminates
 
   // Each of the latest layout's keys is drawn exactly once, and no key is drawn twice.
   claim every key, _ in @latest.slots { result.count(box => box.key == key) == 1 }
@@ -107,7 +116,12 @@ pub fn Transition.frame(edit self, now: Duration) -> List<Placement> {
 
 // Whether everything had come to rest by the latest time that was given. If so, all frames are the
 // same until the next layout.
-pub fn Transition.is_settled(self) -> Bool { @cast.all((_, actor) => actor.is_at_rest()) }
+pub fn Transition.is_settled(self) -> Bool {
+  claim never panics
+  claim terminates
+
+  @cast.all((_, actor) => actor.is_at_rest())
+}
 
 fn Transition.advance(edit self, now: Duration) {
   if now <= @timeline.now { return }
