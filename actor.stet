@@ -137,7 +137,10 @@ internal spec fn Actor.looks_like(self, other: Actor, timeline: Timeline) -> Boo
 }
 
 internal spec fn Actor.is_bound_for(self, slot: Slot) -> Bool {
-  identical(@target(), slot.rect) and @parent == slot.parent and @opacity.target == 1.0
+  identical(@target(), slot.rect)
+    and @parent == slot.parent
+    and @clips_children == slot.clips_children
+    and @opacity.target == 1.0
 }
 
 // Whether all of the box's changes began no later than `latest`, and it has dropped those that are
@@ -154,6 +157,7 @@ internal spec fn Actor.is_current(self, timeline: Timeline, latest: Duration) ->
 // Whether this is the same box with the same goal, and with just its changes that aren't over.
 internal spec fn Actor.continues(self, was: Actor, timeline: Timeline) -> Bool {
   @parent == was.parent
+    and @clips_children == was.clips_children
     and @lifted_at
       == (if was.lifted_at is some(began) and timeline.is_over(began) {
         none

@@ -32,6 +32,7 @@ data Layered { layer: Int, placement: Placement }
 // Returns the boxes from back to front.
 internal fn draw(cast: Cast, timeline: Timeline) -> List<Placement> {
   proved require lists_parents_first(cast)
+  claim draws_parents_first(result)
   claim every key: Text { result.count(box => box.key == key) == Int(cast.has(key)) }
   claim every box in result {
     cast.get(box.key) is some(actor) and box.shows(actor, timeline)
@@ -49,6 +50,7 @@ internal fn draw(cast: Cast, timeline: Timeline) -> List<Placement> {
       }
     }
 
+    invariant layers_follow_parents(boxes)
     invariant boxes.size == cast.size - _rest.size()
     invariant every at, box in boxes { box.placement.key == cast.key_at(at) }
     invariant every k: Text {
@@ -75,6 +77,7 @@ internal fn draw(cast: Cast, timeline: Timeline) -> List<Placement> {
   boxes.sort_by_int(box => box.layer)
   var placements = List<Placement>()
   spec sorted = boxes
+  prove layers_follow_parents(sorted)
   for done, box in take boxes {
     invariant identical(placements, sorted[..done].map(each => each.placement))
 
@@ -116,6 +119,8 @@ fn Placement.clip_for_children(self) -> Rect? {
 internal spec fn Placement.shows(self, actor: Actor, timeline: Timeline) -> Bool {
   identical(@on_screen, actor.on_screen(timeline))
     and identical(@opacity, actor.opacity_at(timeline))
+    and @is_laid_out_at(actor.target())
+    and @clips_children == actor.clips_children
     and @is_leaving == actor.is_leaving()
     and @is_lifted == actor.is_lifted()
     and if @is_lifted { @parent is none and @clip is none } else { @parent == actor.parent }
@@ -127,4 +132,32 @@ internal spec fn Placement.rests_at(self, target: Rect) -> Bool {
 
 internal spec fn is_still(cast: Cast) -> Bool {
   every _, actor in cast { actor.is_at_rest() and actor.target().is_valid() }
+}
+
+// The box has the supplied rectangle, but for a size that would be scaled over a million times.
+internal spec fn Placement.is_laid_out_at(self, supplied: Rect) -> Bool {
+  identical(@rect.x, supplied.x)
+    and identical(@rect.y, supplied.y)
+    and is_size_for(@rect.width, supplied.width, @on_screen.width)
+    and is_size_for(@rect.height, supplied.height, @on_screen.height)
+}
+
+spec fn is_size_for(laid_out: F64, supplied: F64, shown: F64) -> Bool {
+  is_in_reach = shown <= supplied * 1e6 and supplied <= shown * 1e6
+  identical(laid_out, if is_in_reach { supplied } else { shown })
+}
+
+internal spec fn draws_parents_first(frame: [Placement]) -> Bool {
+  every at, box in frame {
+    box.parent is none or any i in 0..at { box.parent == frame[i].key }
+  }
+}
+
+// Each box that has a parent comes after it, and in its layer, so a stable sort keeps it there.
+spec fn layers_follow_parents(boxes: [Layered]) -> Bool {
+  every at, box in boxes {
+    box.placement.parent is none or any i in 0..at {
+      box.placement.parent == boxes[i].placement.key and box.layer == boxes[i].layer
+    }
+  }
 }

@@ -97,6 +97,16 @@ pub fn Transition.frame(edit self, now: Duration) -> List<Placement> {
     }
   }
 
+  // A box's parent is drawn before it.
+  claim frame.draws_parents_first(result)
+
+  // A box is laid out and clips as its layout says, apart from a size that no scale could reach.
+  claim every box in result {
+    if @latest.slots.get(box.key) is some(slot) {
+      box.is_laid_out_at(slot.rect) and box.clips_children == slot.clips_children
+    }
+  }
+
   // One duration after the latest layout, every box is exactly where that layout put it.
   claim if now - @arrived >= @timeline.duration { @is_settled() }
   claim if @is_settled() {
