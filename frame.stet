@@ -3,6 +3,7 @@
 import ./actor { Actor }
 import ./cast { Cast, lists_parents_first, position_in }
 import ./geometry { Rect }
+import ./nesting { fits_inside, is_scalable }
 import ./timeline { Timeline }
 import ./transform { Pose, Transform, page }
 
@@ -32,7 +33,8 @@ data Layered { layer: Int, placement: Placement }
 // Returns the boxes from back to front.
 internal fn draw(cast: Cast, timeline: Timeline) -> List<Placement> {
   proved require lists_parents_first(cast)
-  claim draws_parents_first(result)
+  claim is_nested(result)
+  claim every box in result { is_scalable(box.pose()) }
   claim every key: Text { result.count(box => box.key == key) == Int(cast.has(key)) }
   claim every box in result {
     cast.get(box.key) is some(actor) and box.shows(actor, timeline)
@@ -50,7 +52,8 @@ internal fn draw(cast: Cast, timeline: Timeline) -> List<Placement> {
       }
     }
 
-    invariant layers_follow_parents(boxes)
+    invariant is_nested_in_layers(boxes)
+    invariant every box in boxes { is_scalable(box.placement.pose()) }
     invariant boxes.size == cast.size - _rest.size()
     invariant every at, box in boxes { box.placement.key == cast.key_at(at) }
     invariant every k: Text {
@@ -77,7 +80,7 @@ internal fn draw(cast: Cast, timeline: Timeline) -> List<Placement> {
   boxes.sort_by_int(box => box.layer)
   var placements = List<Placement>()
   spec sorted = boxes
-  prove layers_follow_parents(sorted)
+  prove is_nested_in_layers(sorted)
   for done, box in take boxes {
     invariant identical(placements, sorted[..done].map(each => each.placement))
 
@@ -88,6 +91,13 @@ internal fn draw(cast: Cast, timeline: Timeline) -> List<Placement> {
 }
 
 fn place(key: Str, actor: Actor, parent: read Placement?, timeline: Timeline) -> Placement {
+  claim is_scalable(result.pose())
+  claim if parent is some(outer) {
+    if is_scalable(outer.pose()) { result.fits_in(outer) }
+  } else {
+    result.fits_on_page()
+  }
+
   claim if actor.is_at_rest()
       and actor.target().is_valid()
       and (parent?.pose().is_still() else true) {
@@ -109,7 +119,7 @@ fn place(key: Str, actor: Actor, parent: read Placement?, timeline: Timeline) ->
   }
 }
 
-fn Placement.pose(self) -> Pose { Pose { rect: @rect, on_screen: @on_screen } }
+internal fn Placement.pose(self) -> Pose { Pose { rect: @rect, on_screen: @on_screen } }
 
 fn Placement.clip_for_children(self) -> Rect? {
   if not @clips_children { return @clip }
@@ -147,17 +157,28 @@ spec fn is_size_for(laid_out: F64, supplied: F64, shown: F64) -> Bool {
   identical(laid_out, if is_in_reach { supplied } else { shown })
 }
 
-internal spec fn draws_parents_first(frame: [Placement]) -> Bool {
+// Each box comes after its parent, and has a transform that suits that parent's.
+internal spec fn is_nested(frame: [Placement]) -> Bool {
   every at, box in frame {
-    box.parent is none or any i in 0..at { box.parent == frame[i].key }
+    box.fits_on_page() or any i in 0..at { box.fits_in(frame[i]) }
   }
 }
 
-// Each box that has a parent comes after it, and in its layer, so a stable sort keeps it there.
-spec fn layers_follow_parents(boxes: [Layered]) -> Bool {
+// Each box is also in its parent's layer, so a stable sort by layer keeps it after that parent.
+spec fn is_nested_in_layers(boxes: [Layered]) -> Bool {
   every at, box in boxes {
-    box.placement.parent is none or any i in 0..at {
-      box.placement.parent == boxes[i].placement.key and box.layer == boxes[i].layer
+    box.placement.fits_on_page() or any i in 0..at {
+      box.placement.fits_in(boxes[i].placement) and box.layer == boxes[i].layer
     }
   }
+}
+
+internal spec fn Placement.fits_on_page(self) -> Bool {
+  opaque
+  @parent is none and fits_inside(@pose(), @transform, page)
+}
+
+internal spec fn Placement.fits_in(self, parent: Placement) -> Bool {
+  opaque
+  @parent == parent.key and fits_inside(@pose(), @transform, parent.pose())
 }

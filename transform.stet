@@ -2,6 +2,7 @@
 // given that it will also inherit its parent's.
 
 import ./geometry { Rect }
+import ./nesting { along_x, along_y, fits_inside, is_scalable, span_cancels, still_span_fits }
 
 // Scales a box about its top left corner, and then moves it. It's applied inside the parent's
 // transform, as CSS applies `translate(dx, dy) scale(scale_x, scale_y)` with
@@ -25,6 +26,8 @@ internal const page = Pose { rect: Rect(0.0, 0.0, 0.0, 0.0), on_screen: Rect(0.0
 // usable scale may get it from there to the screen, and then it's laid out at the size that it
 // shows.
 internal fn Pose.new(target: Rect, on_screen: Rect) -> Pose {
+  claim is_scalable(result)
+
   width = laid_out_size(target.width, on_screen.width)
   height = laid_out_size(target.height, on_screen.height)
   Pose { rect: Rect { ..target, width, height }, on_screen }
@@ -38,7 +41,12 @@ internal fn Pose.is_still(self) -> Bool { @on_screen == @rect }
 
 internal fn Pose.transform_inside(self, parent: Pose) -> Transform {
   claim if @is_still() and parent.is_still() { result.is_identity() }
+  claim if is_scalable(self) and is_scalable(parent) { fits_inside(self, result, parent) }
 
+  proof span_cancels(along_x(self), along_x(parent))
+  proof span_cancels(along_y(self), along_y(parent))
+  proof still_span_fits(along_x(self), along_x(parent))
+  proof still_span_fits(along_y(self), along_y(parent))
   if @is_still() and parent.is_still() { return Transform {} }
   inherited_x = stretch(parent.rect.width, parent.on_screen.width)
   inherited_y = stretch(parent.rect.height, parent.on_screen.height)

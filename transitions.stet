@@ -10,6 +10,7 @@ import ./cast {
 import ./frame
 import ./geometry
 import ./layout
+import ./nesting { is_scalable }
 import ./timeline { Timeline }
 import ./transform
 
@@ -97,8 +98,9 @@ pub fn Transition.frame(edit self, now: Duration) -> List<Placement> {
     }
   }
 
-  // A box's parent is drawn before it.
-  claim frame.draws_parents_first(result)
+  // A box is drawn after its parent, and its transform cancels that parent's, apart from rounding.
+  claim frame.is_nested(result)
+  claim every box in result { is_scalable(box.pose()) }
 
   // A box is laid out and clips as its layout says, apart from a size that no scale could reach.
   claim every box in result {
