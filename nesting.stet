@@ -3,7 +3,9 @@
 
 part proofs/nesting
 
-import ./transform { Pose, Transform }
+import ./frame { Placement, is_nested }
+import ./geometry { Rect }
+import ./transform { Pose, Transform, page }
 
 // Where a box is laid out and where it should show, along x or along y.
 internal spec data Span { start: F64, size: F64, shown_start: F64, shown_size: F64 }
@@ -69,4 +71,80 @@ internal spec fn is_scalable(pose: Pose) -> Bool {
 internal spec fn fits_inside(box: Pose, local: Transform, parent: Pose) -> Bool {
   along_x(box).fits_inside(along_x(parent), local.dx, local.scale_x)
     and along_y(box).fits_inside(along_y(parent), local.dy, local.scale_y)
+}
+
+// Where the transforms so far have put a box's corner along x or y, and how much they've scaled it.
+spec data Drawn { start: F64, zoom: F64 }
+
+spec fn untouched() -> Drawn { Drawn { start: 0.0, zoom: 1.0 } }
+
+spec fn Drawn.child(self, offset: F64, shift: F64, scale: F64) -> Drawn {
+  Drawn { start: @start + (offset + shift) * @zoom, zoom: scale * @zoom }
+}
+
+spec fn parent_at(frame: [Placement], at: Int) -> Int? {
+  require 0 <= at < frame.size
+  claim if result is some(i) { 0 <= i < at }
+
+  frame[..at].find_where(other => frame[at].parent == other.key)
+}
+
+spec fn drawn(frame: [Placement], at: Int) -> (Drawn, Drawn) {
+  require 0 <= at < frame.size
+  decreases at
+
+  box = frame[at]
+  outer = if parent_at(frame, at) is some(i) { frame[i].rect } else { page.rect }
+  (x, y) = if parent_at(frame, at) is some(i) {
+    drawn(frame, i)
+  } else {
+    (untouched(), untouched())
+  }
+
+  (
+    x.child(box.rect.x - outer.x, box.transform.dx, box.transform.scale_x),
+    y.child(box.rect.y - outer.y, box.transform.dy, box.transform.scale_y),
+  )
+}
+
+// Where a box appears, after its own transform and all of its ancestors'.
+internal spec fn rendered(frame: [Placement], at: Int) -> Rect {
+  require 0 <= at < frame.size
+
+  (x, y) = drawn(frame, at)
+  Rect {
+    x: x.start,
+    y: y.start,
+    width: frame[at].rect.width * x.zoom,
+    height: frame[at].rect.height * y.zoom,
+  }
+}
+
+// The box is at most `levels` deep, and neither it nor an ancestor has a number over 100,000.
+internal spec fn is_modest(frame: [Placement], at: Int, levels: Int) -> Bool {
+  require 0 <= at < frame.size
+  decreases at
+
+  levels > 0
+    and along_x(frame[at].pose()).is_modest()
+    and along_y(frame[at].pose()).is_modest()
+    and (if parent_at(frame, at) is some(i) { is_modest(frame, i, levels - 1) } else { true })
+}
+
+spec fn Span.is_modest(self) -> Bool {
+  @is_in_range() and @start.abs() <= 1e5 and @shown_start.abs() <= 1e5 and @shown_size <= 1e5
+}
+
+internal spec fn is_near(a: Rect, b: Rect, tolerance: F64) -> Bool {
+  (a.x - b.x).abs() <= tolerance
+    and (a.y - b.y).abs() <= tolerance
+    and (a.width - b.width).abs() <= tolerance
+    and (a.height - b.height).abs() <= tolerance
+}
+
+// A nested renderer draws each box at `on_screen`, apart from rounding.
+internal spec fn is_rendered_on_screen(frame: [Placement]) -> Bool {
+  every at in 0..frame.size {
+    if is_modest(frame, at, 100) { is_near(rendered(frame, at), frame[at].on_screen, 0.04) }
+  }
 }

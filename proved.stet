@@ -1,6 +1,7 @@
 // The package's rules that take more than one call to state. This file is only here for its proofs.
 
 import ./layout { flattened }
+import ./nesting { is_rendered_on_screen, renders_on_screen }
 import ./transitions { Layout, LayoutError, Node, Placement, Transition }
 
 // Returns the frames just before and just after a new layout, whatever was under way.
@@ -88,4 +89,15 @@ pub fn frame_after_trees(
 
   transition.set_layout(Layout(roots), now)
   transition.frame(later)
+}
+
+// Returns any frame, for a renderer that nests its boxes.
+pub fn nested_frame(edit transition: Transition, now: Duration) -> List<Placement> {
+  // The local transforms, applied one inside another, put each box where it belongs.
+  claim is_rendered_on_screen(result)
+
+  frame = transition.frame(now)
+  prove frame.all_distinct(box => box.key)
+  proof renders_on_screen(frame)
+  frame
 }
