@@ -1,7 +1,9 @@
 // The package's rules that take more than one call to state. This file is only here for its proofs.
 
 import ./layout { flattened }
-import ./nesting { is_rendered_on_screen, renders_on_screen }
+import ./nesting {
+  both_near, is_modest, is_near, is_rendered_on_screen, rendered, renders_on_screen,
+}
 import ./transitions { Layout, LayoutError, Node, Placement, Transition }
 
 // Returns the frames just before and just after a new layout, whatever was under way.
@@ -38,9 +40,11 @@ pub fn frames_around_a_layout(
     }
   }
 
-  first = transition.frame(now)
+  claim is_rendered_on_screen(before) and is_rendered_on_screen(after)
+
+  first = nested_frame(edit transition, now)
   transition.set_layout(next, now)
-  (first, transition.frame(now))
+  (first, nested_frame(edit transition, now))
 }
 
 // Returns two frames with no layout between them.
@@ -100,4 +104,52 @@ pub fn nested_frame(edit transition: Transition, now: Duration) -> List<Placemen
   prove frame.all_distinct(box => box.key)
   proof renders_on_screen(frame)
   frame
+}
+
+// Returns the frames just before and just after a new layout, for a renderer that nests its boxes.
+pub fn nested_frames_around_a_layout(
+  edit transition: Transition,
+  next: Layout,
+  now: Duration,
+) -> (List<Placement>, List<Placement>) {
+  spec before = result.0
+  spec after = result.1
+
+  // A box gets a new `rect` and a new `transform`, but together they leave it where it was.
+  claim every i, was in before {
+    every j, box in after {
+      if box.key == was.key and is_modest(before, i, 100) and is_modest(after, j, 100) {
+        is_near(rendered(before, i), rendered(after, j), 0.1)
+      }
+    }
+  }
+
+  (first, second) = frames_around_a_layout(edit transition, next, now)
+  prove every i, was in first {
+    every j, box in second {
+      if box.key == was.key and is_modest(first, i, 100) and is_modest(second, j, 100) {
+        is_near(rendered(first, i), rendered(second, j), 0.1)
+      }
+    }
+  } by {
+    both_near(rendered(first, i), rendered(second, j), was.on_screen)
+  }
+
+  (first, second)
+}
+
+// Returns the frame just after a new layout, with and without a frame just before that layout.
+pub fn frames_after_a_layout(
+  transition: Transition,
+  next: Layout,
+  now: Duration,
+) -> (List<Placement>, List<Placement>) {
+  // It makes no difference, so the laws above also cover a layout that arrives between two frames.
+  claim identical(result.0, result.1)
+
+  var drawn = copy transition, undrawn = copy transition
+  _ = drawn.frame(now)
+  drawn.set_layout(next, now)
+  undrawn.set_layout(next, now)
+  (drawn.frame(now), undrawn.frame(now))
 }

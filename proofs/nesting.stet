@@ -161,3 +161,14 @@ internal proof fn renders_on_screen(frame: [Placement]) {
     matching_is_near(along_y(frame[at].pose()), drawn(frame, at).1)
   }
 }
+
+internal proof fn both_near(a: Rect, b: Rect, shown: Rect) {
+  claim if is_near(a, shown, 0.04)
+      and is_near(b, shown, 0.04)
+      and shown.x.abs() <= 1e5
+      and shown.y.abs() <= 1e5
+      and 0.0 <= shown.width <= 1e5
+      and 0.0 <= shown.height <= 1e5 {
+    is_near(a, b, 0.1)
+  }
+}
