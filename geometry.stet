@@ -11,6 +11,13 @@ pub fn Rect.new(x: F64, y: F64, width: F64, height: F64) -> Rect { Rect { x, y, 
 
 // A NaN fails every comparison, so it's refused too.
 internal fn Rect.is_valid(self) -> Bool {
+  // Other claims rely on this function, so it's held to the README's limits.
+  claim result
+    == (-1e15 <= @x <= 1e15
+      and -1e15 <= @y <= 1e15
+      and 0.0 <= @width <= 1e15
+      and 0.0 <= @height <= 1e15)
+
   @x.abs() <= max_coordinate
     and @y.abs() <= max_coordinate
     and 0.0 <= @width <= max_coordinate

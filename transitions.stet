@@ -109,6 +109,14 @@ pub fn Transition.frame(edit self, now: Duration) -> List<Placement> {
     }
   }
 
+  // Rounding never makes a size negative, or takes an opacity out of its range.
+  claim every box in result {
+    not (box.on_screen.width < 0.0
+      or box.on_screen.height < 0.0
+      or box.opacity < 0.0
+      or box.opacity > 1.0)
+  }
+
   // One duration after the latest layout, every box is exactly where that layout put it.
   claim if now - @arrived >= @timeline.duration { @is_settled() }
   claim if @is_settled() {
