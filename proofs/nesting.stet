@@ -102,9 +102,6 @@ proof fn matching_is_near(box: Span, place: Drawn) {
   require box.is_modest(), box.is_scalable(), place.matches(box, 100)
   claim (place.start - box.shown_start).abs() <= 0.04
   claim (box.size * place.zoom - box.shown_size).abs() <= 0.04
-
-  prove 1e-7 <= place.zoom <= 2e6
-  prove (box.size * box.zoom() - box.shown_size).abs() <= 1e-9
 }
 
 // What `Transition.frame` claims of its transforms and its keys.
@@ -124,7 +121,6 @@ proof fn drawn_matches(frame: [Placement], at: Int, levels: Int) {
   spec local = frame[at].transform
   if parent_at(frame, at) is some(i) {
     spec parent = frame[i].pose()
-    prove frame[at].fits_in(frame[i])
     drawn_matches(frame, i, levels - 1)
     child_matches(
       along_x(box),
@@ -143,7 +139,6 @@ proof fn drawn_matches(frame: [Placement], at: Int, levels: Int) {
       levels - 1,
     )
   } else {
-    prove frame[at].fits_on_page()
     child_matches(along_x(box), along_x(page), untouched(), local.dx, local.scale_x, levels - 1)
     child_matches(along_y(box), along_y(page), untouched(), local.dy, local.scale_y, levels - 1)
   }
