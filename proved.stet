@@ -40,6 +40,7 @@ pub fn frames_around_a_layout(
     }
   }
 
+  // A nested renderer draws both frames at those places.
   claim is_rendered_on_screen(before) and is_rendered_on_screen(after)
 
   first = nested_frame(edit transition, now)
@@ -61,7 +62,12 @@ pub fn frames_in_a_row(
   }
 
   first = transition.frame(now)
-  (first, transition.frame(later))
+  second = transition.frame(later)
+  prove every box in second {
+    if box.is_lifted { first.count(was => was.key == box.key) == 1 }
+  }
+
+  (first, second)
 }
 
 // Returns a frame at some time after a caller's trees arrived, whatever was under way.
@@ -122,20 +128,11 @@ pub fn nested_frames_around_a_layout(
         is_near(rendered(before, i), rendered(after, j), 0.1)
       }
     }
-  }
-
-  (first, second) = frames_around_a_layout(edit transition, next, now)
-  prove every i, was in first {
-    every j, box in second {
-      if box.key == was.key and is_modest(first, i, 100) and is_modest(second, j, 100) {
-        is_near(rendered(first, i), rendered(second, j), 0.1)
-      }
-    }
   } by {
-    both_near(rendered(first, i), rendered(second, j), was.on_screen)
+    both_near(rendered(before, i), rendered(after, j), was.on_screen)
   }
 
-  (first, second)
+  frames_around_a_layout(edit transition, next, now)
 }
 
 // Returns the frame just after a new layout, with and without a frame just before that layout.

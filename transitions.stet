@@ -52,7 +52,12 @@ pub fn Transition.new(
   claim terminates
 
   var cast = Cast()
-  for key, slot in first.slots { cast[key] = Actor.resting_in(slot) }
+  for key, slot in first.slots {
+    // The proof can do without this, but takes much longer.
+    invariant every k, actor in cast { first.slots.get(k) is some(its) and actor.is_bound_for(its) }
+
+    cast[key] = Actor.resting_in(slot)
+  }
 
   Transition {
     timeline: Timeline { now: earliest_time, duration, easing },
