@@ -35,7 +35,13 @@ pub type Transition {
   // The latest layout, and the time when it arrived.
   latest: ProofOnly<Layout>,
   arrived: ProofOnly<Duration>,
+
+  // The latest frame, which is what the caller has on its screen.
+  shown: ProofOnly<List<Placement>>,
 }
+  // A caller that stops drawing is left with the latest layout, whatever calls came before.
+  claim if @is_settled() { is_final_frame(@shown, @latest) }
+
   claim is_bound_for(@cast, @latest)
   claim @arrived <= @timeline.now and is_current(@cast, @timeline, @arrived)
   claim lists_parents_first(@cast) and parents_outlast(@cast)
@@ -47,6 +53,7 @@ pub fn Transition.new(
   easing: Easing = :ease_in_out,
 ) -> Transition {
   claim identical(result.latest, first) and result.is_settled()
+  claim result.shown.is_empty()
   claim result.timeline == Timeline { now: earliest_time, duration, easing }
   claim never panics
   claim terminates
@@ -64,6 +71,7 @@ pub fn Transition.new(
     cast,
     latest: proof_only(first),
     arrived: proof_only(earliest_time),
+    shown: proof_only([]),
   }
 }
 
@@ -72,6 +80,7 @@ const earliest_time = Duration.from_ms(Int.min_value())
 // Sends the boxes to a new layout, from wherever they are at `now`.
 pub fn Transition.set_layout(edit self, next: Layout, now: Duration) {
   claim identical(@latest, next) and @arrived == @timeline.now
+  claim identical(@shown, old @shown)
   claim @timeline == Timeline { ..old @timeline, now: max(now, old @timeline.now) }
   claim never panics
   claim terminates
@@ -85,6 +94,7 @@ pub fn Transition.set_layout(edit self, next: Layout, now: Duration) {
 // Returns what to draw at `now`, from back to front.
 pub fn Transition.frame(edit self, now: Duration) -> List<Placement> {
   claim identical(@latest, old @latest) and @arrived == old @arrived
+  claim identical(@shown, result)
   claim @timeline == Timeline { ..old @timeline, now: max(now, old @timeline.now) }
   claim never panics
   claim terminates
@@ -136,7 +146,9 @@ pub fn Transition.frame(edit self, now: Duration) -> List<Placement> {
   }
 
   @advance(now)
-  frame.draw(@cast, @timeline)
+  boxes = frame.draw(@cast, @timeline)
+  @shown = proof_only(boxes)
+  boxes
 }
 
 // Whether everything had come to rest by the latest time that was given. If so, all frames are the
@@ -152,4 +164,18 @@ fn Transition.advance(edit self, now: Duration) {
   if now <= @timeline.now { return }
   @timeline.now = now
   drop_finished(edit @cast, @timeline)
+}
+
+// The frame has just the layout's boxes, each exactly as the layout gives it.
+spec fn is_final_frame(boxes: [Placement], goal: Layout) -> Bool {
+  (every key, _ in goal.slots { boxes.count(box => box.key == key) == 1 }) and every box in boxes {
+    goal.slots.get(box.key) is some(slot)
+      and box.parent == slot.parent
+      and box.clips_children == slot.clips_children
+      and box.rect == slot.rect
+      and box.on_screen == slot.rect
+      and box.transform == Transform { dx: 0.0, dy: 0.0, scale_x: 1.0, scale_y: 1.0 }
+      and box.opacity == 1.0
+      and not box.is_lifted
+  }
 }
