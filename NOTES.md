@@ -10,6 +10,7 @@
 3. Only a box that changes parents is lifted, and nothing clips it while it is.
 4. At the end, every box is exactly at its supplied rectangle, with no transform left over.
 5. A box is never stretched or dragged off its course by its ancestors: the local transforms, applied one inside another, put it where it belongs.
+6. `is_settled()` is true only if the last frame that was returned shows the latest layout at rest.
 
 ## Other rules
 - A box starts or stops clipping its children, and siblings change their drawing order, as soon as the new layout arrives.

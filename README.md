@@ -39,7 +39,7 @@ demo/main.stet is a fuller start, with a renderer. It prints an SVG filmstrip of
 | `Transition(layout, duration, easing)` | Starts at rest. The duration is above zero, and 300ms by default. The easing is `:ease_in_out` (the default), `:ease_out` or `:linear`. To show a layout at once, make a new Transition. |
 | `set_layout(layout, now)` | Sends the boxes to a new layout. Moves that are under way run on, and the new one is added to them, so a box keeps its momentum. Giving the same layout again changes nothing. |
 | `frame(now)` | Returns a `Placement` for each box, from back to front. |
-| `is_settled()` | Says whether you can stop drawing frames until the next layout. |
+| `is_settled()` | Says whether you can stop drawing frames until the next layout. It's false until `frame` has returned the latest layout at rest, so a new Transition, or a layout that moves nothing but changes the order or a clip, asks for one frame. |
 
 A time is a Duration since any fixed start, such as `Clock.monotonic() - started`. One that's earlier than a time you've already given counts as no time passing.
 
@@ -54,7 +54,7 @@ Either way, apply `opacity` to the box's own paint, and not to its children. `re
 With 100,000 moving boxes, a frame took about 70 ms and a new layout about 200 ms, whether the tree was wide or deep (test/large.stet). Both grow with the number of boxes, and with the number of layouts that are under way.
 
 ## What's proved
-These hold after any series of layouts and times. The claims are on `Layout.new`, on `Transition`'s methods and in proved.stet.
+These hold after any series of layouts and times. The claims are on `Layout.new`, on `Transition` and its methods, and in proved.stet.
 - **Every call returns.** None of the five calls above panics or runs forever, as long as memory lasts.
 - **Your trees are read faithfully.** A Layout has just your boxes, in your order, each with the rectangle, the parent and the `clips_children` that you gave it. Trees are refused if and only if they have a repeated key or an invalid rectangle.
 - **No jump.** The frames just before and just after a new layout, for the same time, show every box at exactly the same `on_screen` and `opacity`. A new box doesn't show yet. It makes no difference whether the first of those frames is drawn.
@@ -62,7 +62,8 @@ These hold after any series of layouts and times. The claims are on `Layout.new`
 - **Lifting.** A box is lifted when a new layout gives it another parent, and nothing else lifts one. A lifted box has no parent and no clip.
 - **Laid out as you asked.** Each box of the latest layout has your `rect`, apart from the exception above, and your `clips_children`. Unless it's lifted, it has your parent. No size on the screen is below 0, and no opacity is below 0 or above 1.
 - **Nested drawing agrees.** The local transforms, applied one inside another, put a box within 0.04 of its `on_screen`, so a new layout moves it by no more than 0.1. That allows for the worst rounding at a scale of a million.
-- **An exact end.** One duration after the latest layout, the transition is settled. Only that layout's boxes are drawn, each opaque, inside its own parent, exactly at its rectangle and with the identity transform.
+- **An exact end.** A frame that's one duration after the latest layout, or later, settles the transition. Only that layout's boxes are drawn, each opaque, inside its own parent, exactly at its rectangle and with the identity transform.
+- **Safe to stop.** Whenever `is_settled()` is true, the last frame that you were given is such a frame, with the latest layout's `clips_children`. That it also has the latest drawing order is only tested.
 
 Where the proofs stop:
 - Nested drawing is proved for the recipe above, worked out in 64-bit floats (nesting.stet), and a browser may round more. It covers a box that's up to 100 deep, if it and its ancestors have their corners, and their sizes on the screen, within 100,000 of zero.
@@ -71,11 +72,11 @@ Where the proofs stop:
 - The proofs rely on what Stet's standard library claims, and a few of those claims, such as one about sorting, are assumed.
 
 ## What's only tested
-tests/model.tests plays random layouts at random times against a plain model, tests/extremes.tests plays extreme ones, and the other tests are examples.
+tests/model.tests plays random layouts at random times against a plain model, tests/extremes.tests plays extreme ones, tests/settling.tests plays calls in any order, and the other tests are examples.
 - Boxes move and fade smoothly, along the right path, and one that's fading rides with its parent.
 - A lifted box lands on time, and a removed one stays until it has faded out.
 - The clips are right, and so is the rest of the drawing order, with lifted boxes on top.
 - Every number in a frame is finite. The proofs about nested drawing and about ranges say nothing of one that isn't.
-- Giving the same layout again changes nothing.
+- Giving the same layout again changes nothing, and leaves a settled transition settled.
 - The default duration and easing, and which error a refused layout gets.
 - A tree that's 100,000 deep fits on the stack (test/large.stet).

@@ -116,6 +116,11 @@ internal fn drop_finished(edit cast: Cast, timeline: Timeline) {
   prove lists_no_parent_late(cast)
 }
 
+internal fn is_at_rest(cast: Cast) -> Bool { cast.all((_, actor) => actor.is_at_rest()) }
+
+// `==` alone ignores a Map's order, which here is the drawing order.
+internal fn is_same(a: Cast, b: Cast) -> Bool { a == b and a.keys() == b.keys() }
+
 fn parent_in(cast: Cast, parent: Str?) -> read Actor? {
   from cast
 

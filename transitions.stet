@@ -5,7 +5,8 @@ pub module
 
 import ./actor { Actor }
 import ./cast {
-  Cast, drop_finished, is_bound_for, is_current, lists_parents_first, parents_outlast, recast,
+  Cast, drop_finished, is_at_rest, is_bound_for, is_current, is_same, lists_parents_first,
+  parents_outlast, recast,
 }
 import ./frame
 import ./geometry
@@ -31,6 +32,7 @@ pub type Transform = transform.Transform
 pub type Transition {
   timeline: Timeline,
   cast: Cast,
+  needs_frame: Bool,  // The next frame may not be the same as the latest one.
 
   // The latest layout, and the time when it arrived.
   latest: ProofOnly<Layout>,
@@ -40,7 +42,7 @@ pub type Transition {
   shown: ProofOnly<List<Placement>>,
 }
   // A caller that stops drawing is left with the latest layout, whatever calls came before.
-  claim if @is_settled() { is_final_frame(@shown, @latest) }
+  claim if @is_settled() { is_final_frame(@shown, @latest) and is_at_rest(@cast) }
 
   claim is_bound_for(@cast, @latest)
   claim @arrived <= @timeline.now and is_current(@cast, @timeline, @arrived)
@@ -52,7 +54,7 @@ pub fn Transition.new(
   duration: PositiveDuration = 300ms,
   easing: Easing = :ease_in_out,
 ) -> Transition {
-  claim identical(result.latest, first) and result.is_settled()
+  claim identical(result.latest, first) and is_at_rest(result.cast)
   claim result.shown.is_empty()
   claim result.timeline == Timeline { now: earliest_time, duration, easing }
   claim never panics
@@ -69,6 +71,7 @@ pub fn Transition.new(
   Transition {
     timeline: Timeline { now: earliest_time, duration, easing },
     cast,
+    needs_frame: true,
     latest: proof_only(first),
     arrived: proof_only(earliest_time),
     shown: proof_only([]),
@@ -86,7 +89,9 @@ pub fn Transition.set_layout(edit self, next: Layout, now: Duration) {
   claim terminates
 
   @advance(now)
-  @cast = recast(@cast, next, @timeline)
+  cast = recast(@cast, next, @timeline)
+  @needs_frame = @needs_frame or not is_same(@cast, cast)
+  @cast = cast
   @latest = proof_only(next)
   @arrived = proof_only(@timeline.now)
 }
@@ -133,7 +138,7 @@ pub fn Transition.frame(edit self, now: Duration) -> List<Placement> {
   }
 
   // One duration after the latest layout, every box is exactly where that layout put it.
-  claim if now - @arrived >= @timeline.duration { @is_settled() }
+  claim if now - @arrived >= @timeline.duration or is_at_rest(old @cast) { @is_settled() }
   claim if @is_settled() {
     every box in result {
       @latest.slots.get(box.key) is some(slot)
@@ -147,17 +152,18 @@ pub fn Transition.frame(edit self, now: Duration) -> List<Placement> {
 
   @advance(now)
   boxes = frame.draw(@cast, @timeline)
+  @needs_frame = not is_at_rest(@cast)
   @shown = proof_only(boxes)
   boxes
 }
 
-// Whether everything had come to rest by the latest time that was given. If so, all frames are the
-// same until the next layout.
+// Whether the latest frame showed the latest layout at rest. If so, you can stop drawing until the
+// next layout.
 pub fn Transition.is_settled(self) -> Bool {
   claim never panics
   claim terminates
 
-  @cast.all((_, actor) => actor.is_at_rest())
+  not @needs_frame
 }
 
 fn Transition.advance(edit self, now: Duration) {

@@ -7,8 +7,8 @@ fn sliding() -> Transition {
 
 test "the first layout is drawn as it is, at any time" {
   var transition = Transition(Layout([node("a", rect(1, 2, 3, 4), [node("b", rect(5, 6, 7, 8))])]))
-  expect transition.is_settled()
   frame = transition.frame(each(-1h, 0s, 1h))
+  expect transition.is_settled()
   expect keys(frame) == "a b" and frame[1].parent == "a" and frame[1].on_screen == rect(5, 6, 7, 8)
 }
 
