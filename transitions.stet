@@ -32,7 +32,7 @@ pub type Transform = transform.Transform
 pub type Transition {
   timeline: Timeline,
   cast: Cast,
-  needs_frame: Bool,  // The next frame may not be the same as the latest one.
+  needs_frame: Bool,  // No frame has shown the latest layout at rest yet.
 
   // The latest layout, and the time when it arrived.
   latest: ProofOnly<Layout>,
@@ -137,18 +137,10 @@ pub fn Transition.frame(edit self, now: Duration) -> List<Placement> {
       or box.opacity > 1.0)
   }
 
-  // One duration after the latest layout, every box is exactly where that layout put it.
+  // One duration after the latest layout, every box is exactly where that layout put it. If
+  // nothing was moving, that takes no time.
   claim if now - @arrived >= @timeline.duration or is_at_rest(old @cast) { @is_settled() }
-  claim if @is_settled() {
-    every box in result {
-      @latest.slots.get(box.key) is some(slot)
-        and box.rect == slot.rect
-        and box.on_screen == slot.rect
-        and box.transform == Transform { dx: 0.0, dy: 0.0, scale_x: 1.0, scale_y: 1.0 }
-        and box.opacity == 1.0
-        and not box.is_lifted
-    }
-  }
+  claim if @is_settled() { is_final_frame(result, @latest) }
 
   @advance(now)
   boxes = frame.draw(@cast, @timeline)
