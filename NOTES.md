@@ -1,7 +1,11 @@
 # Notes
 
 ## Open questions
-- The spec lifts a box "above any clipping". So a thumbnail that's half scrolled out of its list shows whole as soon as it's lifted, and is cut again as it lands. Should that edge open gradually? For now it doesn't.
+- The spec lifts a box "above any clipping". So a thumbnail that's half scrolled out of its list shows whole as soon as it's lifted, and is cut again as it lands. One that's wholly hidden in both layouts shows for the whole flight. Should that edge open gradually? For now it doesn't.
+- Should a box that changes parents behind a dialog or a toolbar stay under it? For now a lifted box is drawn over everything.
+- Should layouts that arrive at the same time count as one? For now each counts, so a box that's sent to another parent and straight back is lifted, and unclipped, for a whole duration without moving.
+- Must nested drawing be accurate in 32-bit floats? For now a box is scaled up to a million times before it's laid out at another size, which can put its children tens of pixels off there. A limit of a thousand should keep that under a pixel on an ordinary page, but `rect` would more often differ from the one supplied.
+- Should a caller be able to skip to the end with a time far ahead? For now time never goes back, so after that nothing moves until the caller's clock catches up.
 - The spec doesn't say what happens to a key that only one layout has. For now it fades in or out, and moves with its parent.
 
 ## Rules that must always hold

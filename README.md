@@ -55,7 +55,7 @@ With 100,000 moving boxes, a frame took about 70 ms and a new layout about 200 m
 
 ## What's proved
 These hold after any series of layouts and times. The claims are on `Layout.new`, on `Transition` and its methods, and in proved.stet.
-- **Every call returns.** None of the five calls above panics or runs forever, as long as memory lasts.
+- **Every call returns.** None of the five calls above panics or runs forever, as long as memory lasts. But a duration of zero or less isn't a `PositiveDuration`, and passing one panics in your code.
 - **Your trees are read faithfully.** A Layout has just your boxes, in your order, each with the rectangle, the parent and the `clips_children` that you gave it. Trees are refused if and only if they have a repeated key or an invalid rectangle.
 - **No jump.** The frames just before and just after a new layout, for the same time, show every box at exactly the same `on_screen` and `opacity`. A new box doesn't show yet. It makes no difference whether the first of those frames is drawn.
 - **Drawn once.** Every frame has each key of the latest layout exactly once, and no key twice. A box comes after its `parent`.
@@ -66,7 +66,9 @@ These hold after any series of layouts and times. The claims are on `Layout.new`
 - **Safe to stop.** Whenever `is_settled()` is true, the last frame that you were given is such a frame, with the latest layout's `clips_children`. That it also has the latest drawing order is only tested.
 
 Where the proofs stop:
-- Nested drawing is proved for the recipe above, worked out in 64-bit floats (nesting.stet), and a browser may round more. It covers a box that's up to 100 deep, if it and its ancestors have their corners, and their sizes on the screen, within 100,000 of zero.
+- "No jump" is about a box's place, size and opacity. How much of it shows can change at once, since its clip and its place in the drawing order do.
+- Nested drawing is proved for the recipe above, worked out in 64-bit floats (nesting.stet). It covers a box that's up to 100 deep, if it and its ancestors have their corners, and their sizes on the screen, within 100,000 of zero.
+- A renderer with 32-bit floats rounds far more, most of all inside a box that's shrinking to nearly nothing. With its numbers rounded that way, a child was up to 0.2 off in a parent that went from 2,000 wide to 1, and over 20 off in one that went to 0.01. To collapse a box, give it a size of exactly 0, or draw from `on_screen`.
 - At any depth, and for numbers up to 1e20, only each step is proved: if a parent is in its place, its child's transform puts the child in its own, apart from a few roundings.
 - Neither of those covers a box that's being scaled from a `rect` less than 1e-9 wide or high, or what's inside that box.
 - The proofs rely on what Stet's standard library claims, and a few of those claims, such as one about sorting, are assumed.
