@@ -1,12 +1,7 @@
 # Notes
 
 ## Open questions
-- The spec lifts a box "above any clipping". So a thumbnail that's half scrolled out of its list shows whole as soon as it's lifted, and is cut again as it lands. One that's wholly hidden in both layouts shows for the whole flight. Should that edge open gradually? For now it doesn't.
-- Should a box that changes parents behind a dialog or a toolbar stay under it? For now a lifted box is drawn over everything.
-- Should layouts that arrive at the same time count as one? For now each counts, so a box that's sent to another parent and straight back is lifted, and unclipped, for a whole duration without moving.
-- Must nested drawing be accurate in 32-bit floats? For now a box is scaled up to a million times before it's laid out at another size, which can put its children tens of pixels off there. A limit of a thousand should keep that under a pixel on an ordinary page, but `rect` would more often differ from the one supplied.
-- Should a caller be able to skip to the end with a time far ahead? For now time never goes back, so after that nothing moves until the caller's clock catches up.
-- The spec doesn't say what happens to a key that only one layout has. For now it fades in or out, and moves with its parent.
+- Should a scroll or a drag reach layouts from before its key faded out and came back as a new box? For now it does, since the ticket says "every layout so far". That shows only in a box that's still flying out of the old one. If the new box is fading in inside that very box, it rides along, so its own scroll moves it a little. A drag would likewise move it by more than the distance, so there rule 7 wins: it and what's inside it move by just the distance.
 
 ## Rules that must always hold
 1. A new layout never makes a box jump, even if it arrives midway.
@@ -15,8 +10,16 @@
 4. At the end, every box is exactly at its supplied rectangle, with no transform left over.
 5. A box is never stretched or dragged off its course by its ancestors: the local transforms, applied one inside another, put it where it belongs.
 6. `is_settled()` is true only if the last frame that was returned shows the latest layout at rest.
+7. A dragged box moves the whole distance at once. If nothing is lifted, so does everything inside a scrolled or dragged box, and nothing else moves.
+8. Scrolling and dragging never cause a later jump, either as a box lands or as a layout arrives.
+9. They never delay the end, when every box is exactly at its moved rectangle with no transform left over.
 
 ## Other rules
+- A lifted box is wholly unclipped for its whole flight, even if both layouts hide it, and is over everything, dialogs included.
+- Layouts that arrive together each count, so a box that's sent to another parent and straight back is lifted for a whole duration.
+- A box is scaled up to a million times before it's laid out at another size. README.md warns of what that does in 32-bit floats.
+- Time never goes back, so after a time far ahead, no move advances until the caller's clock catches up.
+- A key that only one layout has fades in or out, and rides with its parent.
 - A box starts or stops clipping its children, and siblings change their drawing order, as soon as the new layout arrives.
 - Parents are compared by key. Becoming a root, or ceasing to be one, is a change of parent.
 - A box stays lifted for one duration after its latest change of parent, even if it doesn't move. Layouts that keep its parent neither shorten nor extend that.
@@ -24,3 +27,8 @@
 - A box that's fading in or out keeps its size, and its distance from its parent's top left corner, apart from any moves of its own that were under way.
 - A box that's fading out is drawn just over the nearest sibling that was under it and is staying, or under all its siblings if there's none.
 - A key that returns before it has faded out is matched, and sets off from where it is. One that returns later is new.
+- After a scroll or a drag, frames are, apart from rounding, as if every layout so far had been supplied already moved. In each, the distance is added to the boxes that it had inside the key, and for a drag to the key's own box.
+- The moved rectangles count as the supplied ones, and nothing is added to later layouts.
+- A scroll or a drag that moves something unsettles the transition. If nothing else is under way, the next frame settles it. A distance of zero or a scroll of an empty box unsettles nothing, but its time still counts.
+- A scroll or a drag is refused first for a key that the latest layout doesn't have, and then for a distance that isn't within 1e15 of zero or that would make one of the latest layout's rectangles invalid. Either error names the call's key, and nothing changes, not even the time. Earlier layouts, and boxes that are fading out, may be moved past 1e15.
+- A scroll or a drag costs about as much as a new layout at most, and neither time nor memory grows with how many there have been.
