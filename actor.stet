@@ -85,6 +85,11 @@ internal fn Actor.leaving(
   actor
 }
 
+internal fn Actor.shift(edit self, dx: F64, dy: F64) {
+  @x.shift(dx)
+  @y.shift(dy)
+}
+
 internal fn Actor.drop_finished(edit self, timeline: Timeline) {
   claim @continues(old self, timeline)
 

@@ -4,6 +4,11 @@
 // distance and transform finite.
 pub const max_coordinate = 1e15
 
+// Adding zero would turn -0 into 0, and the same layout again would then look like a change.
+internal fn shifted(coordinate: F64, distance: F64) -> F64 {
+  if distance == 0.0 { coordinate } else { coordinate + distance }
+}
+
 // x and y are the top left corner.
 pub data Rect { x: F64, y: F64, width: F64, height: F64 }
 

@@ -90,6 +90,13 @@ pub fn Layout.new(roots: [Node]) -> Layout fails LayoutError {
   Layout { slots }
 }
 
+// The same boxes at other rectangles. Only proofs need this, to follow a scroll or a drag.
+internal fn Layout.with_rects(self, rect_of: pure fn(Text) -> Rect) -> Layout {
+  var slots = copy @slots
+  for key, edit slot in slots { slot.rect = rect_of(key) }
+  Layout { slots }
+}
+
 // Some trees' boxes in tree order, each with the key of the box that it's directly inside.
 internal spec fn flattened(nodes: [Node], parent: Text?) -> [MapEntry<Text, Slot>] {
   nodes.flat_map(node => subtree(node, parent))

@@ -5,6 +5,7 @@
 // is always a weighted mean of its targets. The weights depend only on when the targets arrived, so
 // two numbers that are the same distance apart in every layout stay that far apart in between.
 
+import ./geometry { shifted }
 import ./timeline { Timeline }
 
 data Move { from: F64, distance: F64, began: Duration }
@@ -43,10 +44,29 @@ internal fn Motion.aim_at(edit self, target: F64, timeline: Timeline) {
   // Targets that arrive together share a move, so that moves can't pile up while time is paused.
   if edit @moves.last() is some(newest) and newest.began == timeline.now {
     newest.distance = target - newest.from
+    @target = target
   } else {
-    @moves.push(Move { from: @target, distance: target - @target, began: timeline.now })
+    @add_move(target, timeline.now)
+  }
+}
+
+// Adds a distance to all of the number's targets so far. The moves are made again from those, so
+// that rounding can't build up into a gap between the end of one and the start of the next.
+internal fn Motion.shift(edit self, distance: F64) {
+  if distance == 0.0 { return }
+  var remade = Motion.resting_at(shifted(@target_after(0), distance))
+  for done, move in @moves {
+    remade.add_move(shifted(@target_after(done + 1), distance), move.began)
   }
 
+  self = remade
+}
+
+// Where the first few moves lead.
+fn Motion.target_after(self, count: Int) -> F64 { @moves.get(count)?.from else @target }
+
+fn Motion.add_move(edit self, target: F64, began: Duration) {
+  @moves.push(Move { from: @target, distance: target - @target, began })
   @target = target
 }
 

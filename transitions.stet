@@ -10,6 +10,7 @@ import ./cast {
 }
 import ./frame
 import ./geometry
+import ./gesture { Gesture }
 import ./layout
 import ./nesting { is_scalable }
 import ./timeline { Timeline }
@@ -19,6 +20,7 @@ pub type Rect = geometry.Rect
 pub type Node = layout.Node
 pub type Layout = layout.Layout
 pub type LayoutError = layout.LayoutError
+pub type GestureError = gesture.GestureError
 pub type PositiveDuration = timeline.PositiveDuration
 pub type Easing = timeline.Easing
 pub type Placement = frame.Placement
@@ -34,7 +36,7 @@ pub type Transition {
   cast: Cast,
   needs_frame: Bool,  // No frame has shown the latest layout at rest yet.
 
-  // The latest layout, and the time when it arrived.
+  // The latest layout, as scrolls and drags have moved it, and the time when it arrived.
   latest: ProofOnly<Layout>,
   arrived: ProofOnly<Duration>,
 
@@ -96,6 +98,17 @@ pub fn Transition.set_layout(edit self, next: Layout, now: Duration) {
   @arrived = proof_only(@timeline.now)
 }
 
+// Moves everything inside a box, at any depth, without animating it. From now on, frames are as if
+// every layout so far had been supplied with the distance added to the boxes that it had in there.
+pub fn Transition.scroll(edit self, key: Str, dx: F64, dy: F64, now: Duration) fails GestureError {
+  @perform(Gesture { kind: :scroll, key, dx, dy }, now)
+}
+
+// Does what `scroll` does, and moves the box itself as well. To release it, give a layout.
+pub fn Transition.drag(edit self, key: Str, dx: F64, dy: F64, now: Duration) fails GestureError {
+  @perform(Gesture { kind: :drag, key, dx, dy }, now)
+}
+
 // Returns what to draw at `now`, from back to front.
 pub fn Transition.frame(edit self, now: Duration) -> List<Placement> {
   claim identical(@latest, old @latest) and @arrived == old @arrived
@@ -150,12 +163,18 @@ pub fn Transition.frame(edit self, now: Duration) -> List<Placement> {
 }
 
 // Whether the latest frame showed the latest layout at rest. If so, you can stop drawing until the
-// next layout.
+// next layout, scroll or drag.
 pub fn Transition.is_settled(self) -> Bool {
   claim never panics
   claim terminates
 
   not @needs_frame
+}
+
+fn Transition.perform(edit self, action: Gesture, now: Duration) fails GestureError {
+  if action.apply(edit @cast) { @needs_frame = true }
+  @latest = proof_only(@latest.with_rects(key => @cast[key].target()))
+  @advance(now)  // This comes last, so that a refusal leaves the time alone.
 }
 
 fn Transition.advance(edit self, now: Duration) {

@@ -1,0 +1,126 @@
+import transitions { GestureError, Layout, Node, Rect, Transition }
+import ./helpers { clipping, find, keys, node, rect }
+
+const list = rect(0, 100, 320, 400)
+const row = node("row", rect(0, 400, 320, 50))
+const thumbnail = node("photo", rect(10, 200, 100, 100))
+const hero = node("photo", rect(0, 0, 320, 240))
+const gallery: List<Node> = [clipping("list", list, [row, thumbnail])]
+const detail: List<Node> = [clipping("list", list, [row]), hero]
+
+fn settled_in(roots: [Node]) -> Transition {
+  var transition = Transition(Layout(roots), 300ms, :linear)
+  _ = transition.frame(0s)
+  transition
+}
+
+fn going(from: [Node], to: [Node]) -> Transition {
+  var transition = settled_in(from)
+  transition.set_layout(Layout(to), 0s)
+  transition
+}
+
+fn shown(edit transition: Transition, key: Str, now: Duration) -> Rect {
+  find(transition.frame(now), key).on_screen
+}
+
+test "a scroll moves what's inside a box at once, and the next frame settles it" {
+  var transition = settled_in(gallery)
+  transition.scroll("list", 0.0, -160.0, 0s)
+  expect not transition.is_settled()
+  frame = transition.frame(0s)
+  expect frame.map(box => box.rect) == [list, rect(0, 240, 320, 50), rect(10, 40, 100, 100)]
+  expect frame.all(box => box.on_screen == box.rect and box.transform.is_identity())
+  expect frame[1..].all(box => box.clip == list) and transition.is_settled()
+}
+
+test "the moved rectangles count as the supplied ones" {
+  var transition = settled_in(gallery)
+  transition.scroll("list", 0.0, -160.0, 0s)
+  _ = transition.frame(0s)
+  moved = [node("row", rect(0, 240, 320, 50)), node("photo", rect(10, 40, 100, 100))]
+  transition.set_layout(Layout([clipping("list", list, moved)]), 0s)
+  expect transition.is_settled()
+  transition.set_layout(Layout(gallery), 0s)
+  expect shown(edit transition, "row", 0s).y == 240.0
+  expect shown(edit transition, "row", 150ms).y == 320.0
+}
+
+test "a drag takes along a box's clip and all that's inside it, and nothing else" {
+  var transition = settled_in([node("page", list, gallery), node("bar", list)])
+  transition.drag("page", 5.0, 7.0, 0s)
+  frame = transition.frame(0s)
+  expect frame.map(box => box.on_screen.y) == [107.0, 107.0, 407.0, 207.0, 100.0]
+  expect find(frame, "photo").clip == rect(5, 107, 320, 400)
+}
+
+test "a photo is dragged, released and caught" {
+  var transition = settled_in(detail)
+  transition.drag("photo", 30.0, 120.0, 0s)
+  held = find(transition.frame(0s), "photo")
+  expect held.on_screen == rect(30, 120, 320, 240) and not held.is_lifted
+  transition.set_layout(Layout(gallery), 100ms)
+  expect shown(edit transition, "photo", 100ms) == held.on_screen
+  expect shown(edit transition, "photo", 250ms) == rect(20, 160, 210, 170)
+  transition.drag("photo", 5.0, 5.0, 250ms)
+  expect shown(edit transition, "photo", 250ms) == rect(25, 165, 210, 170)
+  expect shown(edit transition, "photo", 400ms) == rect(15, 205, 100, 100)
+  expect transition.is_settled()
+}
+
+test "boxes that are fading in and out are scrolled with their parent" {
+  fresh = node("fresh", rect(0, 450, 320, 50))
+  var transition = going(gallery, [clipping("list", list, [fresh, thumbnail])])
+  transition.scroll("list", 0.0, -80.0, 150ms)
+  frame = transition.frame(150ms)
+  expect find(frame, "row").on_screen.y == 320.0 and find(frame, "row").opacity == 0.5
+  expect find(frame, "fresh").on_screen.y == 370.0 and find(frame, "fresh").opacity == 0.5
+  expect transition.drag("row", 1.0, 1.0, 150ms) fails :unknown_key("row")
+  expect keys(transition.frame(300ms)) == "list fresh photo"
+}
+
+test "a call that moves nothing leaves a settled transition settled" {
+  page = gallery + [node("edge", Rect(-0.0, -0.0, 1.0, 1.0))]
+  var transition = settled_in(page)
+  transition.scroll("list", 0.0, -0.0, 0s)
+  transition.drag("edge", 0.0, 0.0, 0s)
+  transition.scroll("photo", 1e15, -1e15, 0s)
+  transition.set_layout(Layout(page), 0s)
+  expect transition.is_settled()
+}
+
+test "a call's time counts as a layout's does, even if it moves nothing" {
+  var transition = going(gallery, detail)
+  transition.scroll("row", 0.0, 0.0, 150ms)
+  transition.drag("photo", 0.0, 1.0, 75ms)
+  expect shown(edit transition, "photo", 0s).y == 101.0
+}
+
+test "a key is refused before a distance, and a refusal changes nothing, not even the time" {
+  var transition = going(gallery, detail)
+  bad = each(0.0 / 0.0, F64.infinity(), -2e15, 1e15)
+  expect transition.scroll("nothing", 0.0, bad, 300ms) fails :unknown_key("nothing")
+  expect transition.scroll("list", 0.0, bad, 300ms) fails :invalid_distance("list")
+  expect transition.drag("list", 1.0, bad, 300ms) fails :invalid_distance("list")
+  expect shown(edit transition, "photo", 150ms) == rect(5, 100, 210, 170)
+  expect shown(edit transition, "row", 150ms) == row.rect
+}
+
+test "a distance that's out of range is refused even if it would move nothing" {
+  var transition = settled_in(gallery)
+  (dx, dy) = each((0.0 / 0.0, 0.0), (0.0, 0.0 / 0.0), (1.1e15, 0.0), (0.0, -1.1e15))
+  expect transition.scroll("row", dx, dy, 0s) fails :invalid_distance("row")
+}
+
+test "only the latest layout's rectangles limit a distance" {
+  var transition = going(gallery, [clipping("list", list), hero])
+  transition.scroll("list", 1e15, 1e15, 0s)
+  transition.drag("photo", 1e15, 1e15, 0s)
+  expect transition.drag("photo", 1.0, 0.0, 0s) fails :invalid_distance("photo")
+  expect shown(edit transition, "photo", 300ms) == Rect(1e15, 1e15, 320.0, 240.0)
+}
+
+test "an error's message names the key" {
+  error = each(GestureError.unknown_key("list"), GestureError.invalid_distance("list"))
+  expect "{error}".contains("'list'")
+}
