@@ -3,6 +3,7 @@
 import ./geometry { Rect }
 import ./layout { Slot }
 import ./motion { Motion }
+import ./share { Share }
 import ./timeline { Timeline }
 
 // The motions are in page coordinates, so a box's course doesn't depend on its ancestors'.
@@ -85,9 +86,9 @@ internal fn Actor.leaving(
   actor
 }
 
-internal fn Actor.shift(edit self, dx: F64, dy: F64) {
-  @x.shift(dx)
-  @y.shift(dy)
+internal fn Actor.shift(edit self, dx: F64, dy: F64, share: Share) {
+  @x.shift(dx, share)
+  @y.shift(dy, share)
 }
 
 internal fn Actor.drop_finished(edit self, timeline: Timeline) {
@@ -102,6 +103,8 @@ internal fn Actor.drop_finished(edit self, timeline: Timeline) {
 }
 
 internal fn Actor.is_lifted(self) -> Bool { @lifted_at is not none }
+
+internal fn Actor.was_lifted_at(self, time: Duration) -> Bool { @lifted_at == time }
 
 internal fn Actor.is_leaving(self) -> Bool { @opacity.target == 0.0 }
 

@@ -2,6 +2,8 @@
 
 import ./cast { Cast, position_in }
 import ./geometry { Rect, max_coordinate, shifted }
+import ./lineage { Lineage }
+import ./rewind
 
 // Each case holds the key that was to be scrolled or dragged.
 pub type GestureError = unknown_key(Text) | invalid_distance(Text)
@@ -21,16 +23,14 @@ internal type GestureKind = scroll | drag
 internal data Gesture { kind: GestureKind, key: Str, dx: F64, dy: F64 }
 
 // Moves the boxes, and returns whether that changed any of them.
-internal fn Gesture.apply(self, edit cast: Cast) -> Bool fails GestureError {
+internal fn Gesture.apply(self, edit cast: Cast, lineage: Lineage) -> Bool fails GestureError {
   if cast.get(@key)?.is_leaving() else true { fail :unknown_key(@key) }
   reached = @reached_in(cast)
   if not @has_valid_distance(cast, reached) { fail :invalid_distance(@key) }
 
-  for at, is_reached in reached {
-    if is_reached { cast.value_at(at).shift(@dx, @dy) }
-  }
-
-  (@dx != 0.0 or @dy != 0.0) and reached.has(true)
+  shares = rewind.shares(self, cast, reached, lineage.changes)
+  for at, share in shares { cast.value_at(at).shift(@dx, @dy, share) }
+  (@dx != 0.0 or @dy != 0.0) and not shares.all(share => share.is_nothing())
 }
 
 // Says for each box whether the gesture moves the place where it's going.

@@ -6,6 +6,7 @@
 // two numbers that are the same distance apart in every layout stay that far apart in between.
 
 import ./geometry { shifted }
+import ./share { Share }
 import ./timeline { Timeline }
 
 data Move { from: F64, distance: F64, began: Duration }
@@ -50,16 +51,28 @@ internal fn Motion.aim_at(edit self, target: F64, timeline: Timeline) {
   }
 }
 
-// Adds a distance to all of the number's targets so far. The moves are made again from those, so
+// Adds to each of the number's targets so far its share of a distance. Where the share changes,
+// that makes a move even if there was none. All the moves are made again from the new targets, so
 // that rounding can't build up into a gap between the end of one and the start of the next.
-internal fn Motion.shift(edit self, distance: F64) {
-  if distance == 0.0 { return }
-  var remade = Motion.resting_at(shifted(@target_after(0), distance))
-  for done, move in @moves {
-    remade.add_move(shifted(@target_after(done + 1), distance), move.began)
+internal fn Motion.shift(edit self, distance: F64, share: Share) {
+  if distance == 0.0 or share.is_nothing() { return }
+  var remade = Motion.resting_at(shifted(@target_after(0), distance * share.earliest()))
+  var moves_done = 0, turns_done = 0
+  loop {
+    next_move = @moves.get(moves_done)?.began
+    next_turn = share.turn_after(turns_done)
+    began = earlier(next_move, next_turn) else break
+    if next_move == began { moves_done += 1 }
+    if next_turn == began { turns_done += 1 }
+    target = shifted(@target_after(moves_done), distance * share.times_after(turns_done))
+    remade.add_move(target, began)
   }
 
   self = remade
+}
+
+fn earlier(a: Duration?, b: Duration?) -> Duration? {
+  if a is some(first) and b is some(second) { min(first, second) } else { a else b }
 }
 
 // Where the first few moves lead.

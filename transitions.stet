@@ -12,6 +12,7 @@ import ./frame
 import ./geometry
 import ./gesture { Gesture }
 import ./layout
+import ./lineage { Lineage }
 import ./nesting { is_scalable }
 import ./timeline { Timeline }
 import ./transform
@@ -34,6 +35,7 @@ pub type Transform = transform.Transform
 pub type Transition {
   timeline: Timeline,
   cast: Cast,
+  lineage: Lineage,
   needs_frame: Bool,  // No frame has shown the latest layout at rest yet.
 
   // The latest layout, as scrolls and drags have moved it, and the time when it arrived.
@@ -73,6 +75,7 @@ pub fn Transition.new(
   Transition {
     timeline: Timeline { now: earliest_time, duration, easing },
     cast,
+    lineage: Lineage(),
     needs_frame: true,
     latest: proof_only(first),
     arrived: proof_only(earliest_time),
@@ -93,6 +96,7 @@ pub fn Transition.set_layout(edit self, next: Layout, now: Duration) {
   @advance(now)
   cast = recast(@cast, next, @timeline)
   @needs_frame = @needs_frame or not is_same(@cast, cast)
+  @lineage.record(@cast, cast, @timeline.now)
   @cast = cast
   @latest = proof_only(next)
   @arrived = proof_only(@timeline.now)
@@ -172,7 +176,7 @@ pub fn Transition.is_settled(self) -> Bool {
 }
 
 fn Transition.perform(edit self, action: Gesture, now: Duration) fails GestureError {
-  if action.apply(edit @cast) { @needs_frame = true }
+  if action.apply(edit @cast, @lineage) { @needs_frame = true }
   @latest = proof_only(@latest.with_rects(key => @cast[key].target()))
   @advance(now)  // This comes last, so that a refusal leaves the time alone.
 }
@@ -180,6 +184,7 @@ fn Transition.perform(edit self, action: Gesture, now: Duration) fails GestureEr
 fn Transition.advance(edit self, now: Duration) {
   if now <= @timeline.now { return }
   @timeline.now = now
+  @lineage.advance(@timeline)
   drop_finished(edit @cast, @timeline)
 }
 

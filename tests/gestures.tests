@@ -54,6 +54,71 @@ test "a drag takes along a box's clip and all that's inside it, and nothing else
   expect find(frame, "photo").clip == rect(5, 107, 320, 400)
 }
 
+test "a box that's flying into a list takes up the scroll as it arrives" {
+  var transition = going(detail, gallery)
+  expect shown(edit transition, "photo", 75ms) == Rect(2.5, 50.0, 265.0, 205.0)
+  transition.scroll("list", 0.0, -80.0, 75ms)
+  expect shown(edit transition, "row", 75ms).y == 320.0
+  flying = find(transition.frame(75ms), "photo")
+  expect flying.on_screen == Rect(2.5, 30.0, 265.0, 205.0) and flying.is_lifted
+  expect shown(edit transition, "photo", 150ms).y == 60.0
+  landed = find(transition.frame(300ms), "photo")
+  expect landed.on_screen == rect(10, 120, 100, 100) and landed.parent == "list"
+  expect transition.is_settled()
+}
+
+test "a box that's flying out of a list sheds the scroll as it leaves" {
+  var transition = going(gallery, detail)
+  expect shown(edit transition, "photo", 75ms).y == 150.0
+  transition.scroll("list", 0.0, -80.0, 75ms)
+  expect shown(edit transition, "photo", 75ms).y == 90.0
+  expect shown(edit transition, "photo", 150ms).y == 60.0
+  expect shown(edit transition, "photo", 300ms) == hero.rect
+}
+
+test "a box that was sent back midway is scrolled in just the layouts that had it in the list" {
+  var transition = going(gallery, detail)
+  transition.set_layout(Layout(gallery), 150ms)
+  expect shown(edit transition, "photo", 225ms).y == 100.0
+  transition.scroll("list", 0.0, -80.0, 225ms)
+  expect shown(edit transition, "photo", 225ms).y == 60.0
+  expect shown(edit transition, "photo", 375ms).y == 90.0
+  expect find(transition.frame(449ms), "photo").is_lifted
+  expect shown(edit transition, "photo", 450ms).y == 120.0 and transition.is_settled()
+}
+
+fn board(left: List<Node>, right: List<Node>) -> List<Node> {
+  columns: List<Node> = [
+    node("left", rect(0, 0, 200, 400), left),
+    node("right", rect(200, 0, 200, 400), right),
+  ]
+  [node("board", rect(0, 0, 400, 400), columns)]
+}
+
+fn crossing_a_board() -> Transition {
+  going(
+    board([node("card", rect(10, 100, 180, 50))], []),
+    board([], [node("card", rect(210, 100, 180, 50))]),
+  )
+}
+
+test "a card between two columns of a scrolled board moves the whole distance at once" {
+  var transition = crossing_a_board()
+  expect shown(edit transition, "card", 150ms).x == 110.0
+  transition.scroll("board", -50.0, 0.0, 150ms)
+  expect shown(edit transition, "card", 150ms).x == 60.0
+  expect shown(edit transition, "card", 300ms).x == 160.0
+}
+
+test "a card takes up its new column's scroll, along an axis that it wasn't moving on" {
+  var transition = crossing_a_board()
+  expect shown(edit transition, "card", 150ms).y == 100.0
+  transition.scroll("right", 0.0, -40.0, 150ms)
+  expect shown(edit transition, "card", 150ms).y == 80.0
+  expect shown(edit transition, "card", 225ms).y == 70.0
+  expect shown(edit transition, "card", 300ms).y == 60.0 and transition.is_settled()
+}
+
 test "a photo is dragged, released and caught" {
   var transition = settled_in(detail)
   transition.drag("photo", 30.0, 120.0, 0s)
