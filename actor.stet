@@ -110,6 +110,11 @@ internal fn Actor.is_leaving(self) -> Bool { @opacity.target == 0.0 }
 
 internal fn Actor.is_gone(self) -> Bool { @is_leaving() and @opacity.is_at_rest() }
 
+// Whether the box will be gone once it has dropped the changes that are over.
+internal fn Actor.is_gone_by(self, timeline: Timeline) -> Bool {
+  @is_leaving() and @opacity.is_over(timeline)
+}
+
 internal fn Actor.is_at_rest(self) -> Bool {
   not @is_lifted()
     and @x.is_at_rest()

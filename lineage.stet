@@ -4,11 +4,12 @@
 import ./cast { Cast }
 import ./timeline { Timeline }
 
-// A box left its old parent at this time.
-internal data Change { key: Text, old_parent: Text?, at: Duration }
+// A box left its old parent at this time, either for another or because it had faded out.
+internal data Change { key: Text, old_parent: Text?, at: Duration, is_gone: Bool = false }
 
-// The changes are oldest first. Those of one moment are in the tree order that they led to, so that
-// undoing them from the last to the first never puts a box inside itself.
+// The changes are oldest first. Within one moment, the boxes that went are listed children first,
+// and then those that changed parents, in their new tree order. So undoing the changes from last to
+// first never puts a box inside itself, or inside one that's missing.
 internal type Lineage { internal readonly changes: List<Change> }
 
 internal fn Lineage.new() -> Lineage { Lineage { changes: [] } }
@@ -17,7 +18,7 @@ internal fn Lineage.new() -> Lineage { Lineage { changes: [] } }
 internal fn Lineage.record(edit self, before: Cast, after: Cast, now: Duration) {
   // Layouts that arrive together share their changes, so that none pile up while time is paused.
   var first_parents = Map<Text, Text?>()
-  while @changes.last() is some(change) and change.at == now {
+  while @changes.last() is some(change) and change.at == now and not change.is_gone {
     first_parents[change.key] = change.old_parent
     _ = @changes.pop()
   }
@@ -32,8 +33,22 @@ internal fn Lineage.record(edit self, before: Cast, after: Cast, now: Duration) 
   }
 }
 
-// This has to be called whenever the timeline advances.
-internal fn Lineage.advance(edit self, timeline: Timeline) {
-  needed = @changes.find_where(change => not timeline.is_over(change.at)) else @changes.size
-  @changes.remove_range(0, needed)
+// This has to be called whenever the timeline advances, while the cast still has the boxes that
+// have faded out.
+internal fn Lineage.advance(edit self, cast: Cast, timeline: Timeline) {
+  oldest = @changes.find_where(change => not change.is_gone and not timeline.is_over(change.at))
+  @changes.remove_range(0, oldest else @changes.size)
+  if oldest is none { return }
+
+  // A box that's still flying may have come out of one of these.
+  for at in reverse 0..cast.size {
+    actor = cast.value_at(at)
+    if not actor.is_gone_by(timeline) { continue }
+    @changes.push(Change {
+      key: cast.key_at(at),
+      old_parent: actor.parent,
+      at: timeline.now,
+      is_gone: true,
+    })
+  }
 }

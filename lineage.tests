@@ -19,8 +19,8 @@ test "changes don't pile up while time is paused, and are dropped once they're o
     page = next
   }
 
-  lineage.advance(at(999ms))
+  lineage.advance(page, at(999ms))
   expect lineage.changes.size == 1 and lineage.changes[0].old_parent == "column 0"
-  lineage.advance(at(1s))
+  lineage.advance(page, at(1s))
   expect lineage.changes.is_empty()
 }

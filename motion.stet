@@ -24,6 +24,10 @@ internal fn Motion.parallel_to(self, target: F64) -> Motion {
 
 internal fn Motion.is_at_rest(self) -> Bool { @moves.is_empty() }
 
+internal fn Motion.is_over(self, timeline: Timeline) -> Bool {
+  @moves.all(move => timeline.is_over(move.began))
+}
+
 internal fn Motion.value(self, timeline: Timeline) -> F64 {
   claim identical(result, @value_at(timeline))
 

@@ -7,7 +7,7 @@ import ./lineage { Change }
 import ./share { Share }
 
 // A box in the tree that's being rewound. Its children are all that it has had so far.
-data Branch { has_key: Bool, parent: Int?, children: List<Int>, share: Share }
+data Branch { has_key: Bool, share: Share, parent: Int? = none, children: List<Int> = [] }
 
 // Returns a share for each box, given which of them the gesture reaches in the latest tree.
 internal fn shares(
@@ -20,17 +20,28 @@ internal fn shares(
   for key, actor in cast {
     at = tree.size
     share = Share(if reached[at] { 1.0 } else { 0.0 })
-    tree.push(Branch { has_key: key == gesture.key, parent: none, children: [], share })
+    tree.push(Branch { has_key: key == gesture.key, share })
     attach(edit tree, at, actor.parent.map(parent => position_in(cast, parent)))
   }
 
+  // A key that faded out and came back is two boxes. Earlier changes mean the one that's restored.
+  var restored = Map<Text, Int>()
   for change in reverse changes {
-    at = position_in(cast, change.key)
-    attach(edit tree, at, change.old_parent.map(parent => position_in(cast, parent)))
+    if change.is_gone {
+      restored[change.key] = tree.size
+      tree.push(Branch { has_key: change.key == gesture.key, share: Share(0.0) })
+    }
+
+    at = position_of(change.key, restored, cast)
+    attach(edit tree, at, change.old_parent.map(parent => position_of(parent, restored, cast)))
     update_shares(edit tree, at, gesture, change.at)
   }
 
-  tree.map(branch => branch.share)
+  tree[..cast.size].map(branch => branch.share)
+}
+
+fn position_of(key: Str, restored: Map<Text, Int>, cast: Cast) -> Int {
+  restored.get(key) else position_in(cast, key)
 }
 
 fn attach(edit tree: List<Branch>, at: Int, parent: Int?) {

@@ -184,7 +184,7 @@ fn Transition.perform(edit self, action: Gesture, now: Duration) fails GestureEr
 fn Transition.advance(edit self, now: Duration) {
   if now <= @timeline.now { return }
   @timeline.now = now
-  @lineage.advance(@timeline)
+  @lineage.advance(@cast, @timeline)
   drop_finished(edit @cast, @timeline)
 }
 

@@ -144,6 +144,40 @@ test "boxes that are fading in and out are scrolled with their parent" {
   expect keys(transition.frame(300ms)) == "list fresh photo"
 }
 
+// At 0 the album starts to fade out, and at 150 the photo flies out of it.
+fn rescued_from_an_album() -> Transition {
+  empty = node("list", list)
+  album = node("album", list, [node("sleeve", list, [thumbnail])])
+  var transition = going([node("list", list, [album])], [empty])
+  transition.set_layout(Layout([empty, hero]), 150ms)
+  transition
+}
+
+test "a box sheds a list's scroll even after the boxes between them have faded out" {
+  var transition = rescued_from_an_album()
+  if each(true, false) { expect keys(transition.frame(375ms)) == "list photo" }
+  transition.scroll("list", 0.0, -80.0, 375ms)
+  expect shown(edit transition, "photo", 375ms).y == 30.0
+  expect shown(edit transition, "photo", 450ms) == hero.rect and transition.is_settled()
+}
+
+test "a key that comes back as a new box still scrolls what earlier layouts had inside it" {
+  var transition = rescued_from_an_album()
+  transition.set_layout(Layout([node("list", list), hero, node("album", list)]), 375ms)
+  transition.scroll(each("list", "album"), 0.0, -80.0, 375ms)
+  expect shown(edit transition, "photo", 375ms).y == 30.0
+  expect shown(edit transition, "album", 375ms) == list
+}
+
+test "a dragged box moves just the distance, even while riding with one that its key once held" {
+  var transition = rescued_from_an_album()
+  transition.set_layout(Layout([node("photo", hero.rect, [node("album", list)])]), 375ms)
+  expect shown(edit transition, "album", 375ms).y == 150.0
+  transition.drag("album", 0.0, -80.0, 375ms)
+  expect shown(edit transition, "photo", 375ms).y == 30.0
+  expect shown(edit transition, "album", 375ms).y == 70.0
+}
+
 test "a call that moves nothing leaves a settled transition settled" {
   page = gallery + [node("edge", Rect(-0.0, -0.0, 1.0, 1.0))]
   var transition = settled_in(page)
