@@ -48,3 +48,13 @@ test "targets that arrive while time is paused take no more memory" {
   for target in 1..=1000 { motion.aim_at(F64(target), at(0s)) }
   expect motion.moves.size == 1 and motion.advance(at(500ms)) == 500.0
 }
+
+test "many shifts take no more memory than one, and leave no gap before the end" {
+  var motion = Motion.resting_at(0.3), share = Share(1.0)
+  motion.aim_at(100.1, at(0s))
+  share.set_before(500ms, 0.0)
+  for _ in 0..1000 { motion.shift(1e12 / 7.0, share) }
+  motion.shift(-motion.target, Share(1.0))
+  expect motion.moves.map(move => move.began) == [0s, 500ms]
+  expect motion.moves[1].from + motion.moves[1].distance == motion.target
+}

@@ -1,7 +1,7 @@
 // The proofs about rounding leave out a number that isn't finite. These look for one.
 
 import random
-import transitions { Easing, Layout, Node, Rect, Transition }
+import transitions { Easing, Layout, Node, Placement, Rect, Transition }
 import ./helpers { node, rect }
 
 const earliest = Duration.from_ms(Int.min_value())
@@ -38,14 +38,40 @@ test "extreme rectangles and times give numbers that can be drawn" (seed: Int) {
   for _ in 0..60 {
     if rng.chance(0.6) { transition.set_layout(random_chain(edit rng), now) }
     now += pick(edit rng, [0s, 1us, -1us, duration / 30, duration / 3, duration - 1us])
-    for box in transition.frame(now) {
-      local = box.transform
-      expect is_drawable(box.rect) and is_drawable(box.on_screen)
-      expect box.clip.map(is_drawable) else true
-      expect local.dx.is_finite() and local.dy.is_finite()
-      expect 1e-13 < local.scale_x < 1e13 and 1e-13 < local.scale_y < 1e13
-      expect 0.0 <= box.opacity <= 1.0
+    expect_drawable(transition.frame(now))
+  }
+}
+
+test "extreme scrolls and drags are refused, or give numbers that can be drawn" (seed: Int) {
+  var rng = random.new(seed), now = pick(edit rng, [earliest, 0s, latest - 1s])
+  duration = pick(edit rng, [1us, 7us, 300ms, 10_000h, latest])
+  var transition = Transition(random_chain(edit rng), duration, pick(edit rng, Easing.all))
+  for _ in 0..60 {
+    if rng.chance(0.3) { transition.set_layout(random_chain(edit rng), now) }
+    before = transition.frame(now)
+    now += pick(edit rng, [0s, 1us, -1us, duration / 30, duration / 3, duration - 1us])
+    key = pick(edit rng, ["a", "b", "c", "d"])
+    dx = pick(edit rng, sizes) - pick(edit rng, sizes)
+    dy = pick(edit rng, sizes) - pick(edit rng, sizes)
+    is_drag = rng.chance(0.5)
+    {
+      if is_drag { transition.drag(key, dx, dy, now) } else { transition.scroll(key, dx, dy, now) }
+    } catch _ {
+      expect transition.frame(earliest) == before
     }
+
+    expect_drawable(transition.frame(now))
+  }
+}
+
+fn expect_drawable(frame: [Placement]) {
+  for box in frame {
+    local = box.transform
+    expect is_drawable(box.rect) and is_drawable(box.on_screen)
+    expect box.clip.map(is_drawable) else true
+    expect local.dx.is_finite() and local.dy.is_finite()
+    expect 1e-13 < local.scale_x < 1e13 and 1e-13 < local.scale_y < 1e13
+    expect 0.0 <= box.opacity <= 1.0
   }
 }
 

@@ -27,6 +27,46 @@ fn Page.nodes_in(self, parent: Text?) -> List<Node> {
 
 fn Page.layout(self) -> Layout { Layout(@nodes_in(none)) }
 
+data Gesture { is_drag: Bool, key: Text, dx: F64, dy: F64 }
+
+fn Gesture.send(self, edit transition: Transition, now: Duration) {
+  if @is_drag {
+    transition.drag(@key, @dx, @dy, now)
+  } else {
+    transition.scroll(@key, @dx, @dy, now)
+  }
+}
+
+fn Gesture.moved(self, rect: Rect) -> Rect { Rect { ..rect, x: rect.x + @dx, y: rect.y + @dy } }
+
+// Whether a gesture moves a box, in a tree that's given by each key's parent.
+fn Gesture.reaches(self, key: Str, parent_of: fn(Str) -> Text?) -> Bool {
+  var next: Text? = if @is_drag { key } else { parent_of(key) }
+  while next is some(outer) and outer != @key { next = parent_of(outer) }
+  next is not none
+}
+
+fn Page.after(self, gesture: Gesture) -> Page {
+  var page = copy self
+  for edit entry in page.entries {
+    if gesture.reaches(entry.key, key => @entry(key)?.parent) {
+      entry.rect = gesture.moved(entry.rect)
+    }
+  }
+
+  page
+}
+
+fn random_gesture(edit rng: random.Rng, latest: Page) -> Gesture {
+  usual = if rng.chance(0.8) { rng.choice(latest.entries)?.key } else { none }
+  Gesture {
+    is_drag: rng.chance(0.4),
+    key: usual else all_keys[rng.below(all_keys.size)],
+    dx: if rng.chance(0.3) { 0.0 } else { rng.float() * 100.0 - 50.0 },
+    dy: if rng.chance(0.1) { 0.0 } else { rng.float() * 100.0 - 50.0 },
+  }
+}
+
 fn random_rect(edit rng: random.Rng) -> Rect {
   width = if rng.chance(0.15) { 0.0 } else { 1.0 + rng.float() * 300.0 }
   height = if rng.chance(0.15) { 0.0 } else { 1.0 + rng.float() * 300.0 }
@@ -57,8 +97,34 @@ fn random_layout(edit rng: random.Rng, previous: Page, at: Duration) -> Page {
   next
 }
 
+// A chain of a few keys in any order, so that boxes often return, and swap with their ancestors.
+fn restless_layout(edit rng: random.Rng, at: Duration) -> Page {
+  var order = copy all_keys[..3], next = Page { at, entries: [] }
+  rng.shuffle(edit order)
+  for key in order[..rng.below(4)] {
+    parent = next.entries.last()?.key
+    next.entries.push(Entry { key, parent, rect: random_rect(edit rng), clips: rng.chance(0.4) })
+  }
+
+  next
+}
+
 // The model keeps no state. It works each answer out from all the layouts so far.
 data History { layouts: List<Page>, easing: Easing }
+
+fn History.after(self, gesture: Gesture) -> History {
+  History { layouts: @layouts.map(page => page.after(gesture)), easing: @easing }
+}
+
+// Whether moving every layout would take a dragged box too far, as NOTES.md's open question says.
+fn History.overshoots(self, gesture: Gesture, now: Duration) -> Bool {
+  (moved, count) = (@after(gesture), @layouts.size)
+  gesture.is_drag
+    and 0.0 != @weighted_mean(now, index => {
+      wanted = gesture.moved(@place(gesture.key, index, count))
+      if is_near(moved.place(gesture.key, index, count), wanted) { 0.0 } else { 1.0 }
+    })
+}
 
 // How much of the layout at `index` has taken effect.
 fn History.progress(self, index: Int, now: Duration) -> F64 {
@@ -295,9 +361,81 @@ test "random layouts at random times follow every rule" (seed: Int) {
     expect undrawn.frame(now) == after
   }
 
+  expect_exact_end(edit transition, latest)
+}
+
+fn expect_exact_end(edit transition: Transition, latest: Page) {
   end = transition.frame(latest.at + duration)
   expect transition.is_settled()
   expect end.map(box => (box.key, box.rect)) == resting(latest.nodes_in(none))
   expect end.all(box => box.on_screen == box.rect and box.transform.is_identity())
   expect end.all(box => box.opacity == 1.0 and not box.is_lifted)
+}
+
+// A dragged box has gone the whole distance. If nothing is lifted, so has everything inside the
+// key, and nothing else has moved.
+fn expect_moved_at_once(gesture: Gesture, before: [Placement], after: [Placement]) {
+  expect after.map(apart_from_place) == before.map(apart_from_place)
+  is_grounded = not before.any(box => box.is_lifted)
+  for at, box in before {
+    if not (is_grounded or (gesture.is_drag and box.key == gesture.key)) { continue }
+    if gesture.reaches(box.key, key => find(before, key).parent) {
+      expect is_near(after[at].on_screen, gesture.moved(box.on_screen))
+    } else {
+      expect after[at].on_screen == box.on_screen
+    }
+  }
+}
+
+fn apart_from_place(box: Placement) -> (Text, Text?, Bool, F64, F64, F64) {
+  (box.key, box.parent, box.is_lifted, box.opacity, box.on_screen.width, box.on_screen.height)
+}
+
+test "scrolls and drags give the frames of layouts that were supplied already moved" (seed: Int) {
+  var rng = random.new(seed), now = 0s
+  easing = rng.choice(Easing.all) else panic("there are easings")
+  var latest = random_layout(edit rng, Page { at: -1h, entries: [] }, -1h)
+  var history = History { layouts: [latest], easing }
+  var transition = Transition(latest.layout(), duration, easing)
+  is_restless = rng.chance(0.5)
+  for _ in 0..30 {
+    waits = [0s, 0s, 1us, 125ms, 250ms, 250ms, 500ms, rng.below(400_000) * 1us]
+    now += waits[rng.below(waits.size)]
+
+    // These frames are drawn from a copy, since a call needn't have one just before it.
+    var drawn = copy transition
+    just_earlier = drawn.frame(now - 1us)
+    before = drawn.frame(now)
+    expect_small_step(just_earlier, before)
+    if rng.chance(0.5) { transition = drawn }
+
+    gesture = random_gesture(edit rng, latest)
+    if rng.chance(0.4) {
+      latest = if is_restless {
+        restless_layout(edit rng, now)
+      } else {
+        random_layout(edit rng, latest, now)
+      }
+
+      history.layouts.push(latest)
+      transition.set_layout(latest.layout(), now)
+      expect_no_jump(before, transition.frame(now))
+    } else if latest.entry(gesture.key) is none {
+      expect gesture.send(edit transition, now + 1h) fails :unknown_key(_)
+    } else if history.overshoots(gesture, now) {
+      // No layouts give these frames, so the run goes on without this drag.
+      var dragged = copy transition
+      gesture.send(edit dragged, now)
+      expect_moved_at_once(gesture, before, dragged.frame(now))
+    } else {
+      gesture.send(edit transition, now)
+      expect_moved_at_once(gesture, before, transition.frame(now))
+      latest = latest.after(gesture)
+      history = history.after(gesture)
+    }
+
+    history.expect_frame(transition.frame(now), now)
+  }
+
+  expect_exact_end(edit transition, latest)
 }
