@@ -41,6 +41,16 @@ fn chain(shift: Int) -> List<Node> {
   inner
 }
 
+// The whole grid flies into a list and out again, so every box's part of a scroll keeps changing.
+fn shuttle(shift: Int) -> List<Node> {
+  page = Rect(0.0, 0.0, 1000.0, 1000.0)
+  sheet = Node { key: "sheet", rect: page, children: grid(shift) }
+  var list = Node { key: "list", rect: page }
+  if shift % 2 == 0 { return [list, sheet] }
+  list.children.push(sheet)
+  [list]
+}
+
 fn is_at_rest(box: Placement) -> Bool {
   box.transform.is_identity()
     and box.on_screen == box.rect
@@ -48,15 +58,22 @@ fn is_at_rest(box: Placement) -> Bool {
     and not box.is_leaving
 }
 
-// Sends a new layout every third frame, so that several are under way at once.
-fn play(name: Str, page: fn(Int) -> List<Node>) {
+// Sends a new layout every third frame, so that several are under way at once, and after each one
+// scrolls a box there and back.
+fn play(name: Str, scrolled: Str, page: fn(Int) -> List<Node>) {
   var transition = Transition(Layout(page(0))), now = 0s
-  var slowest_layout = 0s, slowest_frame = 0s, box_total = 0
+  var slowest_layout = 0s, slowest_scroll = 0s, slowest_frame = 0s, box_total = 0
   for shift in 1..=6 {
     nodes = page(shift)
     began = Clock.monotonic()
     transition.set_layout(Layout(nodes), now)
     slowest_layout = max(slowest_layout, Clock.monotonic() - began)
+    for distance in [40.0, -40.0] {
+      scroll_began = Clock.monotonic()
+      transition.scroll(scrolled, distance, distance, now)
+      slowest_scroll = max(slowest_scroll, Clock.monotonic() - scroll_began)
+    }
+
     for _ in 0..3 {
       now += 16ms
       frame_began = Clock.monotonic()
@@ -71,7 +88,31 @@ fn play(name: Str, page: fn(Int) -> List<Node>) {
   }
 
   Console.print(
-    "{name}: {box_total} boxes, {slowest_layout.ms()} ms a layout, {slowest_frame.ms()} ms a frame"
+    "{name}: {box_total} boxes, {slowest_layout.ms()} ms a layout, {slowest_scroll.ms()} ms a scroll, {slowest_frame.ms()} ms a frame"
+  )
+}
+
+// Scrolls and drags with every frame for an hour, while a photo flies in and out of the list.
+fn scroll_for_an_hour() {
+  square = Rect(0.0, 0.0, 10.0, 10.0)
+  (list, photo) = (Node { key: "list", rect: square }, Node { key: "photo", rect: square })
+  pages = [Layout([list, photo]), Layout([Node { ..list, children: [photo] }])]
+  var transition = Transition(pages[0]), now = 0s, times = List<Duration>()
+  for _ in 0..60 {
+    began = Clock.monotonic()
+    for step in 0..3750 {
+      now += 16ms
+      if step % 15 == 0 { transition.set_layout(pages[step % 2], now) }
+      transition.scroll("list", 0.0, -16.0, now)
+      transition.drag("photo", 1.0, 0.0, now)
+      _ = transition.frame(now)
+    }
+
+    times.push(Clock.monotonic() - began)
+  }
+
+  Console.print(
+    "an hour: {times[0].ms()} ms for its first minute, {times[59].ms()} ms for its last"
   )
 }
 
@@ -81,6 +122,8 @@ fn resting(nodes: [Node]) -> List<Placement> {
 }
 
 fn main() {
-  play("wide", grid)
-  play("deep", chain)
+  play("wide", "row 500", grid)
+  play("deep", "box 0", chain)
+  play("flying", "list", shuttle)
+  scroll_for_an_hour()
 }
