@@ -1,5 +1,6 @@
 // A thumbnail opens into a detail page, and is closed again before it gets there. Prints the frames
-// as an SVG filmstrip, with an opening that's left to finish in the top row for comparison.
+// as an SVG filmstrip, with an opening that's left to finish in the top row for comparison. In the
+// bottom row, the photo closes into a list that's being scrolled.
 
 import markup
 import transitions { Layout, Node, Placement, Rect, Transition }
@@ -13,7 +14,7 @@ fn photo(number: Int, rect: Rect) -> Node {
 }
 
 fn gallery() -> Layout {
-  photos = List.filled_by(6, number => {
+  photos = List.filled_by(8, number => {
     photo(number, Rect(16.0 + F64(number % 2) * 68.0, 72.0 + F64(number / 2) * 60.0, 60.0, 52.0))
   })
 
@@ -46,6 +47,20 @@ fn film(closes_at: Duration?) -> List<List<Placement>> {
   for step in 0..=8 {
     now = step * 80ms
     if closes_at == now { transition.set_layout(gallery(), now) }
+    frames.push(transition.frame(now))
+  }
+
+  frames
+}
+
+// A finger moves the list up with every frame, both while the photo flies and after it has landed.
+fn scrolling_film() -> List<List<Placement>> {
+  var transition = Transition(detail(3), 400ms)
+  transition.set_layout(gallery(), 0s)
+  var frames: List<List<Placement>> = [transition.frame(0s)]
+  for step in 1..=8 {
+    now = step * 80ms
+    transition.scroll("list", 0.0, -10.0, now)
     frames.push(transition.frame(now))
   }
 
@@ -99,7 +114,7 @@ fn paint(box: Placement) -> Html {
 
 fn main() {
   var cells = List<Html>()
-  for row, frames in [film(none), film(240ms)] {
+  for row, frames in [film(none), film(240ms), scrolling_film()] {
     for column, frame in frames {
       cells.push("""
         <g transform="translate({10 + column * 170} {10 + row * 250})">{groups(frame, none, cells.size)}</g>
@@ -108,8 +123,8 @@ fn main() {
   }
 
   picture: Html = """
-    <svg xmlns="http://www.w3.org/2000/svg" width="1540" height="510">
-    <rect width="1540" height="510" fill="#1e293b"/>{cells}
+    <svg xmlns="http://www.w3.org/2000/svg" width="1540" height="760">
+    <rect width="1540" height="760" fill="#1e293b"/>{cells}
     </svg>
     """
   Console.print(picture.text())
