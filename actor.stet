@@ -1,10 +1,10 @@
 // One box's journey through the layouts.
 
-import ./geometry { Rect }
+import ./geometry { Rect, shifted }
 import ./layout { Slot }
 import ./motion { Motion }
 import ./share { Share }
-import ./timeline { Timeline }
+import ./timeline { Timeline, Window }
 
 // The motions are in page coordinates, so a box's course doesn't depend on its ancestors'.
 internal type Actor {
@@ -86,9 +86,21 @@ internal fn Actor.leaving(
   actor
 }
 
-internal fn Actor.shift(edit self, dx: F64, dy: F64, share: Share) {
-  @x.shift(dx, share)
-  @y.shift(dy, share)
+internal fn Actor.shift(edit self, dx: F64, dy: F64, share: Share, window: ProofOnly<Window>) {
+  proved require dx.is_finite() and dy.is_finite()
+  claim @differs_only_in_place(old self)
+  claim if share.latest == 0.0 { identical(@target(), (old self).target()) }
+  claim if share.latest == 1.0 {
+    identical(@x.target, shifted(old @x.target, dx))
+      and identical(@y.target, shifted(old @y.target, dy))
+  }
+
+  claim if (old self).is_current(window.timeline, window.latest) and share.is_current(window) {
+    @is_current(window.timeline, window.latest)
+  }
+
+  @x.shift(dx, share, window)
+  @y.shift(dy, share, window)
 }
 
 internal fn Actor.drop_finished(edit self, timeline: Timeline) {
@@ -147,6 +159,10 @@ internal spec fn Actor.looks_like(self, other: Actor, timeline: Timeline) -> Boo
     and identical(@width.value_at(timeline), other.width.value_at(timeline))
     and identical(@height.value_at(timeline), other.height.value_at(timeline))
     and identical(@opacity.value_at(timeline), other.opacity.value_at(timeline))
+}
+
+internal spec fn Actor.differs_only_in_place(self, was: Actor) -> Bool {
+  identical(self, Actor { ..was, x: @x, y: @y })
 }
 
 internal spec fn Actor.is_bound_for(self, slot: Slot) -> Bool {

@@ -280,3 +280,10 @@ internal spec fn parents_outlast(cast: Cast) -> Bool {
     if actor.parent is some(key) { cast.get(key) is some(parent) and parent.outlasts(actor) }
   }
 }
+
+// The two pages have the same boxes in the same order, and only their x and y may differ.
+internal spec fn differs_only_in_places(cast: Cast, was: Cast) -> Bool {
+  cast.size == was.size and every at in 0..cast.size {
+    cast.key_at(at) == was.key_at(at) and cast.value_at(at).differs_only_in_place(was.value_at(at))
+  }
+}

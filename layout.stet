@@ -1,5 +1,6 @@
 // The trees that a caller supplies, and the checked, flat form that the rest of the package reads.
 
+import ./cast { Cast }
 import ./geometry { Rect, max_coordinate }
 
 // A box, and the boxes inside it. Later children are drawn over earlier ones.
@@ -90,10 +91,28 @@ pub fn Layout.new(roots: [Node]) -> Layout fails LayoutError {
   Layout { slots }
 }
 
-// The same boxes at other rectangles. Only proofs need this, to follow a scroll or a drag.
-internal fn Layout.with_rects(self, rect_of: pure fn(Text) -> Rect) -> Layout {
+// The same boxes, each where the cast has it going. Only proofs need this, to follow a scroll or a
+// drag.
+internal fn Layout.at_targets_of(self, cast: Cast) -> Layout {
+  proved require every key, _ in @slots {
+    cast.get(key) is some(actor) and actor.target().is_valid()
+  }
+
+  claim every key: Text { result.slots.position(key) == @slots.position(key) }
+  claim every key, slot in result.slots {
+    @slots.get(key) is some(was) and identical(slot, Slot { ..was, rect: cast[key].target() })
+  }
+
+  claim never panics
+  claim terminates
+
   var slots = copy @slots
-  for key, edit slot in slots { slot.rect = rect_of(key) }
+  for key, edit slot in slots { slot.rect = cast[key].target() }
+  prove every at in 0..slots.size {
+    slots.key_at(at) == @slots.key_at(at)
+      and slots.value_at(at).parent == @slots.value_at(at).parent
+  }
+
   Layout { slots }
 }
 

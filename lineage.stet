@@ -2,7 +2,7 @@
 // one, to learn what each layout that still shows had inside its key.
 
 import ./cast { Cast }
-import ./timeline { Timeline }
+import ./timeline { Timeline, Window }
 
 // A box left its old parent at this time, either for another or because it had faded out.
 internal data Change { key: Text, old_parent: Text?, at: Duration, is_gone: Bool = false }
@@ -16,6 +16,8 @@ internal fn Lineage.new() -> Lineage { Lineage { changes: [] } }
 
 // Logs the boxes that a new layout has given other parents.
 internal fn Lineage.record(edit self, before: Cast, after: Cast, now: Duration) {
+  claim every change in @changes { change.at == now or (old @changes).has(change) }
+
   // Layouts that arrive together share their changes, so that none pile up while time is paused.
   var first_parents = Map<Text, Text?>()
   while @changes.last() is some(change) and change.at == now and not change.is_gone {
@@ -36,9 +38,15 @@ internal fn Lineage.record(edit self, before: Cast, after: Cast, now: Duration) 
 // This has to be called whenever the timeline advances, while the cast still has the boxes that
 // have faded out.
 internal fn Lineage.advance(edit self, cast: Cast, timeline: Timeline) {
-  oldest = @changes.find_where(change => not change.is_gone and not timeline.is_over(change.at))
-  @changes.remove_range(0, oldest else @changes.size)
-  if oldest is none { return }
+  claim every change in @changes {
+    change.is_gone or ((old @changes).has(change) and not timeline.is_over(change.at))
+  }
+
+  @changes.retain(change => not timeline.is_over(change.at))
+  if @changes.all(change => change.is_gone) {
+    @changes.clear()
+    return
+  }
 
   // A box that's still flying may have come out of one of these.
   for at in reverse 0..cast.size {
@@ -51,4 +59,8 @@ internal fn Lineage.advance(edit self, cast: Cast, timeline: Timeline) {
       is_gone: true,
     })
   }
+}
+
+internal spec fn Lineage.is_current(self, window: Window) -> Bool {
+  every change in @changes { change.is_gone or window.has(change.at) }
 }

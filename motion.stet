@@ -7,7 +7,7 @@
 
 import ./geometry { shifted }
 import ./share { Share }
-import ./timeline { Timeline }
+import ./timeline { Timeline, Window }
 
 data Move { from: F64, distance: F64, began: Duration }
 
@@ -58,11 +58,29 @@ internal fn Motion.aim_at(edit self, target: F64, timeline: Timeline) {
 // Adds to each of the number's targets so far its share of a distance. Where the share changes,
 // that makes a move even if there was none. All the moves are made again from the new targets, so
 // that rounding can't build up into a gap between the end of one and the start of the next.
-internal fn Motion.shift(edit self, distance: F64, share: Share) {
+internal fn Motion.shift(edit self, distance: F64, share: Share, window: ProofOnly<Window>) {
+  proved require distance.is_finite()
+  claim if share.latest == 1.0 { identical(@target, shifted(old @target, distance)) }
+  claim if share.latest == 0.0 { identical(@target, old @target) }
+  claim if (old self).is_current(window.timeline, window.latest) and share.is_current(window) {
+    @is_current(window.timeline, window.latest)
+  }
+
   if distance == 0.0 or share.is_nothing() { return }
   var remade = Motion.resting_at(shifted(@target_after(0), distance * share.earliest()))
   var moves_done = 0, turns_done = 0
   loop {
+    invariant 0 <= moves_done <= @moves.size and 0 <= turns_done <= share.turn_count()
+    invariant identical(
+      remade.target,
+      shifted(@target_after(moves_done), distance * share.times_after(turns_done)),
+    )
+    invariant if @is_current(window.timeline, window.latest) and share.is_current(window) {
+      remade.is_current(window.timeline, window.latest)
+    }
+
+    decreases @moves.size - moves_done + share.turn_count() - turns_done
+
     next_move = @moves.get(moves_done)?.began
     next_turn = share.turn_after(turns_done)
     began = earlier(next_move, next_turn) else break
@@ -72,6 +90,10 @@ internal fn Motion.shift(edit self, distance: F64, share: Share) {
     remade.add_move(target, began)
   }
 
+  prove moves_done == @moves.size and turns_done == share.turn_count()
+  prove identical(remade.target, shifted(@target, distance * share.latest))
+  prove if share.latest == 1.0 { distance * share.latest == distance }
+  prove if share.latest == 1.0 { identical(distance * share.latest, distance) }
   self = remade
 }
 

@@ -3,8 +3,9 @@
 
 import ./cast { Cast, position_in }
 import ./gesture { Gesture }
-import ./lineage { Change }
+import ./lineage { Lineage }
 import ./share { Share }
+import ./timeline { Window }
 
 // A box in the tree that's being rewound. Its children are all that it has had so far.
 data Branch { has_key: Bool, share: Share, parent: Int? = none, children: List<Int> = [] }
@@ -14,10 +15,25 @@ internal fn shares(
   gesture: Gesture,
   cast: Cast,
   reached: [Bool],
-  changes: [Change],
+  lineage: Lineage,
+  window: ProofOnly<Window>,
 ) -> List<Share> {
+  proved require reached.size == cast.size
+  proved require lineage.is_current(window)
+  claim result.size == cast.size
+  claim every at, share in result {
+    share.latest == (if reached[at] { 1.0 } else { 0.0 }) and share.is_current(window)
+  }
+
   var tree = List<Branch>()
   for key, actor in cast {
+    invariant tree.size == cast.size - _rest.size()
+    invariant every i, branch in tree {
+      branch.share.latest == (if reached[i] { 1.0 } else { 0.0 })
+    }
+
+    invariant is_current(tree, window)
+
     at = tree.size
     share = Share(if reached[at] { 1.0 } else { 0.0 })
     tree.push(Branch { has_key: key == gesture.key, share })
@@ -26,7 +42,12 @@ internal fn shares(
 
   // A key that faded out and came back is two boxes. Earlier changes mean the one that's restored.
   var restored = Map<Text, Int>()
-  for change in reverse changes {
+  for change in reverse lineage.changes {
+    invariant tree.size >= cast.size and is_current(tree, window)
+    invariant every i in 0..cast.size {
+      tree[i].share.latest == (if reached[i] { 1.0 } else { 0.0 })
+    }
+
     if change.is_gone {
       restored[change.key] = tree.size
       tree.push(Branch { has_key: change.key == gesture.key, share: Share(0.0) })
@@ -34,7 +55,11 @@ internal fn shares(
 
     at = position_of(change.key, restored, cast)
     attach(edit tree, at, change.old_parent.map(parent => position_of(parent, restored, cast)))
-    update_shares(edit tree, at, gesture, change.at)
+    if change.is_gone {
+      tree[at].share = Share(inherited_times(tree, at, gesture))
+    } else {
+      update_shares(edit tree, at, gesture, change.at, window)
+    }
   }
 
   tree[..cast.size].map(branch => branch.share)
@@ -45,14 +70,30 @@ fn position_of(key: Str, restored: Map<Text, Int>, cast: Cast) -> Int {
 }
 
 fn attach(edit tree: List<Branch>, at: Int, parent: Int?) {
+  claim tree.size == old tree.size
+  claim every i, branch in tree { identical(branch.share, (old tree)[i].share) }
+
   tree[at].parent = parent
   if parent is some(outer) { tree[outer].children.push(at) }
 }
 
 // Gives a box, and those inside it, the shares that they had before `time`.
-fn update_shares(edit tree: List<Branch>, top: Int, gesture: Gesture, time: Duration) {
+fn update_shares(
+  edit tree: List<Branch>,
+  top: Int,
+  gesture: Gesture,
+  time: Duration,
+  window: ProofOnly<Window>,
+) {
+  proved require is_current(tree, window) and window.has(time)
+  claim tree.size == old tree.size and is_current(tree, window)
+  claim every i, branch in tree { identical(branch.share.latest, (old tree)[i].share.latest) }
+
   var pending: List<Int> = [top]
   while pending.pop() is some(at) {
+    invariant tree.size == old tree.size and is_current(tree, window)
+    invariant every i, branch in tree { identical(branch.share.latest, (old tree)[i].share.latest) }
+
     times = inherited_times(tree, at, gesture)
     if times == tree[at].share.earliest() { continue }
     tree[at].share.set_before(time, times)
@@ -66,4 +107,8 @@ fn inherited_times(tree: [Branch], at: Int, gesture: Gesture) -> F64 {
   parent = tree[tree[at].parent else return 0.0]
   is_scrolled = gesture.kind is :scroll and parent.has_key
   parent.share.earliest() + if is_scrolled { 1.0 } else { 0.0 }
+}
+
+spec fn is_current(tree: [Branch], window: Window) -> Bool {
+  every branch in tree { branch.share.is_current(window) }
 }

@@ -1,6 +1,8 @@
 // How much of a scroll or a drag one box gets. That can differ from one layout to the next, since a
 // box may have been inside the key in only some of them.
 
+import ./timeline { Window }
+
 // The layouts that arrived before this time get the distance this many times.
 data Turn { at: Duration, times: F64 }
 
@@ -27,4 +29,10 @@ internal fn Share.times_after(self, count: Size) -> F64 {
 // When the share next changes, once the first few turns have passed.
 internal fn Share.turn_after(self, count: Size) -> Duration? {
   @turns.get(@turns.size - 1 - count)?.at
+}
+
+internal spec fn Share.turn_count(self) -> Int { @turns.size }
+
+internal spec fn Share.is_current(self, window: Window) -> Bool {
+  every turn in @turns { window.has(turn.at) }
 }

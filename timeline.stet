@@ -27,3 +27,8 @@ internal fn Timeline.progress(self, began: Duration) -> F64 {
 internal spec fn Timeline.is_running(self, began: Duration, latest: Duration) -> Bool {
   began <= latest and not @is_over(began)
 }
+
+// For proofs: the times at which a change that's still under way can have begun.
+internal data Window { timeline: Timeline, latest: Duration }
+
+internal spec fn Window.has(self, began: Duration) -> Bool { @timeline.is_running(began, @latest) }

@@ -14,7 +14,7 @@ import ./gesture { Gesture }
 import ./layout
 import ./lineage { Lineage }
 import ./nesting { is_scalable }
-import ./timeline { Timeline }
+import ./timeline { Timeline, Window }
 import ./transform
 
 pub type Rect = geometry.Rect
@@ -50,6 +50,7 @@ pub type Transition {
 
   claim is_bound_for(@cast, @latest)
   claim @arrived <= @timeline.now and is_current(@cast, @timeline, @arrived)
+  claim @lineage.is_current(Window { timeline: @timeline, latest: @arrived })
   claim lists_parents_first(@cast) and parents_outlast(@cast)
 
 // Starts at rest in a layout. Each later layout takes `duration` to reach.
@@ -176,8 +177,12 @@ pub fn Transition.is_settled(self) -> Bool {
 }
 
 fn Transition.perform(edit self, action: Gesture, now: Duration) fails GestureError {
-  if action.apply(edit @cast, @lineage) { @needs_frame = true }
-  @latest = proof_only(@latest.with_rects(key => @cast[key].target()))
+  spec window = Window { timeline: @timeline, latest: @arrived }
+  if action.apply(edit @cast, @lineage, proof_only(window)) {
+    @needs_frame = true
+    @latest = proof_only(@latest.at_targets_of(@cast))
+  }
+
   @advance(now)  // This comes last, so that a refusal leaves the time alone.
 }
 
