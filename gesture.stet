@@ -1,7 +1,10 @@
 // Scrolls and drags, which move boxes at once, as if every layout had been supplied already moved.
 
-import ./cast { Cast, differs_only_in_places, is_current, position_in }
+import ./cast {
+  Cast, differs_only_in_places, is_bound_for, is_current, lists_parents_first, position_in,
+}
 import ./geometry { Rect, max_coordinate, shifted }
+import ./layout { Layout, Slot }
 import ./lineage { Lineage }
 import ./rewind
 import ./timeline { Window }
@@ -28,19 +31,22 @@ internal fn Gesture.apply(
   self,
   edit cast: Cast,
   lineage: Lineage,
+  latest: ProofOnly<Layout>,
   window: ProofOnly<Window>,
 ) -> Bool fails GestureError {
+  proved require is_bound_for(cast, latest) and lists_parents_first(cast)
   proved require lineage.is_current(window) and is_current(cast, window.timeline, window.latest)
   claim is_current(cast, window.timeline, window.latest) and differs_only_in_places(cast, old cast)
   claim if fails or not result { identical(cast, old cast) }
-  claim every at in 0..cast.size {
-    if not cast.value_at(at).is_leaving() and (old cast).value_at(at).target().is_valid() {
-      cast.value_at(at).target().is_valid()
+  claim if @refusal_by(latest) is some(reason) { fails error and error == reason } else { succeeds }
+  claim if succeeds {
+    every key, slot in latest.slots {
+      cast.get(key) is some(actor) and identical(actor.target(), @place_of(latest, key, slot.rect))
     }
   }
 
   if cast.get(@key)?.is_leaving() else true { fail :unknown_key(@key) }
-  reached = @reached_in(cast)
+  reached = @reached_in(cast, latest)
   if not @has_valid_distance(cast, reached) { fail :invalid_distance(@key) }
 
   shares = rewind.shares(self, cast, reached, lineage, window)
@@ -63,9 +69,14 @@ internal fn Gesture.apply(
 }
 
 // Says for each box whether the gesture moves the place where it's going.
-fn Gesture.reached_in(self, cast: Cast) -> List<Bool> {
+fn Gesture.reached_in(self, cast: Cast, latest: ProofOnly<Layout>) -> List<Bool> {
+  proved require is_bound_for(cast, latest) and lists_parents_first(cast)
+  claim result.size == cast.size and @agrees_with(result, cast, latest)
+
   var reached = List<Bool>()
   for key, actor in cast {
+    invariant reached.size == cast.size - _rest.size() and @agrees_with(reached, cast, latest)
+
     is_inside =
       actor.parent is some(parent) and (parent == @key or reached[position_in(cast, parent)])
     reached.push(is_inside or (@kind is :drag and key == @key))
@@ -92,4 +103,38 @@ fn Gesture.moved(self, rect: Rect) -> Rect {
 
 spec fn Gesture.moved_if(self, is_reached: Bool, rect: Rect) -> Rect {
   if is_reached { @moved(rect) } else { rect }
+}
+
+spec fn Gesture.agrees_with(self, reached: [Bool], cast: Cast, layout: Layout) -> Bool {
+  every at, is_reached in reached {
+    at < cast.size
+      and (not layout.slots.has(cast.key_at(at)) or is_reached == @reaches(layout, cast.key_at(at)))
+  }
+}
+
+spec fn Gesture.reaches(self, layout: Layout, key: Text) -> Bool {
+  layout.is_inside(key, @key) or (@kind is :drag and key == @key)
+}
+
+// Where the gesture puts one of a layout's boxes.
+spec fn Gesture.place_of(self, layout: Layout, key: Text, was: Rect) -> Rect {
+  if not @reaches(layout, key) { return was }
+  Rect { ..was, x: shifted(was.x, @dx), y: shifted(was.y, @dy) }
+}
+
+internal spec fn Gesture.refusal_by(self, layout: Layout) -> GestureError? {
+  if not layout.slots.has(@key) { return :unknown_key(@key) }
+  is_valid = -1e15 <= @dx <= 1e15
+    and -1e15 <= @dy <= 1e15
+    and every key, slot in layout.slots { @place_of(layout, key, slot.rect).is_valid() }
+
+  if is_valid { none } else { :invalid_distance(@key) }
+}
+
+// The boxes that the gesture reaches have moved by its distance, and nothing else has changed.
+internal spec fn Gesture.leads_from(self, before: Layout, after: Layout) -> Bool {
+  (every key: Text { after.slots.position(key) == before.slots.position(key) })
+    and every key, was in before.slots {
+      identical(after.slots.get(key), Slot { ..was, rect: @place_of(before, key, was.rect) })
+    }
 }

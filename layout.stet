@@ -116,6 +116,15 @@ internal fn Layout.at_targets_of(self, cast: Cast) -> Layout {
   Layout { slots }
 }
 
+// Whether one box is inside another, at any depth.
+internal spec fn Layout.is_inside(self, key: Text, outer: Str) -> Bool {
+  decreases @slots.position(key) else 0
+
+  @slots.get(key) is some(slot)
+    and slot.parent is some(parent)
+    and (parent == outer or @is_inside(parent, outer))
+}
+
 // Some trees' boxes in tree order, each with the key of the box that it's directly inside.
 internal spec fn flattened(nodes: [Node], parent: Text?) -> [MapEntry<Text, Slot>] {
   nodes.flat_map(node => subtree(node, parent))

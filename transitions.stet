@@ -106,11 +106,25 @@ pub fn Transition.set_layout(edit self, next: Layout, now: Duration) {
 // Moves everything inside a box, at any depth, without animating it. From now on, frames are as if
 // every layout so far had been supplied with the distance added to the boxes that it had in there.
 pub fn Transition.scroll(edit self, key: Str, dx: F64, dy: F64, now: Duration) fails GestureError {
+  spec action = Gesture { kind: :scroll, key, dx, dy }
+  claim if action.refusal_by(old @latest) is some(reason) {
+    fails error and error == reason and identical(self, old self)
+  } else {
+    succeeds and @follows(old self, action, now)
+  }
+
   @perform(Gesture { kind: :scroll, key, dx, dy }, now)
 }
 
 // Does what `scroll` does, and moves the box itself as well. To release it, give a layout.
 pub fn Transition.drag(edit self, key: Str, dx: F64, dy: F64, now: Duration) fails GestureError {
+  spec action = Gesture { kind: :drag, key, dx, dy }
+  claim if action.refusal_by(old @latest) is some(reason) {
+    fails error and error == reason and identical(self, old self)
+  } else {
+    succeeds and @follows(old self, action, now)
+  }
+
   @perform(Gesture { kind: :drag, key, dx, dy }, now)
 }
 
@@ -177,8 +191,14 @@ pub fn Transition.is_settled(self) -> Bool {
 }
 
 fn Transition.perform(edit self, action: Gesture, now: Duration) fails GestureError {
+  claim if action.refusal_by(old @latest) is some(reason) {
+    fails error and error == reason and identical(self, old self)
+  } else {
+    succeeds and @follows(old self, action, now)
+  }
+
   spec window = Window { timeline: @timeline, latest: @arrived }
-  if action.apply(edit @cast, @lineage, proof_only(window)) {
+  if action.apply(edit @cast, @lineage, @latest, proof_only(window)) {
     @needs_frame = true
     @latest = proof_only(@latest.at_targets_of(@cast))
   }
@@ -191,6 +211,14 @@ fn Transition.advance(edit self, now: Duration) {
   @timeline.now = now
   @lineage.advance(@cast, @timeline)
   drop_finished(edit @cast, @timeline)
+}
+
+// The latest layout has moved, but keeps its time of arrival, so the end comes no later.
+spec fn Transition.follows(self, was: Transition, action: Gesture, now: Duration) -> Bool {
+  action.leads_from(was.latest, @latest)
+    and @arrived == was.arrived
+    and identical(@shown, was.shown)
+    and @timeline == Timeline { ..was.timeline, now: max(now, was.timeline.now) }
 }
 
 // The frame has just the layout's boxes, each exactly as the layout gives it.
