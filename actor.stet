@@ -51,6 +51,7 @@ internal fn Actor.entering(slot: Slot, parent: read Actor?, timeline: Timeline) 
 // Returns the box as it sets off for its place in a new layout.
 internal fn Actor.moved_to(self, slot: Slot, timeline: Timeline) -> Actor {
   claim result.looks_like(self, timeline) and result.is_bound_for(slot)
+  claim result.flies_on(self, timeline.now)
   claim if @is_current(timeline, timeline.now) { result.is_current(timeline, timeline.now) }
 
   var actor = Actor { ..self, parent: slot.parent, clips_children: slot.clips_children }
@@ -72,6 +73,7 @@ internal fn Actor.leaving(
   timeline: Timeline,
 ) -> Actor {
   claim result.looks_like(self, timeline) and result.is_leaving()
+  claim result.flies_on(self, timeline.now)
   claim if @is_current(timeline, timeline.now) { result.is_current(timeline, timeline.now) }
   claim if result.is_gone() { @is_gone() }
   claim result.is_dropped_from(self, timeline)
@@ -89,6 +91,7 @@ internal fn Actor.leaving(
 internal fn Actor.shift(edit self, dx: F64, dy: F64, share: Share, window: ProofOnly<Window>) {
   proved require dx.is_finite() and dy.is_finite()
   claim @differs_only_in_place(old self)
+  claim if (old self).is_at_rest() and share.turn_count() == 0 { @is_at_rest() }
   claim if share.latest == 0.0 { identical(@target(), (old self).target()) }
   claim if share.latest == 1.0 {
     identical(@x.target, shifted(old @x.target, dx))
@@ -175,7 +178,11 @@ internal spec fn Actor.is_bound_for(self, slot: Slot) -> Bool {
 // Whether all of the box's changes began no later than `latest`, and it has dropped those that are
 // over.
 internal spec fn Actor.is_current(self, timeline: Timeline, latest: Duration) -> Bool {
-  (if @lifted_at is some(began) { timeline.is_running(began, latest) } else { true })
+  (if @lifted_at is some(began) {
+    timeline.is_running(began, latest) and @flies_from(began)
+  } else {
+    true
+  })
     and @x.is_current(timeline, latest)
     and @y.is_current(timeline, latest)
     and @width.is_current(timeline, latest)
@@ -185,6 +192,10 @@ internal spec fn Actor.is_current(self, timeline: Timeline, latest: Duration) ->
 
 // Whether this is the same box with the same goal, and with just its changes that aren't over.
 internal spec fn Actor.continues(self, was: Actor, timeline: Timeline) -> Bool {
+  claim every time: Duration {
+    if result and not timeline.is_over(time) and was.flies_from(time) { @flies_from(time) }
+  }
+
   @parent == was.parent
     and @clips_children == was.clips_children
     and @lifted_at
@@ -198,6 +209,20 @@ internal spec fn Actor.continues(self, was: Actor, timeline: Timeline) -> Bool {
     and @width.continues(was.width, timeline)
     and @height.continues(was.height, timeline)
     and @opacity.continues(was.opacity, timeline)
+}
+
+// Whether the box will be lifted, and on the page, until one duration after this time.
+internal spec fn Actor.flies_from(self, time: Duration) -> Bool {
+  @lifted_at is some(began)
+    and began >= time
+    and (not @is_leaving() or @opacity.has_move_from(time))
+}
+
+// Whether a layout that arrived at `now` has left the box's flight no shorter.
+internal spec fn Actor.flies_on(self, was: Actor, now: Duration) -> Bool {
+  every time: Duration {
+    if time <= now and was.flies_from(time) { @flies_from(time) }
+  }
 }
 
 // Whether the other box will have faded out by the time that this one has.

@@ -88,7 +88,7 @@ fn paired(before: Cast, layout: Layout, timeline: Timeline) -> Cast {
 internal fn drop_finished(edit cast: Cast, timeline: Timeline) {
   proved require lists_parents_first(cast) and parents_outlast(cast)
   claim lists_parents_first(cast) and parents_outlast(cast)
-  claim every key, was in old cast { cast.has(key) or was.is_leaving() }
+  claim every key, was in old cast { cast.has(key) or was.is_gone_by(timeline) }
   claim every key, actor in cast {
     (old cast).get(key) is some(was) and actor.continues(was, timeline) and not actor.is_gone()
   }
@@ -245,6 +245,7 @@ internal spec fn is_recast(before: Cast, after: Cast, layout: Layout, timeline: 
 spec fn follows(before: Cast, key: Text, actor: Actor, layout: Layout, timeline: Timeline) -> Bool {
   if before.get(key) is some(was) {
     actor.looks_like(was, timeline)
+      and actor.flies_on(was, timeline.now)
       and actor.is_lifted()
         == (was.is_lifted() or (layout.slots.get(key) is some(slot) and slot.parent != was.parent))
   } else {

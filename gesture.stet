@@ -1,7 +1,8 @@
 // Scrolls and drags, which move boxes at once, as if every layout had been supplied already moved.
 
 import ./cast {
-  Cast, differs_only_in_places, is_bound_for, is_current, lists_parents_first, position_in,
+  Cast, differs_only_in_places, is_at_rest, is_bound_for, is_current, lists_parents_first,
+  position_in,
 }
 import ./geometry { Rect, max_coordinate, shifted }
 import ./layout { Layout, Slot }
@@ -36,12 +37,17 @@ internal fn Gesture.apply(
 ) -> Bool fails GestureError {
   proved require is_bound_for(cast, latest) and lists_parents_first(cast)
   proved require lineage.is_current(window) and is_current(cast, window.timeline, window.latest)
+  proved require lineage.is_in_flight(cast)
+  claim lineage.is_in_flight(cast)
+  claim if is_at_rest(old cast) { is_at_rest(cast) }
   claim is_current(cast, window.timeline, window.latest) and differs_only_in_places(cast, old cast)
   claim if fails or not result { identical(cast, old cast) }
   claim if @refusal_by(latest) is some(reason) { fails error and error == reason } else { succeeds }
   claim if succeeds {
     every key, slot in latest.slots {
-      cast.get(key) is some(actor) and identical(actor.target(), @place_of(latest, key, slot.rect))
+      cast.get(key) is some(actor)
+        and actor.target().is_valid()
+        and identical(actor.target(), @place_of(latest, key, slot.rect))
     }
   }
 
@@ -49,10 +55,12 @@ internal fn Gesture.apply(
   reached = @reached_in(cast, latest)
   if not @has_valid_distance(cast, reached) { fail :invalid_distance(@key) }
 
+  prove if is_at_rest(cast) { lineage.changes.all(change => change.is_gone) }
   shares = rewind.shares(self, cast, reached, lineage, window)
   if (@dx == 0.0 and @dy == 0.0) or shares.all(share => share.is_nothing()) { return false }
   for at, share in shares {
     invariant differs_only_in_places(cast, old cast)
+    invariant if is_at_rest(old cast) { is_at_rest(cast) }
     invariant every i in at..cast.size { identical(cast.value_at(i), (old cast).value_at(i)) }
     invariant every i in 0..at {
       cast.value_at(i).is_current(window.timeline, window.latest)

@@ -16,7 +16,10 @@ internal fn Lineage.new() -> Lineage { Lineage { changes: [] } }
 
 // Logs the boxes that a new layout has given other parents.
 internal fn Lineage.record(edit self, before: Cast, after: Cast, now: Duration) {
-  claim every change in @changes { change.at == now or (old @changes).has(change) }
+  claim every change in @changes {
+    (change.at == now and after.get(change.key) is some(actor) and actor.was_lifted_at(now))
+      or (old @changes).has(change)
+  }
 
   // Layouts that arrive together share their changes, so that none pile up while time is paused.
   var first_parents = Map<Text, Text?>()
@@ -63,4 +66,11 @@ internal fn Lineage.advance(edit self, cast: Cast, timeline: Timeline) {
 
 internal spec fn Lineage.is_current(self, window: Window) -> Bool {
   every change in @changes { change.is_gone or window.has(change.at) }
+}
+
+// Each box that's logged as changing parents is still in the air.
+internal spec fn Lineage.is_in_flight(self, cast: Cast) -> Bool {
+  every change in @changes {
+    change.is_gone or (cast.get(change.key) is some(actor) and actor.flies_from(change.at))
+  }
 }

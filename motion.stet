@@ -62,6 +62,7 @@ internal fn Motion.shift(edit self, distance: F64, share: Share, window: ProofOn
   proved require distance.is_finite()
   claim if share.latest == 1.0 { identical(@target, shifted(old @target, distance)) }
   claim if share.latest == 0.0 { identical(@target, old @target) }
+  claim if (old self).is_at_rest() and share.turn_count() == 0 { @is_at_rest() }
   claim if (old self).is_current(window.timeline, window.latest) and share.is_current(window) {
     @is_current(window.timeline, window.latest)
   }
@@ -71,6 +72,7 @@ internal fn Motion.shift(edit self, distance: F64, share: Share, window: ProofOn
   var moves_done = 0, turns_done = 0
   loop {
     invariant 0 <= moves_done <= @moves.size and 0 <= turns_done <= share.turn_count()
+    invariant remade.moves.size <= moves_done + turns_done
     invariant identical(
       remade.target,
       shifted(@target_after(moves_done), distance * share.times_after(turns_done)),

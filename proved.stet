@@ -4,7 +4,7 @@ import ./layout { flattened }
 import ./nesting {
   both_near, is_modest, is_near, is_rendered_on_screen, rendered, renders_on_screen,
 }
-import ./transitions { Layout, LayoutError, Node, Placement, Transition }
+import ./transitions { GestureError, Layout, LayoutError, Node, Placement, Rect, Transition }
 
 // Returns the frames just before and just after a new layout, whatever was under way.
 pub fn frames_around_a_layout(
@@ -45,7 +45,13 @@ pub fn frames_around_a_layout(
 
   first = nested_frame(edit transition, now)
   transition.set_layout(next, now)
-  (first, nested_frame(edit transition, now))
+  second = nested_frame(edit transition, now)
+  prove every was in first { second.count(box => box.key == was.key) == 1 }
+  prove every box in second {
+    if box.is_lifted { first.count(was => was.key == box.key) == 1 }
+  }
+
+  (first, second)
 }
 
 // Returns two frames with no layout between them.
@@ -149,4 +155,31 @@ pub fn frames_after_a_layout(
   drawn.set_layout(next, now)
   undrawn.set_layout(next, now)
   (drawn.frame(now), undrawn.frame(now))
+}
+
+// Returns the next frame after a scroll or a drag of a page that's at rest, whatever its time.
+pub fn frame_after_a_gesture(
+  page: Layout,
+  is_drag: Bool,
+  key: Str,
+  dx: F64,
+  dy: F64,
+  now: Duration,
+  drawn: Duration,
+) -> List<Placement> fails GestureError {
+  // Nothing trails the finger, and nothing else moves.
+  claim if succeeds {
+    every box in result {
+      page.slots.get(box.key) is some(was)
+        and if page.is_inside(box.key, key) or (is_drag and box.key == key) {
+          box.on_screen == Rect { ..was.rect, x: was.rect.x + dx, y: was.rect.y + dy }
+        } else {
+          box.on_screen == was.rect
+        }
+    }
+  }
+
+  var transition = Transition(page)
+  if is_drag { transition.drag(key, dx, dy, now) } else { transition.scroll(key, dx, dy, now) }
+  transition.frame(drawn)
 }

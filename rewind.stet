@@ -21,6 +21,11 @@ internal fn shares(
   proved require reached.size == cast.size
   proved require lineage.is_current(window)
   claim result.size == cast.size
+  spec is_calm = lineage.changes.all(change => change.is_gone)
+  claim if is_calm {
+    every share in result { share.turn_count() == 0 }
+  }
+
   claim every at, share in result {
     share.latest == (if reached[at] { 1.0 } else { 0.0 }) and share.is_current(window)
   }
@@ -33,6 +38,7 @@ internal fn shares(
     }
 
     invariant is_current(tree, window)
+    invariant every branch in tree { branch.share.turn_count() == 0 }
 
     at = tree.size
     share = Share(if reached[at] { 1.0 } else { 0.0 })
@@ -44,6 +50,10 @@ internal fn shares(
   var restored = Map<Text, Int>()
   for change in reverse lineage.changes {
     invariant tree.size >= cast.size and is_current(tree, window)
+    invariant if is_calm {
+      every branch in tree { branch.share.turn_count() == 0 }
+    }
+
     invariant every i in 0..cast.size {
       tree[i].share.latest == (if reached[i] { 1.0 } else { 0.0 })
     }

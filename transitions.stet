@@ -51,6 +51,7 @@ pub type Transition {
   claim is_bound_for(@cast, @latest)
   claim @arrived <= @timeline.now and is_current(@cast, @timeline, @arrived)
   claim @lineage.is_current(Window { timeline: @timeline, latest: @arrived })
+  claim @lineage.is_in_flight(@cast)
   claim lists_parents_first(@cast) and parents_outlast(@cast)
 
 // Starts at rest in a layout. Each later layout takes `duration` to reach.
@@ -211,12 +212,20 @@ fn Transition.advance(edit self, now: Duration) {
   @timeline.now = now
   @lineage.advance(@cast, @timeline)
   drop_finished(edit @cast, @timeline)
+  prove every change in @lineage.changes {
+    change.is_gone
+      or ((old @cast).get(change.key) is some(was)
+        and was.flies_from(change.at)
+        and not was.is_gone_by(@timeline))
+  }
 }
 
-// The latest layout has moved, but keeps its time of arrival, so the end comes no later.
+// The latest layout has moved, but keeps its time of arrival, so the end comes no later. A page
+// that was at rest still is, so its next frame shows the whole distance.
 spec fn Transition.follows(self, was: Transition, action: Gesture, now: Duration) -> Bool {
   action.leads_from(was.latest, @latest)
     and @arrived == was.arrived
+    and (is_at_rest(@cast) or not is_at_rest(was.cast))
     and identical(@shown, was.shown)
     and @timeline == Timeline { ..was.timeline, now: max(now, was.timeline.now) }
 }
