@@ -1,5 +1,5 @@
 # transitions
-A Stet package that matches boxes between two nested layouts by their keys, and carries each from its old place to its new one. It lifts a box that changes parents above any clipping, cancels the stretching that a box would inherit from its ancestors, and takes a new layout at any moment. It draws nothing and reads no clock: you give it layouts and times, and it returns what to draw.
+A Stet package that matches boxes between two nested layouts by their keys, and carries each from its old place to its new one. It lifts a box that changes parents above any clipping, cancels the stretching that a box would inherit from its ancestors, and takes a new layout, a scroll or a drag at any moment. It draws nothing and reads no clock: you give it layouts and times, and it returns what to draw.
 
 Add it to your program with `stet add PATH_TO_THIS_FOLDER ui/transitions`.
 
@@ -28,7 +28,7 @@ fn main() {
 300ms photo: 320 wide, opacity 1
 ```
 
-demo/main.stet is a fuller start, with a renderer. It prints an SVG filmstrip of a thumbnail that opens, and of one that's closed again midway:
+demo/main.stet is a fuller start, with a renderer. It prints an SVG filmstrip of a thumbnail that opens, of one that's closed again midway, and of a photo that closes into a scrolling list:
 
     stet build demo/main.stet -o tmp/demo && tmp/demo > tmp/film.svg
 
@@ -38,12 +38,59 @@ demo/main.stet is a fuller start, with a renderer. It prints an SVG filmstrip of
 | `Layout(roots)` | Checks trees of `Node`s. Every rectangle is in page coordinates, and later siblings are drawn over earlier ones. It fails on a repeated key, a negative size, or a number that isn't within 1e15 of zero. |
 | `Transition(layout, duration, easing)` | Starts at rest. The duration is above zero, and 300ms by default. The easing is `:ease_in_out` (the default), `:ease_out` or `:linear`. To show a layout at once, make a new Transition. |
 | `set_layout(layout, now)` | Sends the boxes to a new layout. Moves that are under way run on, and the new one is added to them, so a box keeps its momentum. Giving the same layout again changes nothing. |
+| `scroll(key, dx, dy, now)` | Moves everything inside that box, at any depth, without animating it. |
+| `drag(key, dx, dy, now)` | Does the same, and moves the box itself as well. |
 | `frame(now)` | Returns a `Placement` for each box, from back to front. |
-| `is_settled()` | Says whether you can stop drawing frames until the next layout. It's false until `frame` has returned the latest layout at rest, so a new Transition, or a layout that moves nothing but changes the order or a clip, asks for one frame. |
+| `is_settled()` | Says whether you can stop drawing frames until the next layout, scroll or drag. It's false until `frame` has returned the latest layout at rest, so a new Transition, or a layout that moves nothing but changes the order or a clip, asks for one frame. So does a scroll or a drag that moves something. |
 
 A time is a Duration since any fixed start, such as `Clock.monotonic() - started`. One that's earlier than a time you've already given counts as no time passing.
 
 A key that only one layout has fades in or out, and moves with its parent. Keep its content for as long as frames have it, which they mark with `is_leaving`.
+
+## Scrolling and dragging
+Whenever the finger moves, pass the distance since your last call. To release a drag, give a layout that has the box where it should end up.
+
+```stet
+import ui/transitions { Layout, Node, Rect, Transition }
+
+fn gallery(scrolled: F64) -> Layout {
+  photo = Node { key: "photo", rect: Rect(10.0, 200.0 - scrolled, 100.0, 100.0) }
+  list = Rect(0.0, 100.0, 320.0, 400.0)
+  Layout([Node { key: "list", rect: list, clips_children: true, children: [photo] }])
+}
+
+fn show(edit transition: Transition, label: Str, now: Duration) {
+  Console.print("{label}: the photo has y = {transition.frame(now)[1].on_screen.y}")
+}
+
+fn main() {
+  var transition = Transition(gallery(0.0), 300ms)
+  transition.scroll("list", 0.0, -80.0, 0s)
+  show(edit transition, "scrolled", 0s)
+
+  transition.drag("photo", 0.0, 50.0, 100ms)
+  show(edit transition, "dragged", 100ms)
+
+  // This layout has the scroll but not the drag, so it carries the photo back.
+  transition.set_layout(gallery(80.0), 200ms)
+  for now in [200ms, 350ms, 500ms] { show(edit transition, "released, at {now}", now) }
+}
+```
+```
+scrolled: the photo has y = 120
+dragged: the photo has y = 170
+released, at 200ms: the photo has y = 170
+released, at 350ms: the photo has y = 145
+released, at 500ms: the photo has y = 120
+```
+
+After either call, frames are, apart from rounding, as if every layout so far had been supplied already moved. So moves and fades run on, and end when they would have. A box that's flying into a scrolled list takes up the scroll as it arrives, and one that's flying out sheds it.
+
+The moved rectangles now count as the ones that you supplied. Nothing is added to later layouts, so put the scroll in them yourself, as `gallery` does. Each distance is added to each coordinate in turn, so with fractions your own total may round differently. The boxes then cover that tiny gap as they would any other, and take one duration to settle.
+
+A refused call changes nothing, not even the time. It fails with a `GestureError`, checked in this order:
+1. `:unknown_key(key)`, if the latest layout doesn't have the key, even if it's still fading out.
+2. `:invalid_distance(key)`, if the distance isn't within 1e15 of zero, or would give the latest layout a rectangle that `Layout` refuses.
 
 ## Drawing a frame
 - **With nested elements,** put each box inside its `parent`, or on the page if it has none, as when it `is_lifted`. Lay it out at `rect`, which is in page coordinates, and apply `transform` about its top left corner. In CSS that's `translate(dx, dy) scale(scale_x, scale_y)` with `transform-origin: 0 0`. If it `clips_children`, clip them to `rect`.
@@ -51,19 +98,21 @@ A key that only one layout has fades in or out, and moves with its parent. Keep 
 
 Either way, apply `opacity` to the box's own paint, and not to its children. `rect` is the rectangle that you supplied, with one exception. Children can't undo a scale of zero or infinity, so where a width or a height would be scaled more than a million times either way, `rect` has the size on the screen instead.
 
-With 100,000 moving boxes, a frame took about 70 ms and a new layout about 200 ms, whether the tree was wide or deep (test/large.stet). Both grow with the number of boxes, and with the number of layouts that are under way.
+With 100,000 moving boxes, a frame took about 70 ms and a new layout about 200 ms, whether the tree was wide or deep (test/large.stet). Both grow with the number of boxes, and with the number of layouts that are under way. A scroll or a drag took less than half as long as a new layout, and neither time nor memory grows with how many there have been.
 
 ## What's proved
-These hold after any series of layouts and times. The claims are on `Layout.new`, on `Transition` and its methods, and in proved.stet.
-- **Every call returns.** None of the five calls above panics or runs forever, as long as memory lasts. But a duration of zero or less isn't a `PositiveDuration`, and passing one panics in your code.
+These hold after any series of layouts, scrolls, drags and times. The claims are on `Layout.new`, on `Transition` and its methods, and in proved.stet.
+- **Calls return.** `Layout`, `Transition`, `set_layout`, `frame` and `is_settled` never panic or run forever, as long as memory lasts. For `scroll` and `drag`, that's only tested. A duration of zero or less isn't a `PositiveDuration`, and passing one panics in your code.
 - **Your trees are read faithfully.** A Layout has just your boxes, in your order, each with the rectangle, the parent and the `clips_children` that you gave it. Trees are refused if and only if they have a repeated key or an invalid rectangle.
 - **No jump.** The frames just before and just after a new layout, for the same time, show every box at exactly the same `on_screen` and `opacity`. A new box doesn't show yet. It makes no difference whether the first of those frames is drawn.
 - **Drawn once.** Every frame has each key of the latest layout exactly once, and no key twice. A box comes after its `parent`.
 - **Lifting.** A box is lifted when a new layout gives it another parent, and nothing else lifts one. A lifted box has no parent and no clip.
 - **Laid out as you asked.** Each box of the latest layout has your `rect`, apart from the exception above, and your `clips_children`. Unless it's lifted, it has your parent. No size on the screen is below 0, and no opacity is below 0 or above 1.
 - **Nested drawing agrees.** The local transforms, applied one inside another, put a box within 0.04 of its `on_screen`, so a new layout moves it by no more than 0.1. That allows for the worst rounding at a scale of a million.
-- **An exact end.** A frame that's one duration after the latest layout, or later, settles the transition. Only that layout's boxes are drawn, each opaque, inside its own parent, exactly at its rectangle and with the identity transform.
+- **An exact end.** A frame that's one duration after the latest layout, or later, settles the transition. Only that layout's boxes are drawn, each opaque, inside its own parent, exactly at its rectangle and with the identity transform. Scrolls and drags don't delay that, and the rectangles are then the moved ones.
 - **Safe to stop.** Whenever `is_settled()` is true, the last frame that you were given is such a frame, with the latest layout's `clips_children`. That it also has the latest drawing order is only tested.
+- **The right boxes move.** A scroll adds its distance to just those rectangles of the latest layout that are inside its key, and a drag to the key's own as well. If nothing was under way, the next frame shows the whole distance and settles the transition, whatever its time.
+- **Refusals.** A scroll or a drag is refused just as listed above, and then nothing changes.
 
 Where the proofs stop:
 - "No jump" is about a box's place, size and opacity. How much of it shows can change at once, since its clip and its place in the drawing order do.
@@ -74,11 +123,14 @@ Where the proofs stop:
 - The proofs rely on what Stet's standard library claims, and a few of those claims, such as one about sorting, are assumed.
 
 ## What's only tested
-tests/model.tests plays random layouts at random times against a plain model, tests/extremes.tests plays extreme ones, tests/settling.tests plays calls in any order, and the other tests are examples.
+tests/model.tests plays random layouts, scrolls and drags at random times against a plain model, tests/extremes.tests plays extreme ones, tests/settling.tests plays calls in any order, and the other tests are examples.
 - Boxes move and fade smoothly, along the right path, and one that's fading rides with its parent.
 - A lifted box lands on time, and a removed one stays until it has faded out.
 - The clips are right, and so is the rest of the drawing order, with lifted boxes on top.
 - Every number in a frame is finite. The proofs about nested drawing and about ranges say nothing of one that isn't.
 - Giving the same layout again changes nothing, and leaves a settled transition settled.
+- A scroll or a drag that comes while boxes are moving or fading gives the frames of layouts that were supplied already moved. So a dragged box goes the whole distance at once, nothing jumps as it lands, and sizes, opacity, lifting and drawing order don't change.
+- A distance of zero, or a scroll of an empty box, leaves a settled transition settled.
 - The default duration and easing, and which error a refused layout gets.
 - A tree that's 100,000 deep fits on the stack (test/large.stet).
+- What the calls cost is only measured, by that same script.
