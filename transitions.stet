@@ -221,13 +221,16 @@ fn Transition.advance(edit self, now: Duration) {
 }
 
 // The latest layout has moved, but keeps its time of arrival, so the end comes no later. A page
-// that was at rest still is, so its next frame shows the whole distance.
+// that was at rest still is, so its next frame shows the whole distance. No box is newly lifted.
 spec fn Transition.follows(self, was: Transition, action: Gesture, now: Duration) -> Bool {
   action.leads_from(was.latest, @latest)
     and @arrived == was.arrived
     and (is_at_rest(@cast) or not is_at_rest(was.cast))
     and identical(@shown, was.shown)
     and @timeline == Timeline { ..was.timeline, now: max(now, was.timeline.now) }
+    and every key, actor in @cast {
+      was.cast.get(key) is some(before) and (before.is_lifted() or not actor.is_lifted())
+    }
 }
 
 // The frame has just the layout's boxes, each exactly as the layout gives it.
