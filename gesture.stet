@@ -83,8 +83,6 @@ fn Gesture.reached_in(self, cast: Cast, latest: ProofOnly<Layout>) -> List<Bool>
 
   var reached = List<Bool>()
   for key, actor in cast {
-    invariant reached.size == cast.size - _rest.size() and @agrees_with(reached, cast, latest)
-
     is_inside =
       actor.parent is some(parent) and (parent == @key or reached[position_in(cast, parent)])
     reached.push(is_inside or (@kind is :drag and key == @key))

@@ -72,14 +72,12 @@ internal fn Motion.shift(edit self, distance: F64, share: Share, window: ProofOn
   var moves_done = 0, turns_done = 0
   loop {
     invariant 0 <= moves_done <= @moves.size and 0 <= turns_done <= share.turn_count()
-    invariant remade.moves.size <= moves_done + turns_done
+
+    // The new moves so far lead where the old ones did, plus the share at that time.
     invariant identical(
       remade.target,
       shifted(@target_after(moves_done), distance * share.times_after(turns_done)),
     )
-    invariant if @is_current(window.timeline, window.latest) and share.is_current(window) {
-      remade.is_current(window.timeline, window.latest)
-    }
 
     decreases @moves.size - moves_done + share.turn_count() - turns_done
 
@@ -92,10 +90,8 @@ internal fn Motion.shift(edit self, distance: F64, share: Share, window: ProofOn
     remade.add_move(target, began)
   }
 
-  prove moves_done == @moves.size and turns_done == share.turn_count()
   prove identical(remade.target, shifted(@target, distance * share.latest))
   prove if share.latest == 1.0 { distance * share.latest == distance }
-  prove if share.latest == 1.0 { identical(distance * share.latest, distance) }
   self = remade
 }
 

@@ -32,13 +32,11 @@ internal fn shares(
 
   var tree = List<Branch>()
   for key, actor in cast {
-    invariant tree.size == cast.size - _rest.size()
     invariant every i, branch in tree {
       branch.share.latest == (if reached[i] { 1.0 } else { 0.0 })
     }
 
     invariant is_current(tree, window)
-    invariant every branch in tree { branch.share.turn_count() == 0 }
 
     at = tree.size
     share = Share(if reached[at] { 1.0 } else { 0.0 })
@@ -49,7 +47,6 @@ internal fn shares(
   // A key that faded out and came back is two boxes. Earlier changes mean the one that's restored.
   var restored = Map<Text, Int>()
   for change in reverse lineage.changes {
-    invariant tree.size >= cast.size and is_current(tree, window)
     invariant if is_calm {
       every branch in tree { branch.share.turn_count() == 0 }
     }
@@ -101,9 +98,6 @@ fn update_shares(
 
   var pending: List<Int> = [top]
   while pending.pop() is some(at) {
-    invariant tree.size == old tree.size and is_current(tree, window)
-    invariant every i, branch in tree { identical(branch.share.latest, (old tree)[i].share.latest) }
-
     times = inherited_times(tree, at, gesture)
     if times == tree[at].share.earliest() { continue }
     tree[at].share.set_before(time, times)

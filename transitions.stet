@@ -204,6 +204,12 @@ fn Transition.perform(edit self, action: Gesture, now: Duration) fails GestureEr
     @latest = proof_only(@latest.at_targets_of(@cast))
   }
 
+  // The proof can do without these, but takes much longer.
+  prove action.leads_from(old @latest, @latest)
+  prove every key, actor in @cast {
+    (old @cast).get(key) is some(was) and was.is_lifted() == actor.is_lifted()
+  }
+
   @advance(now)  // This comes last, so that a refusal leaves the time alone.
 }
 
