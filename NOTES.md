@@ -1,7 +1,8 @@
 # Notes
 
 ## Open questions
-- Should a scroll or a drag reach layouts from before its key faded out and came back as a new box? For now it does, since the ticket says "every layout so far". That shows only in a box that's still flying out of the old one. If the new box is fading in inside that very box, it rides along, so its own scroll moves it a little. A drag would likewise move it by more than the distance, so there rule 7 wins: it and what's inside it move by just the distance.
+- With whole pixels on, should a page at rest be rounded too? The ticket rounds every frame, but a rectangle with fractions can't be both rounded and exactly where it was supplied, so rules 4 and 9 win and it isn't. By rule 1, nor is the frame for the very moment when a layout sets that page moving. So such a box, even one that stays put, shifts by up to half a pixel as the page starts moving, and again at the end. Layouts of whole numbers never show this.
+- With whole pixels on, should a moving page show a fractional scroll or drag exactly? For now rule 7 is read as "nothing lags": the box's place goes the whole distance at once, and the frame rounds that place like any other.
 
 ## Rules that must always hold
 1. A new layout never makes a box jump, even if it arrives midway.
@@ -13,6 +14,8 @@
 7. A dragged box moves the whole distance at once. If nothing is lifted, so does everything inside a scrolled or dragged box, and nothing else moves.
 8. Scrolling and dragging never cause a later jump, either as a box lands or as a layout arrives.
 9. They never delay the end, when every box is exactly at its moved rectangle with no transform left over.
+10. Rounding to whole pixels never builds up. However many layouts arrive, no edge is more than half a pixel from where it would be with the choice off.
+11. With whole pixels off, frames and the speed of calls are what they'd be without that feature.
 
 ## Other rules
 - A lifted box is wholly unclipped for its whole flight, even if both layouts hide it, and is over everything, dialogs included.
@@ -28,7 +31,11 @@
 - A box that's fading out is drawn just over the nearest sibling that was under it and is staying, or under all its siblings if there's none.
 - A key that returns before it has faded out is matched, and sets off from where it is. One that returns later is new.
 - After a scroll or a drag, frames are, apart from rounding, as if every layout so far had been supplied already moved. In each, the distance is added to the boxes that it had inside the key, and for a drag to the key's own box.
+- A scroll or a drag also reaches layouts from before its key faded out and came back, though a dragged box and what's inside it move by just the distance.
 - The moved rectangles count as the supplied ones, and nothing is added to later layouts.
 - A scroll or a drag that moves something unsettles the transition. If nothing else is under way, the next frame settles it. A distance of zero or a scroll of an empty box unsettles nothing, but its time still counts.
 - A scroll or a drag is refused first for a key that the latest layout doesn't have, and then for a distance that isn't within 1e15 of zero or that would make one of the latest layout's rectangles invalid. Either error names the call's key, and nothing changes, not even the time. Earlier layouts, and boxes that are fading out, may be moved past 1e15.
 - A scroll or a drag costs about as much as a new layout at most, and neither time nor memory grows with how many there have been.
+- Whole pixels are off by default, and are chosen for a transition's life. With them on, a frame rounds each box's four edges to the nearest whole number, and a half to the greater one. A box that rounds to no width or height is still in the frame.
+- That covers every box, moving or not, from just after the page leaves its rest until nothing is moving, fading or lifted.
+- Clips and local transforms follow the rounded places. Boxes are laid out as usual, and opacity, parents, lifting, drawing order and timing don't change.

@@ -116,7 +116,7 @@ fn History.after(self, gesture: Gesture) -> History {
   History { layouts: @layouts.map(page => page.after(gesture)), easing: @easing }
 }
 
-// Whether moving every layout would take a dragged box too far, as NOTES.md's open question says.
+// Whether moving every layout would take a dragged box too far, which NOTES.md rules out.
 fn History.overshoots(self, gesture: Gesture, now: Duration) -> Bool {
   (moved, count) = (@after(gesture), @layouts.size)
   gesture.is_drag
