@@ -31,22 +31,22 @@ pub data Placement {
 data Layered { layer: Int, placement: Placement }
 
 // Returns the boxes from back to front.
-internal fn draw(cast: Cast, timeline: Timeline) -> List<Placement> {
+internal fn draw(cast: Cast, timeline: Timeline, is_rounded: Bool) -> List<Placement> {
   proved require lists_parents_first(cast)
   claim is_nested(result)
   claim every box in result { is_scalable(box.pose()) }
   claim every key: Text { result.count(box => box.key == key) == Int(cast.has(key)) }
   claim every box in result {
-    cast.get(box.key) is some(actor) and box.shows(actor, timeline)
+    cast.get(box.key) is some(actor) and box.shows(actor, timeline, is_rounded)
   }
 
-  claim if is_still(cast) {
+  claim if is_still(cast) and not is_rounded {
     every box in result { box.rests_at(cast[box.key].target()) }
   }
 
   var boxes = List<Layered>()
   for key, actor in cast {
-    invariant if is_still(cast) {
+    invariant if is_still(cast) and not is_rounded {
       every box in boxes {
         cast.get(box.placement.key) is some(a) and box.placement.rests_at(a.target())
       }
@@ -61,16 +61,19 @@ internal fn draw(cast: Cast, timeline: Timeline) -> List<Placement> {
     }
 
     invariant every box in boxes {
-      cast.get(box.placement.key) is some(a) and box.placement.shows(a, timeline)
+      cast.get(box.placement.key) is some(a) and box.placement.shows(a, timeline, is_rounded)
     }
 
     box = if actor.is_lifted() {
-      Layered { layer: boxes.size + 1, placement: place(key, actor, none, timeline) }
+      Layered { layer: boxes.size + 1, placement: place(key, actor, none, timeline, is_rounded) }
     } else if actor.parent is some(parent_key) {
       parent = boxes[position_in(cast, parent_key)]
-      Layered { layer: parent.layer, placement: place(key, actor, parent.placement, timeline) }
+      Layered {
+        layer: parent.layer,
+        placement: place(key, actor, parent.placement, timeline, is_rounded),
+      }
     } else {
-      Layered { layer: 0, placement: place(key, actor, none, timeline) }
+      Layered { layer: 0, placement: place(key, actor, none, timeline, is_rounded) }
     }
 
     boxes.push(box)
@@ -90,7 +93,13 @@ internal fn draw(cast: Cast, timeline: Timeline) -> List<Placement> {
   placements
 }
 
-fn place(key: Str, actor: Actor, parent: read Placement?, timeline: Timeline) -> Placement {
+fn place(
+  key: Str,
+  actor: Actor,
+  parent: read Placement?,
+  timeline: Timeline,
+  is_rounded: Bool,
+) -> Placement {
   claim is_scalable(result.pose())
   claim if parent is some(outer) {
     if is_scalable(outer.pose()) { result.fits_in(outer) }
@@ -99,12 +108,14 @@ fn place(key: Str, actor: Actor, parent: read Placement?, timeline: Timeline) ->
   }
 
   claim if actor.is_at_rest()
+      and not is_rounded
       and actor.target().is_valid()
       and (parent?.pose().is_still() else true) {
     result.rests_at(actor.target())
   }
 
-  pose = Pose(actor.target(), actor.on_screen(timeline))
+  exact = actor.on_screen(timeline)
+  pose = Pose(actor.target(), if is_rounded { exact.on_whole_pixels() } else { exact })
   Placement {
     key,
     parent: parent?.key,
@@ -126,8 +137,9 @@ fn Placement.clip_for_children(self) -> Rect? {
   @clip?.intersection(@on_screen) else @on_screen
 }
 
-internal spec fn Placement.shows(self, actor: Actor, timeline: Timeline) -> Bool {
-  identical(@on_screen, actor.on_screen(timeline))
+internal spec fn Placement.shows(self, actor: Actor, timeline: Timeline, is_rounded: Bool) -> Bool {
+  exact = actor.on_screen(timeline)
+  identical(@on_screen, if is_rounded { exact.on_whole_pixels() } else { exact })
     and identical(@opacity, actor.opacity_at(timeline))
     and @is_laid_out_at(actor.target())
     and @clips_children == actor.clips_children

@@ -39,3 +39,12 @@ pub fn Rect.intersection(self, other: Rect) -> Rect {
   bottom = min(@y + @height, other.y + other.height)
   Rect { x, y, width: max(right - x, 0.0), height: max(bottom - y, 0.0) }
 }
+
+// Rounds the edges and not the sizes, so that no gap opens between neighbors.
+internal fn Rect.on_whole_pixels(self) -> Rect {
+  x = nearest_pixel(@x)
+  y = nearest_pixel(@y)
+  Rect { x, y, width: nearest_pixel(@x + @width) - x, height: nearest_pixel(@y + @height) - y }
+}
+
+fn nearest_pixel(edge: F64) -> F64 { edge.round_half_ceiling() }

@@ -37,6 +37,11 @@ pub type Transition {
   cast: Cast,
   lineage: Lineage,
   needs_frame: Bool,  // No frame has shown the latest layout at rest yet.
+  whole_pixels: Bool,
+
+  // Whether frames are on whole pixels at this moment. A page at rest has to be exactly as it was
+  // supplied, so it isn't rounded. Only time changes this, or a layout could make a box jump.
+  is_rounded: Bool,
 
   // The latest layout, as scrolls and drags have moved it, and the time when it arrived.
   latest: ProofOnly<Layout>,
@@ -54,11 +59,13 @@ pub type Transition {
   claim @lineage.is_in_flight(@cast)
   claim lists_parents_first(@cast) and parents_outlast(@cast)
 
-// Starts at rest in a layout. Each later layout takes `duration` to reach.
+// Starts at rest in a layout. Each later layout takes `duration` to reach. With `whole_pixels`,
+// every box's edges are rounded to whole numbers while the page is on its way.
 pub fn Transition.new(
   first: Layout,
   duration: PositiveDuration = 300ms,
   easing: Easing = :ease_in_out,
+  whole_pixels: Bool = false,
 ) -> Transition {
   claim identical(result.latest, first) and is_at_rest(result.cast)
   claim result.shown.is_empty()
@@ -79,6 +86,8 @@ pub fn Transition.new(
     cast,
     lineage: Lineage(),
     needs_frame: true,
+    whole_pixels,
+    is_rounded: false,
     latest: proof_only(first),
     arrived: proof_only(earliest_time),
     shown: proof_only([]),
@@ -176,7 +185,7 @@ pub fn Transition.frame(edit self, now: Duration) -> List<Placement> {
   claim if @is_settled() { is_final_frame(result, @latest) }
 
   @advance(now)
-  boxes = frame.draw(@cast, @timeline)
+  boxes = frame.draw(@cast, @timeline, @is_rounded)
   @needs_frame = not is_at_rest(@cast)
   @shown = proof_only(boxes)
   boxes
@@ -218,6 +227,7 @@ fn Transition.advance(edit self, now: Duration) {
   @timeline.now = now
   @lineage.advance(@cast, @timeline)
   drop_finished(edit @cast, @timeline)
+  @is_rounded = @whole_pixels and not is_at_rest(@cast)
   prove every change in @lineage.changes {
     change.is_gone
       or ((old @cast).get(change.key) is some(was)

@@ -1,0 +1,129 @@
+import transitions { Layout, Node, Rect, Transition }
+import ./helpers { clipping, find, is_near, keys, node, rect, rendered }
+
+fn going(from: [Node], to: [Node]) -> Transition {
+  var transition = Transition(Layout(from), 400ms, :linear, whole_pixels: true)
+  transition.set_layout(Layout(to), 0s)
+  transition
+}
+
+fn shown(edit transition: Transition, key: Str, now: Duration) -> Rect {
+  find(transition.frame(now), key).on_screen
+}
+
+test "a half goes to the greater number" {
+  var transition = going([node("a", rect(0, 0, 10, 10))], [node("a", rect(10, -10, 10, 10))])
+  expect shown(edit transition, "a", 100ms) == rect(3, -2, 10, 10)
+  expect shown(edit transition, "a", 300ms) == rect(8, -7, 10, 10)
+}
+
+test "nothing is rounded unless the caller asks" {
+  var transition = Transition(Layout([node("a", rect(0, 0, 10, 10))]), 400ms, :linear)
+  transition.set_layout(Layout([node("a", rect(10, -10, 10, 10))]), 0s)
+  expect shown(edit transition, "a", 100ms) == Rect(2.5, -2.5, 10.0, 10.0)
+}
+
+test "edges are rounded and not sizes, so neighbors stay together" {
+  var transition = going(
+    [node("left", rect(0, 0, 10, 20)), node("right", rect(10, 0, 20, 20))],
+    [node("left", rect(0, 0, 15, 20)), node("right", rect(15, 0, 15, 20))],
+  )
+  expect shown(edit transition, "left", 200ms) == rect(0, 0, 13, 20)
+  expect shown(edit transition, "right", 200ms) == rect(13, 0, 17, 20)
+}
+
+test "clips and local transforms follow the rounded places" {
+  (label, badge) = (node("label", rect(20, 10, 30, 10)), node("badge", rect(105, 10, 8, 8)))
+  card = clipping("card", rect(5, 0, 150, 103), [label, badge])
+  var transition =
+    going([clipping("card", rect(0, 0, 100, 100), [node("label", rect(10, 10, 30, 10))])], [card])
+  frame = transition.frame(100ms)
+  expect frame.map(box => box.on_screen)
+    == [rect(1, 0, 113, 101), rect(13, 10, 30, 10), rect(101, 10, 8, 8)]
+  expect frame[1..].all(box => box.clip == rect(1, 0, 113, 101))
+  expect find(frame, "badge").opacity == 0.25
+  expect frame.map(box => box.rect) == [card.rect, label.rect, badge.rect]
+  expect frame.all(box => is_near(rendered(frame, box.key), box.on_screen))
+}
+
+test "steps of under a pixel add up, and take their whole time" {
+  var transition = going([node("a", rect(0, 0, 10, 10))], [node("a", rect(1, 0, 10, 10))])
+  for step, x in [0, 1, 2, 2, 3, 3] {
+    now = (step + 1) * 100ms
+    if now <= 200ms {
+      transition.set_layout(Layout([node("a", rect(step + 2, 0, 10, 10))]), now)
+    }
+
+    expect shown(edit transition, "a", now) == rect(x, 0, 10, 10)
+    expect transition.is_settled() == (now == 600ms)
+  }
+}
+
+test "a box that's flying into a scrolled list is rounded after the scroll" {
+  list = rect(0, 100, 320, 400)
+  var transition = going(
+    [clipping("list", list), node("photo", rect(0, 0, 320, 240))],
+    [clipping("list", list, [node("photo", rect(10, 200, 100, 100))])],
+  )
+  flying = find(transition.frame(100ms), "photo")
+  expect flying.is_lifted and flying.on_screen == rect(3, 50, 265, 205)
+  transition.scroll("list", 0.0, -10.0, 100ms)
+  expect shown(edit transition, "photo", 100ms) == rect(3, 48, 265, 205)
+  landed = find(transition.frame(400ms), "photo")
+  expect landed.parent == "list" and landed.on_screen == rect(10, 190, 100, 100)
+}
+
+test "a box that rounds to nothing is still drawn, and so is what's inside it" {
+  text = node("text", rect(10, 0, 40, 20))
+  supplied = Rect(0.0, 0.0, 100.0, each(0.0, 0.25))
+  var transition =
+    going([node("drawer", rect(0, 0, 100, 1), [text])], [node("drawer", supplied, [text])])
+  for (now, height) in [(200ms, 1), (300ms, 0)] {
+    frame = transition.frame(now)
+    expect keys(frame) == "drawer text" and frame[0].on_screen == rect(0, 0, 100, height)
+    expect is_near(rendered(frame, "text"), text.rect)
+  }
+}
+
+const uneven = Rect(0.25, 0.5, 10.5, 10.25)
+
+test "a box with fractions is rounded while anything moves, and ends exactly as supplied" {
+  var transition = going([node("still", uneven)], [node("still", uneven), node("new", uneven)])
+  for now in [1us, 399_999us] {
+    expect transition.frame(now).all(box => box.on_screen == rect(0, 1, 11, 10))
+  }
+
+  expect transition.frame(400ms).all(box => box.on_screen == uneven and box.transform.is_identity())
+  expect transition.is_settled()
+}
+
+test "a layout doesn't make a box with fractions jump, whether it's at rest or on its way" {
+  var transition = going([node("a", rect(9, 9, 9, 9))], [node("a", uneven)])
+  now = each(0s, 100ms, 400ms, 1s)
+  before = shown(edit transition, "a", now)
+  for next in [rect(50, 50, 5, 5), uneven] {
+    transition.set_layout(Layout([node("a", next)]), now)
+    expect shown(edit transition, "a", now) == before
+  }
+}
+
+test "a second change of parent doesn't make a box with fractions jump" {
+  (apart, inside) =
+    ([node("a", uneven), node("b", uneven)], [node("a", uneven, [node("b", uneven)])])
+  var transition = going(apart, inside)
+  expect shown(edit transition, "b", 100ms) == rect(0, 1, 11, 10)
+  transition.set_layout(Layout(apart), 100ms)
+  expect shown(edit transition, "b", 100ms) == rect(0, 1, 11, 10)
+}
+
+test "drags of under a pixel add up on a moving page, and show exactly on one at rest" {
+  var transition = going([], [node("a", rect(0, 0, 10, 10))])
+  for x in [0, 1, 1, 1, 1] {
+    transition.drag("a", 0.25, 0.0, 100ms)
+    expect shown(edit transition, "a", 100ms) == rect(x, 0, 10, 10)
+  }
+
+  expect shown(edit transition, "a", 400ms).x == 1.25
+  transition.drag("a", 0.5, 0.0, 500ms)
+  expect shown(edit transition, "a", 500ms).x == 1.75 and transition.is_settled()
+}
