@@ -3,6 +3,7 @@
 ## Open questions
 - With whole pixels on, should a page at rest be rounded too? The ticket rounds every frame, but a rectangle with fractions can't be both rounded and exactly where it was supplied, so rules 4 and 9 win and it isn't. By rule 1, nor is the frame for the very moment when a layout sets that page moving. So such a box, even one that stays put, shifts by up to half a pixel as the page starts moving, and again at the end. Layouts of whole numbers never show this.
 - With whole pixels on, should a moving page show a fractional scroll or drag exactly? For now rule 7 is read as "nothing lags": the box's place goes the whole distance at once, and the frame rounds that place like any other.
+- Is a billionth of a pixel acceptable over rule 10's half? Floats can put an edge that two boxes share at 10.5 for one and just under for the other, and strict rounding then opens a gap of a whole pixel. So for now an edge that's up to 1e-9 under a half counts as the half.
 
 ## Rules that must always hold
 1. A new layout never makes a box jump, even if it arrives midway.
@@ -14,7 +15,7 @@
 7. A dragged box moves the whole distance at once. If nothing is lifted, so does everything inside a scrolled or dragged box, and nothing else moves.
 8. Scrolling and dragging never cause a later jump, either as a box lands or as a layout arrives.
 9. They never delay the end, when every box is exactly at its moved rectangle with no transform left over.
-10. Rounding to whole pixels never builds up. However many layouts arrive, no edge is more than half a pixel from where it would be with the choice off.
+10. Rounding to whole pixels never builds up. However many layouts arrive, no edge is more than half a pixel from where it would be with the choice off, apart from that 1e-9 for the error in floats.
 11. With whole pixels off, frames and the speed of calls are what they'd be without that feature.
 
 ## Other rules

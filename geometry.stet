@@ -47,4 +47,10 @@ internal fn Rect.on_whole_pixels(self) -> Rect {
   Rect { x, y, width: nearest_pixel(@x + @width) - x, height: nearest_pixel(@y + @height) - y }
 }
 
-fn nearest_pixel(edge: F64) -> F64 { edge.round_half_ceiling() }
+// A box's right edge and its neighbor's left one come from different sums, so where both should be
+// on a half, one may fall just short. Up to this far short still counts, or they'd be rounded
+// apart.
+const float_error = 1e-9
+
+// A half goes to the greater number.
+fn nearest_pixel(edge: F64) -> F64 { (edge + (0.5 + float_error)).floor() }

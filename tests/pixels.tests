@@ -127,3 +127,36 @@ test "drags of under a pixel add up on a moving page, and show exactly on one at
   transition.drag("a", 0.5, 0.0, 500ms)
   expect shown(edit transition, "a", 500ms).x == 1.75 and transition.is_settled()
 }
+
+// Two boxes that share an edge.
+fn split(left: F64, middle: F64) -> List<Node> {
+  [
+    node("left", Rect(left, left, middle - left, middle - left)),
+    node("right", Rect(middle, middle, 10.0, 10.0)),
+  ]
+}
+
+test "an edge that stays on a half doesn't flicker as the opposite one moves" {
+  var transition = going(split(0.0, 100.5), split(each(7.0, 45.0, -333.0), 100.5))
+  for step in 1..400 {
+    Rect { x, y, width, height } = shown(edit transition, "left", step * 1ms)
+    expect x + width == 101.0 and y + height == 101.0
+  }
+}
+
+test "neighbors stay together as their edge passes a half that floats just miss" {
+  (left, middle) = (each(0, 3, 35), each(45, 55, 100))
+  var transition = going(split(0.0, 10.0), split(F64(left), F64(middle)))
+  for step in 1..400 {
+    edge = (10 * 400 + (middle - 10) * step + 200) / 400
+    Rect { x, y, width, height } = shown(edit transition, "left", step * 1ms)
+    expect x + width == F64(edge) and y + height == F64(edge)
+    expect shown(edit transition, "right", step * 1ms) == rect(edge, edge, 10, 10)
+  }
+}
+
+test "an edge that's just under a half goes down, and zero has no sign" {
+  var transition = going([], [node("a", Rect(0.49999999, -0.25, 1.0, 1.0))])
+  place = shown(edit transition, "a", 100ms)
+  expect place == rect(0, 0, 1, 1) and place.y.bits() == 0
+}
