@@ -60,8 +60,8 @@ fn is_at_rest(box: Placement) -> Bool {
 
 // Sends a new layout every third frame, so that several are under way at once, and after each one
 // scrolls a box there and back.
-fn play(name: Str, scrolled: Str, page: fn(Int) -> List<Node>) {
-  var transition = Transition(Layout(page(0))), now = 0s
+fn play(name: Str, scrolled: Str, page: fn(Int) -> List<Node>, whole_pixels: Bool = false) {
+  var transition = Transition(Layout(page(0)), whole_pixels: whole_pixels), now = 0s
   var slowest_layout = 0s, slowest_scroll = 0s, slowest_frame = 0s, box_total = 0
   for shift in 1..=6 {
     nodes = page(shift)
@@ -125,5 +125,7 @@ fn main() {
   play("wide", "row 500", grid)
   play("deep", "box 0", chain)
   play("flying", "list", shuttle)
+  play("wide, on whole pixels", "row 500", grid, whole_pixels: true)
+  play("deep, on whole pixels", "box 0", chain, whole_pixels: true)
   scroll_for_an_hour()
 }

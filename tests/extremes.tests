@@ -31,10 +31,11 @@ fn is_drawable(place: Rect) -> Bool {
     and place.height >= 0.0
 }
 
-test "extreme rectangles and times give numbers that can be drawn" (seed: Int) {
+test "extreme rectangles and times give numbers that can be drawn" (seed: Int, whole_pixels: Bool) {
   var rng = random.new(seed), now = pick(edit rng, [earliest, 0s, latest - 1s])
   duration = pick(edit rng, [1us, 7us, 300ms, 10_000h, latest])
-  var transition = Transition(random_chain(edit rng), duration, pick(edit rng, Easing.all))
+  var transition =
+    Transition(random_chain(edit rng), duration, pick(edit rng, Easing.all), whole_pixels)
   for _ in 0..60 {
     if rng.chance(0.6) { transition.set_layout(random_chain(edit rng), now) }
     now += pick(edit rng, [0s, 1us, -1us, duration / 30, duration / 3, duration - 1us])
@@ -42,10 +43,14 @@ test "extreme rectangles and times give numbers that can be drawn" (seed: Int) {
   }
 }
 
-test "extreme scrolls and drags are refused, or give numbers that can be drawn" (seed: Int) {
+test "extreme scrolls and drags are refused, or give numbers that can be drawn" (
+  seed: Int,
+  whole_pixels: Bool,
+) {
   var rng = random.new(seed), now = pick(edit rng, [earliest, 0s, latest - 1s])
   duration = pick(edit rng, [1us, 7us, 300ms, 10_000h, latest])
-  var transition = Transition(random_chain(edit rng), duration, pick(edit rng, Easing.all))
+  var transition =
+    Transition(random_chain(edit rng), duration, pick(edit rng, Easing.all), whole_pixels)
   for _ in 0..60 {
     if rng.chance(0.3) { transition.set_layout(random_chain(edit rng), now) }
     before = transition.frame(now)

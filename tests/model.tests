@@ -439,3 +439,63 @@ test "scrolls and drags give the frames of layouts that were supplied already mo
 
   expect_exact_end(edit transition, latest)
 }
+
+fn edges(rect: Rect) -> List<F64> { [rect.x, rect.y, rect.x + rect.width, rect.y + rect.height] }
+
+fn apart_from_geometry(box: Placement) -> (Text, Text?, Bool, Bool, Bool, F64) {
+  (box.key, box.parent, box.is_lifted, box.is_leaving, box.clips_children, box.opacity)
+}
+
+// The two frames are for the same calls, with whole pixels on and off.
+fn History.expect_rounded(self, frame: [Placement], exact: [Placement]) {
+  count = @layouts.size
+  expect frame.map(apart_from_geometry) == exact.map(apart_from_geometry)
+  for at, box in frame {
+    expect edges(box.on_screen) == edges(exact[at].on_screen).map(edge => edge.round_half_ceiling())
+    expect_laid_out(box, @place(box.key, count - 1, count))
+    expect is_near(rendered(frame, box.key), box.on_screen)
+    expect_clip(frame, box)
+  }
+}
+
+test "whole pixels round the edges of a page that's on its way, and change nothing else" (
+  seed: Int,
+) {
+  var rng = random.new(seed), now = 0s, rested_at = 0s
+  easing = rng.choice(Easing.all) else panic("there are easings")
+  var latest = random_layout(edit rng, Page { at: -1h, entries: [] }, -1h)
+  var history = History { layouts: [latest], easing }
+  var plain = Transition(latest.layout(), duration, easing)
+  var transition = Transition(latest.layout(), duration, easing, whole_pixels: true)
+  for _ in 0..30 {
+    waits = [0s, 0s, 1us, 250ms, 500ms, 1s, rng.below(400_000) * 1us]
+    now += waits[rng.below(waits.size)]
+    _ = plain.frame(now)
+    if plain.is_settled() { rested_at = now }
+
+    // This frame is drawn from a copy, since a call needn't have one just before it.
+    var drawn = copy transition
+    before = drawn.frame(now)
+    if rng.chance(0.5) { transition = drawn }
+
+    gesture = random_gesture(edit rng, latest)
+    if rng.chance(0.4) {
+      latest = random_layout(edit rng, latest, now)
+      history.layouts.push(latest)
+      plain.set_layout(latest.layout(), now)
+      transition.set_layout(latest.layout(), now)
+      expect_no_jump(before, transition.frame(now))
+    } else if latest.entry(gesture.key) is not none and not history.overshoots(gesture, now) {
+      gesture.send(edit plain, now)
+      gesture.send(edit transition, now)
+      latest = latest.after(gesture)
+      history = history.after(gesture)
+    }
+
+    (frame, exact) = (transition.frame(now), plain.frame(now))
+    if rested_at == now { expect frame == exact } else { history.expect_rounded(frame, exact) }
+    expect transition.is_settled() == plain.is_settled()
+  }
+
+  expect_exact_end(edit transition, latest)
+}
