@@ -51,6 +51,7 @@ internal fn Actor.entering(slot: Slot, parent: read Actor?, timeline: Timeline) 
 // Returns the box as it sets off for its place in a new layout.
 internal fn Actor.moved_to(self, slot: Slot, timeline: Timeline) -> Actor {
   claim result.looks_like(self, timeline) and result.is_bound_for(slot)
+  claim if result.is_at_rest() { @is_at_rest() }
   claim result.flies_on(self, timeline.now)
   claim if @is_current(timeline, timeline.now) { result.is_current(timeline, timeline.now) }
 
@@ -76,6 +77,7 @@ internal fn Actor.leaving(
   claim result.flies_on(self, timeline.now)
   claim if @is_current(timeline, timeline.now) { result.is_current(timeline, timeline.now) }
   claim if result.is_gone() { @is_gone() }
+  claim if result.is_at_rest() { @is_at_rest() }
   claim result.is_dropped_from(self, timeline)
 
   var actor = copy self
@@ -92,6 +94,7 @@ internal fn Actor.shift(edit self, dx: F64, dy: F64, share: Share, window: Proof
   proved require dx.is_finite() and dy.is_finite()
   claim @differs_only_in_place(old self)
   claim if (old self).is_at_rest() and share.turn_count() == 0 { @is_at_rest() }
+  claim if @is_at_rest() { (old self).is_at_rest() }
   claim if share.latest == 0.0 { identical(@target(), (old self).target()) }
   claim if share.latest == 1.0 {
     identical(@x.target, shifted(old @x.target, dx))

@@ -42,6 +42,9 @@ pub fn Rect.intersection(self, other: Rect) -> Rect {
 
 // Rounds the edges and not the sizes, so that no gap opens between neighbors.
 internal fn Rect.on_whole_pixels(self) -> Rect {
+  claim if not (@width < 0.0) { not (result.width < 0.0) }
+  claim if not (@height < 0.0) { not (result.height < 0.0) }
+
   x = nearest_pixel(@x)
   y = nearest_pixel(@y)
   Rect { x, y, width: nearest_pixel(@x + @width) - x, height: nearest_pixel(@y + @height) - y }

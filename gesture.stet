@@ -39,7 +39,7 @@ internal fn Gesture.apply(
   proved require lineage.is_current(window) and is_current(cast, window.timeline, window.latest)
   proved require lineage.is_in_flight(cast)
   claim lineage.is_in_flight(cast)
-  claim if is_at_rest(old cast) { is_at_rest(cast) }
+  claim is_at_rest(cast) == is_at_rest(old cast)
   claim is_current(cast, window.timeline, window.latest) and differs_only_in_places(cast, old cast)
   claim if fails or not result { identical(cast, old cast) }
   claim if @refusal_by(latest) is some(reason) { fails error and error == reason } else { succeeds }
@@ -60,7 +60,7 @@ internal fn Gesture.apply(
   if (@dx == 0.0 and @dy == 0.0) or shares.all(share => share.is_nothing()) { return false }
   for at, share in shares {
     invariant differs_only_in_places(cast, old cast)
-    invariant if is_at_rest(old cast) { is_at_rest(cast) }
+    invariant is_at_rest(cast) == is_at_rest(old cast)
     invariant every i in at..cast.size { identical(cast.value_at(i), (old cast).value_at(i)) }
     invariant every i in 0..at {
       cast.value_at(i).is_current(window.timeline, window.latest)

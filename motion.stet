@@ -63,6 +63,7 @@ internal fn Motion.shift(edit self, distance: F64, share: Share, window: ProofOn
   claim if share.latest == 1.0 { identical(@target, shifted(old @target, distance)) }
   claim if share.latest == 0.0 { identical(@target, old @target) }
   claim if (old self).is_at_rest() and share.turn_count() == 0 { @is_at_rest() }
+  claim if @is_at_rest() { (old self).is_at_rest() }
   claim if (old self).is_current(window.timeline, window.latest) and share.is_current(window) {
     @is_current(window.timeline, window.latest)
   }

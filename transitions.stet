@@ -53,6 +53,7 @@ pub type Transition {
   // A caller that stops drawing is left with the latest layout, whatever calls came before.
   claim if @is_settled() { is_final_frame(@shown, @latest) and is_at_rest(@cast) }
 
+  claim if @is_rounded { @whole_pixels and not is_at_rest(@cast) }
   claim is_bound_for(@cast, @latest)
   claim @arrived <= @timeline.now and is_current(@cast, @timeline, @arrived)
   claim @lineage.is_current(Window { timeline: @timeline, latest: @arrived })
