@@ -4,7 +4,9 @@ import ./layout { flattened }
 import ./nesting {
   both_near, is_modest, is_near, is_rendered_on_screen, rendered, renders_on_screen,
 }
-import ./transitions { GestureError, Layout, LayoutError, Node, Placement, Rect, Transition }
+import ./transitions {
+  Easing, GestureError, Layout, LayoutError, Node, Placement, PositiveDuration, Rect, Transition,
+}
 
 // Returns the frames just before and just after a new layout, whatever was under way.
 pub fn frames_around_a_layout(
@@ -182,4 +184,66 @@ pub fn frame_after_a_gesture(
   var transition = Transition(page)
   if is_drag { transition.drag(key, dx, dy, now) } else { transition.scroll(key, dx, dy, now) }
   transition.frame(drawn)
+}
+
+// Returns two new transitions, with whole pixels on and off. The next two laws keep them twins
+// through any series of layouts and frames, so rounding never builds up.
+pub fn new_twins(
+  first: Layout,
+  duration: PositiveDuration,
+  easing: Easing,
+) -> (Transition, Transition) {
+  claim result.0.is_twin_of(result.1)
+
+  (Transition(first, duration, easing, whole_pixels: true), Transition(first, duration, easing))
+}
+
+pub fn twins_after_a_layout(
+  edit rounded: Transition,
+  edit plain: Transition,
+  next: Layout,
+  now: Duration,
+) {
+  claim if (old rounded).is_twin_of(old plain) { rounded.is_twin_of(plain) }
+
+  rounded.set_layout(next, now)
+  plain.set_layout(next, now)
+}
+
+// Returns a frame with whole pixels on, and the same one with them off.
+pub fn frames_of_twins(
+  edit rounded: Transition,
+  edit plain: Transition,
+  now: Duration,
+) -> (List<Placement>, List<Placement>) {
+  spec are_twins = (old rounded).is_twin_of(old plain)
+  claim if are_twins {
+    rounded.is_twin_of(plain) and rounded.is_settled() == plain.is_settled()
+  }
+
+  // Once time has passed, and until the end, every box is rounded. Otherwise it may be left exact.
+  spec is_later = (old rounded).is_before(now)
+  claim if are_twins {
+    every box in result.0 {
+      every exact in result.1 {
+        if box.key == exact.key {
+          (box.on_screen.is_rounded_from(exact.on_screen)
+              or ((not is_later or rounded.is_settled())
+                and identical(box.on_screen, exact.on_screen)))
+            and identical(box.opacity, exact.opacity)
+            and box.parent == exact.parent
+            and box.is_lifted == exact.is_lifted
+        }
+      }
+    }
+  }
+
+  // No box is lost or added.
+  claim if are_twins {
+    every key: Text {
+      result.0.count(box => box.key == key) == result.1.count(box => box.key == key)
+    }
+  }
+
+  (rounded.frame(now), plain.frame(now))
 }

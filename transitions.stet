@@ -74,17 +74,9 @@ pub fn Transition.new(
   claim never panics
   claim terminates
 
-  var cast = Cast()
-  for key, slot in first.slots {
-    // The proof can do without this, but takes much longer.
-    invariant every k, actor in cast { first.slots.get(k) is some(its) and actor.is_bound_for(its) }
-
-    cast[key] = Actor.resting_in(slot)
-  }
-
   Transition {
     timeline: Timeline { now: earliest_time, duration, easing },
-    cast,
+    cast: resting_cast(first),
     lineage: Lineage(),
     needs_frame: true,
     whole_pixels,
@@ -93,6 +85,18 @@ pub fn Transition.new(
     arrived: proof_only(earliest_time),
     shown: proof_only([]),
   }
+}
+
+fn resting_cast(first: Layout) -> Cast {
+  var cast = Cast()
+  for key, slot in first.slots {
+    // The proof can do without this, but takes much longer.
+    invariant every k, actor in cast { first.slots.get(k) is some(its) and actor.is_bound_for(its) }
+
+    cast[key] = Actor.resting_in(slot)
+  }
+
+  cast
 }
 
 const earliest_time = Duration.from_ms(Int.min_value())
@@ -263,3 +267,18 @@ spec fn is_final_frame(boxes: [Placement], goal: Layout) -> Bool {
       and not box.is_lifted
   }
 }
+
+// The two transitions differ only in that this one has whole pixels on, and the other has them off.
+internal spec fn Transition.is_twin_of(self, plain: Transition) -> Bool {
+  @whole_pixels
+    and not plain.whole_pixels
+    and @timeline == plain.timeline
+    and identical(@cast, plain.cast)
+    and identical(@lineage, plain.lineage)
+    and identical(@latest, plain.latest)
+    and @arrived == plain.arrived
+    and @needs_frame == plain.needs_frame
+}
+
+// Whether a time is later than every one that the transition has been given.
+internal spec fn Transition.is_before(self, time: Duration) -> Bool { @timeline.now < time }

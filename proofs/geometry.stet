@@ -1,0 +1,49 @@
+// Lemmas about whole numbers in floats.
+
+part of geometry
+
+proof fn span_is_rounded(exact_start: F64, exact_size: F64, start: F64, end: F64) {
+  spec exact_end = exact_start + exact_size
+
+  require if exact_start.abs() <= 3e5 { is_nearest(start, exact_start) } else { true }
+  require if exact_end.abs() <= 3e5 { is_nearest(end, exact_end) } else { true }
+
+  claim is_rounded_span(start, end - start, exact_start, exact_size)
+
+  if exact_start.abs() <= 1e5 and exact_size.abs() <= 1e5 {
+    prove exact_end.abs() <= 3e5
+    prove is_small_and_whole(start) and is_small_and_whole(end)
+    size_is_exact(start, end)
+    spec sum = start + (end - start)
+    equal_floats_agree(sum, exact_end, end, exact_end)
+    prove sum == sum.floor()
+  }
+}
+
+// Whole numbers add up with no error, so a size leads from one rounded edge exactly to the other.
+proof fn size_is_exact(start: F64, end: F64) {
+  require is_small_and_whole(start), is_small_and_whole(end)
+  claim start + (end - start) == end
+
+  spec a = as_int(start)
+  spec b = as_int(end)
+  equal_floats_agree(end, start, F64(b), F64(a))
+  prove F64(b) - F64(a) == F64(b - a)
+  equal_floats_agree(start, end - start, F64(a), F64(b - a))
+  prove F64(a) + F64(b - a) == F64(b)
+}
+
+spec fn is_small_and_whole(number: F64) -> Bool { number.abs() <= 1e6 and number == number.floor() }
+
+spec fn as_int(number: F64) -> Int {
+  require number.abs() <= 1e6
+  claim F64(result) == number.floor() and -1_000_001 <= result <= 1_000_001
+
+  number.floor().to_int() else 0
+}
+
+// Equal floats needn't be identical, since 0 equals -0.
+proof fn equal_floats_agree(a: F64, b: F64, c: F64, d: F64) {
+  require a == c, b == d, a.abs() <= 1e7, b.abs() <= 1e7
+  claim a - b == c - d and a + b == c + d
+}
