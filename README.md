@@ -36,7 +36,7 @@ demo/main.stet is a fuller start, with a renderer. It prints an SVG filmstrip of
 | Call | What it does |
 |-|-|
 | `Layout(roots)` | Checks trees of `Node`s. Every rectangle is in page coordinates, and later siblings are drawn over earlier ones. It fails on a repeated key, a negative size, or a number that isn't within 1e15 of zero. |
-| `Transition(layout, duration, easing)` | Starts at rest. The duration is above zero, and 300ms by default. The easing is `:ease_in_out` (the default), `:ease_out` or `:linear`. To show a layout at once, make a new Transition. |
+| `Transition(layout, duration, easing, whole_pixels)` | Starts at rest. The duration is above zero, and 300ms by default. The easing is `:ease_in_out` (the default), `:ease_out` or `:linear`. `whole_pixels` is false by default (see below). To show a layout at once, make a new Transition. |
 | `set_layout(layout, now)` | Sends the boxes to a new layout. Moves that are under way run on, and the new one is added to them, so a box keeps its momentum. Giving the same layout again changes nothing. |
 | `scroll(key, dx, dy, now)` | Moves everything inside that box, at any depth, without animating it. |
 | `drag(key, dx, dy, now)` | Does the same, and moves the box itself as well. |
@@ -92,16 +92,41 @@ A refused call changes nothing, not even the time. It fails with a `GestureError
 1. `:unknown_key(key)`, if the latest layout doesn't have the key, even if it's still fading out.
 2. `:invalid_distance(key)`, if the distance isn't within 1e15 of zero, or would give the latest layout a rectangle that `Layout` refuses.
 
+## Whole pixels
+A moving box nearly always falls between pixels, which blurs its text and makes thin borders shimmer. To avoid that, pass `whole_pixels: true` when you make the transition. The choice lasts for its life.
+
+```stet
+import ui/transitions { Layout, Node, Rect, Transition }
+
+fn page(x: F64) -> Layout { Layout([Node { key: "a", rect: Rect(x, -x, 10.0, 10.0) }]) }
+
+fn main() {
+  var transition = Transition(page(0.0), 400ms, :linear, whole_pixels: true)
+  transition.set_layout(page(10.0), 0s)
+  place = transition.frame(100ms)[0].on_screen
+  Console.print("({place.x}, {place.y}), and not (2.5, -2.5)")
+}
+```
+```
+(3, -2), and not (2.5, -2.5)
+```
+
+- **Each box's `on_screen` has its left, top, right and bottom edges rounded** to the nearest whole number, and a half goes to the greater one. So does an edge that's up to 1e-9 under a half, since floats can just miss one that two boxes share.
+- **Sizes follow from the edges,** so no gap opens between neighbors, and a moving box's size may vary by a pixel. A thin box may round to no width or no height, and is still in the frame.
+- **`clip` and `transform` follow the rounded places,** so nested and flat drawing both show them. `rect` is still the one that you supplied, with the exception below, which a size that rounds to zero also meets. Opacity, parents, lifting, drawing order and timing don't change.
+- **Only what's shown is rounded, so it never builds up.** However many layouts arrive, each edge stays within half a pixel of where it would be with the choice off. Scrolls and drags of under a pixel add up too.
+- **A page at rest isn't rounded,** since every box has to end exactly at its supplied rectangle. Nor is the frame for the very moment when a layout sets it moving, since that would be a jump. After that moment every box is rounded, moving or not, until nothing is moving, fading or lifted. So a box with fractions shifts by up to half a pixel as the page starts moving, and again at the end. To be on whole pixels throughout, supply whole numbers in your layouts, scrolls and drags.
+
 ## Drawing a frame
 - **With nested elements,** put each box inside its `parent`, or on the page if it has none, as when it `is_lifted`. Lay it out at `rect`, which is in page coordinates, and apply `transform` about its top left corner. In CSS that's `translate(dx, dy) scale(scale_x, scale_y)` with `transform-origin: 0 0`. If it `clips_children`, clip them to `rect`.
 - **With a flat list,** paint each box at `on_screen`, cut to its `clip` if it has one.
 
 Either way, apply `opacity` to the box's own paint, and not to its children. `rect` is the rectangle that you supplied, with one exception. Children can't undo a scale of zero or infinity, so where a width or a height would be scaled more than a million times either way, `rect` has the size on the screen instead.
 
-With 100,000 moving boxes, a frame took about 70 ms and a new layout about 200 ms, whether the tree was wide or deep (test/large.stet). Both grow with the number of boxes, and with the number of layouts that are under way. A scroll or a drag took less than half as long as a new layout, and neither time nor memory grows with how many there have been.
+With 100,000 moving boxes, a frame took about 70 ms and a new layout about 200 ms, whether the tree was wide or deep (test/large.stet). Both grow with the number of boxes, and with the number of layouts that are under way. A scroll or a drag took less than half as long as a new layout, and neither time nor memory grows with how many there have been. Whole pixels made no difference that could be measured.
 
 ## What's proved
-These hold after any series of layouts, scrolls, drags and times. The claims are on `Layout.new`, on `Transition` and its methods, and in proved.stet.
+These hold after any series of layouts, scrolls, drags and times, with whole pixels on or off. The claims are on `Layout.new`, on `Transition` and its methods, and in proved.stet.
 - **Calls return.** `Layout`, `Transition`, `set_layout`, `frame` and `is_settled` never panic or run forever, as long as memory lasts. For `scroll` and `drag`, that's only tested. A duration of zero or less isn't a `PositiveDuration`, and passing one panics in your code.
 - **Your trees are read faithfully.** A Layout has just your boxes, in your order, each with the rectangle, the parent and the `clips_children` that you gave it. Trees are refused if and only if they have a repeated key or an invalid rectangle.
 - **No jump.** The frames just before and just after a new layout, for the same time, show every box at exactly the same `on_screen` and `opacity`. A new box doesn't show yet. It makes no difference whether the first of those frames is drawn.
@@ -113,6 +138,7 @@ These hold after any series of layouts, scrolls, drags and times. The claims are
 - **Safe to stop.** Whenever `is_settled()` is true, the last frame that you were given is such a frame, with the latest layout's `clips_children`. That it also has the latest drawing order is only tested.
 - **The right boxes move.** A scroll adds its distance to just those rectangles of the latest layout that are inside its key, and a drag to the key's own as well. If nothing was under way, the next frame shows the whole distance and settles the transition, whatever its time.
 - **Refusals.** A scroll or a drag is refused just as listed above, and then nothing changes.
+- **Whole pixels.** Give the same layouts and times to a transition with the choice on and one with it off. Their frames have the same boxes, with the same opacity, parents and lifting, and they settle together. Each box is either at the same place in both, or has every edge on a whole number within half a pixel (plus 2e-9) of the other's, with halves going up. It's the latter in any frame that's for a later time than all the calls before it, and doesn't settle the transition.
 
 Where the proofs stop:
 - "No jump" is about a box's place, size and opacity. How much of it shows can change at once, since its clip and its place in the drawing order do.
@@ -120,6 +146,7 @@ Where the proofs stop:
 - A renderer with 32-bit floats rounds far more, most of all inside a box that's shrinking to nearly nothing. With its numbers rounded that way, a child was up to 0.2 off in a parent that went from 2,000 wide to 1, and over 20 off in one that went to 0.01. To collapse a box, give it a size of exactly 0, or draw from `on_screen`.
 - At any depth, and for numbers up to 1e20, only each step is proved: if a parent is in its place, its child's transform puts the child in its own, apart from a few roundings.
 - Neither of those covers a box that's being scaled from a `rect` less than 1e-9 wide or high, or what's inside that box.
+- "Whole pixels" covers places and sizes within 100,000 of zero, and doesn't cover scrolls or drags.
 - The proofs rely on what Stet's standard library claims, and a few of those claims, such as one about sorting, are assumed.
 
 ## What's only tested
@@ -131,6 +158,7 @@ tests/model.tests plays random layouts, scrolls and drags at random times agains
 - Giving the same layout again changes nothing, and leaves a settled transition settled.
 - A scroll or a drag that comes while boxes are moving or fading gives the frames of layouts that were supplied already moved. So a dragged box goes the whole distance at once, nothing jumps as it lands, and sizes, opacity, lifting and drawing order don't change.
 - A distance of zero, or a scroll of an empty box, leaves a settled transition settled.
+- With whole pixels on, a frame that follows a scroll or a drag, or repeats a time, is rounded just as described. Neighbors stay together, the clips follow the rounded places, and the drawing order doesn't change. With it off, nothing is rounded.
 - The default duration and easing, and which error a refused layout gets.
 - A tree that's 100,000 deep fits on the stack (test/large.stet).
 - What the calls cost is only measured, by that same script.
