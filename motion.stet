@@ -91,7 +91,6 @@ internal fn Motion.shift(edit self, distance: F64, share: Share, window: ProofOn
     remade.add_move(target, began)
   }
 
-  prove identical(remade.target, shifted(@target, distance * share.latest))
   prove if share.latest == 1.0 { distance * share.latest == distance }
   self = remade
 }

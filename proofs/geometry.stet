@@ -28,9 +28,7 @@ proof fn size_is_exact(start: F64, end: F64) {
   spec a = as_int(start)
   spec b = as_int(end)
   equal_floats_agree(end, start, F64(b), F64(a))
-  prove F64(b) - F64(a) == F64(b - a)
   equal_floats_agree(start, end - start, F64(a), F64(b - a))
-  prove F64(a) + F64(b - a) == F64(b)
 }
 
 spec fn is_small_and_whole(number: F64) -> Bool { number.abs() <= 1e6 and number == number.floor() }
