@@ -111,6 +111,12 @@ pub fn Transition.set_layout(edit self, next: Layout, now: Duration) {
 
   @advance(now)
   cast = recast(@cast, next, @timeline)
+
+  // The proof can do without this, but takes much longer.
+  prove every key, was in @cast {
+    was.is_at_rest() or (cast.get(key) is some(actor) and not actor.is_at_rest())
+  }
+
   @needs_frame = @needs_frame or not is_same(@cast, cast)
   @lineage.record(@cast, cast, @timeline.now)
   @cast = cast
