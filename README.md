@@ -126,27 +126,27 @@ Either way, apply `opacity` to the box's own paint, and not to its children. `re
 With 100,000 moving boxes, a frame took about 70 ms and a new layout about 200 ms, whether the tree was wide or deep (test/large.stet). Both grow with the number of boxes, and with the number of layouts that are under way. A scroll or a drag took less than half as long as a new layout, and neither time nor memory grows with how many there have been. Whole pixels made no difference that could be measured.
 
 ## What's proved
-These hold after any series of layouts, scrolls, drags and times, with whole pixels on or off. The claims are on `Layout.new`, on `Transition` and its methods, and in proved.stet.
+Unless a rule says otherwise, it holds after any series of layouts, scrolls, drags and times, with whole pixels on or off. The claims are on `Layout.new`, on `Transition` and its methods, and in proved.stet.
 - **Calls return.** `Layout`, `Transition`, `set_layout`, `frame` and `is_settled` never panic or run forever, as long as memory lasts. For `scroll` and `drag`, that's only tested. A duration of zero or less isn't a `PositiveDuration`, and passing one panics in your code.
 - **Your trees are read faithfully.** A Layout has just your boxes, in your order, each with the rectangle, the parent and the `clips_children` that you gave it. Trees are refused if and only if they have a repeated key or an invalid rectangle.
 - **No jump.** The frames just before and just after a new layout, for the same time, show every box at exactly the same `on_screen` and `opacity`. A new box doesn't show yet. It makes no difference whether the first of those frames is drawn.
 - **Drawn once.** Every frame has each key of the latest layout exactly once, and no key twice. A box comes after its `parent`.
 - **Lifting.** A box is lifted when a new layout gives it another parent, and nothing else lifts one. A lifted box has no parent and no clip.
 - **Laid out as you asked.** Each box of the latest layout has your `rect`, apart from the exception above, and your `clips_children`. Unless it's lifted, it has your parent. No size on the screen is below 0, and no opacity is below 0 or above 1.
-- **Nested drawing agrees.** The local transforms, applied one inside another, put a box within 0.04 of its `on_screen`, so a new layout moves it by no more than 0.1. That allows for the worst rounding at a scale of a million.
-- **An exact end.** A frame that's one duration after the latest layout, or later, settles the transition. Only that layout's boxes are drawn, each opaque, inside its own parent, exactly at its rectangle and with the identity transform. Scrolls and drags don't delay that, and the rectangles are then the moved ones.
+- **Nested drawing agrees.** In 64-bit floats, and within the limits below, the local transforms, applied one inside another, put a box within 0.04 of its `on_screen`. So a new layout moves it by no more than 0.1.
+- **An exact end.** A frame that's one duration after the latest layout, or later, settles the transition. Only that layout's boxes are drawn, each opaque, inside its own parent, exactly at its rectangle and with the identity transform. Scrolls and drags don't delay that, and the rectangles are then the moved ones. If a layout's time is earlier than one you've already given, its duration counts from the later one.
 - **Safe to stop.** Whenever `is_settled()` is true, the last frame that you were given is such a frame, with the latest layout's `clips_children`. That it also has the latest drawing order is only tested.
 - **The right boxes move.** A scroll adds its distance to just those rectangles of the latest layout that are inside its key, and a drag to the key's own as well. If nothing was under way, the next frame shows the whole distance and settles the transition, whatever its time.
 - **Refusals.** A scroll or a drag is refused just as listed above, and then nothing changes.
-- **Whole pixels.** Give the same layouts and times to a transition with the choice on and one with it off. Their frames have the same boxes, with the same opacity, parents and lifting, and they settle together. Each box is either at the same place in both, or has every edge on a whole number within half a pixel (plus 2e-9) of the other's, with halves going up. It's the latter in any frame that's for a later time than all the calls before it, and doesn't settle the transition.
+- **Rounding never builds up.** With whole pixels on, each edge is within half a pixel (plus 2e-9) of where it would be with them off, however many layouts arrive. Frames have the same boxes, opacity, parents and lifting either way, and settle at the same time.
+- **A moving page is on whole pixels.** With whole pixels on, and from just after the page starts moving until it settles, every edge is on the nearest whole number, with halves going up. That's proved for a frame whose time is later than any you've given before. For other frames, such as one for the same time as a layout that arrives midway, it's only tested.
 
 Where the proofs stop:
-- "No jump" is about a box's place, size and opacity. How much of it shows can change at once, since its clip and its place in the drawing order do.
-- Nested drawing is proved for the recipe above, worked out in 64-bit floats (nesting.stet). It covers a box that's up to 100 deep, if it and its ancestors have their corners, and their sizes on the screen, within 100,000 of zero.
+- "No jump" is about a box's place, size and opacity. How much of it shows can change at once, since its clip and its place in the drawing order do. It's also about one moment: with whole pixels on, a box with fractions shifts by up to half a pixel just after the page starts moving.
+- Nested drawing is proved for the recipe above (nesting.stet), and a box that's up to 100 deep. It and its ancestors need their corners, and their sizes on the screen, within 100,000 of zero, and none may be scaled from a `rect` less than 1e-9 wide or high.
+- For a deeper box, or larger numbers up to 1e20, only each step is proved: if a parent is in its place, its child's transform puts the child in its own, apart from a few roundings. The limit of 1e-9 still applies.
 - A renderer with 32-bit floats rounds far more, most of all inside a box that's shrinking to nearly nothing. With its numbers rounded that way, a child was up to 0.2 off in a parent that went from 2,000 wide to 1, and over 20 off in one that went to 0.01. To collapse a box, give it a size of exactly 0, or draw from `on_screen`.
-- At any depth, and for numbers up to 1e20, only each step is proved: if a parent is in its place, its child's transform puts the child in its own, apart from a few roundings.
-- Neither of those covers a box that's being scaled from a `rect` less than 1e-9 wide or high, or what's inside that box.
-- "Whole pixels" covers places and sizes within 100,000 of zero, and doesn't cover scrolls or drags.
+- The two rules about whole pixels are proved only until a transition's first scroll or drag, and for places and sizes within 100,000 of zero. That neighbors stay together isn't proved, and REVIEWS.md has rare cases where they don't.
 - The proofs rely on what Stet's standard library claims, and a few of those claims, such as one about sorting, are assumed.
 
 ## What's only tested
@@ -158,7 +158,7 @@ tests/model.tests plays random layouts, scrolls and drags at random times agains
 - Giving the same layout again changes nothing, and leaves a settled transition settled.
 - A scroll or a drag that comes while boxes are moving or fading gives the frames of layouts that were supplied already moved. So a dragged box goes the whole distance at once, nothing jumps as it lands, and sizes, opacity, lifting and drawing order don't change.
 - A distance of zero, or a scroll of an empty box, leaves a settled transition settled.
-- With whole pixels on, a frame that follows a scroll or a drag, or repeats a time, is rounded just as described. Neighbors stay together, the clips follow the rounded places, and the drawing order doesn't change. With it off, nothing is rounded.
+- With whole pixels on, frames are rounded just as described after a scroll or a drag too. Neighbors stay together, the clips follow the rounded places, and the drawing order doesn't change. With them off, nothing is rounded.
 - The default duration and easing, and which error a refused layout gets.
 - A tree that's 100,000 deep fits on the stack (test/large.stet).
 - What the calls cost is only measured, by that same script.
