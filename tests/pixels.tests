@@ -160,3 +160,61 @@ test "an edge that's just under a half goes down, and zero has no sign" {
   place = shown(edit transition, "a", 100ms)
   expect place == rect(0, 0, 1, 1) and place.y.bits() == 0
 }
+
+const title = node("title", Rect(100.5, 10.0, 99.0, 20.0))
+const hairline = node("line", Rect(0.0, 40.0, 300.0, 0.25))
+
+fn sliding_a_knob() -> Transition {
+  going(
+    [title, hairline, node("knob", rect(0, 50, 10, 10))],
+    [title, hairline, node("knob", rect(10, 50, 10, 10))],
+  )
+}
+
+test "still boxes stay exactly as they are while another moves" {
+  var transition = sliding_a_knob()
+  for now in [0s, 1us, 100ms, 399ms, 400ms] {
+    frame = transition.frame(now)
+    expect frame[0].on_screen == title.rect and frame[1].on_screen == hairline.rect
+    expect frame[..2].all(box => box.rect == box.on_screen and box.transform.is_identity())
+    if now == 100ms { expect find(frame, "knob").on_screen.x == 3.0 }
+  }
+}
+
+test "a drag goes its whole distance, apart from an edge that's in mid-move" {
+  var transition = sliding_a_knob()
+  for (distance, y) in [(0.4, 10.4), (0.2, 10.6)] {
+    transition.drag("title", 0.0, distance, 100ms)
+    expect is_near(shown(edit transition, "title", 100ms), Rect { ..title.rect, y })
+  }
+
+  transition.drag("knob", 0.25, 0.25, 100ms)
+  for (now, x) in [(100ms, 3.0), (399ms, 10.0), (400ms, 10.25)] {
+    expect shown(edit transition, "knob", now) == Rect(x, 50.25, 10.0, 10.0)
+  }
+}
+
+test "an edge stays at its start until it has gone half a pixel, and is then rounded" {
+  first = Rect(0.25, 5.5, 10.0, 10.0)
+  var transition = going([node("a", first)], [node("a", Rect { ..first, x: 10.25 })])
+  for (now, x) in [(10ms, 0.25), (20ms, 1.0), (100ms, 3.0), (200ms, 5.0)] {
+    expect shown(edit transition, "a", now) == Rect { ..first, x }
+  }
+
+  transition.set_layout(Layout([node("a", Rect { ..first, x: 20.5 })]), 200ms)
+  for (now, x) in [(200ms, 5.0), (300ms, 10.0), (400ms, 15.0), (599ms, 20.0), (600ms, 20.5)] {
+    expect shown(edit transition, "a", now) == Rect { ..first, x }
+  }
+}
+
+test "a box whose bottom would be rounded past its top has no height" {
+  (drawer, next) = (Rect(0.0, 20.25, 100.0, 10.0), Rect(0.0, 30.25, 100.0, 20.0))
+  var transition = going(
+    [node("drawer", drawer), node("next", next)],
+    [node("drawer", Rect { ..drawer, height: 0.0 }), node("next", Rect { ..next, y: 20.25 })],
+  )
+  for (now, height, y) in [(200ms, 4.75, 25.0), (396ms, 0.0, 20.0)] {
+    expect shown(edit transition, "drawer", now) == Rect { ..drawer, height }
+    expect shown(edit transition, "next", now) == Rect { ..next, y }
+  }
+}
