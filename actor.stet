@@ -167,6 +167,11 @@ internal spec fn Actor.looks_like(self, other: Actor, timeline: Timeline) -> Boo
     and identical(@opacity.value_at(timeline), other.opacity.value_at(timeline))
 }
 
+// Whether the box has no move under way. It may be fading or lifted.
+internal spec fn Actor.stands_still(self) -> Bool {
+  @x.is_at_rest() and @y.is_at_rest() and @width.is_at_rest() and @height.is_at_rest()
+}
+
 internal spec fn Actor.differs_only_in_place(self, was: Actor) -> Bool {
   identical(self, Actor { ..was, x: @x, y: @y })
 }

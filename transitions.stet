@@ -182,6 +182,13 @@ pub fn Transition.frame(edit self, now: Duration) -> List<Placement> {
     }
   }
 
+  // A box that isn't moving is exactly at its rectangle, whatever else moves.
+  claim every box in result {
+    if @holds_still(box.key) and @latest.slots.get(box.key) is some(slot) {
+      box.on_screen == slot.rect
+    }
+  }
+
   // Rounding never makes a size negative, or takes an opacity out of its range.
   claim every box in result {
     not (box.on_screen.width < 0.0
@@ -284,6 +291,10 @@ internal spec fn Transition.is_twin_of(self, plain: Transition) -> Bool {
     and identical(@latest, plain.latest)
     and @arrived == plain.arrived
     and @needs_frame == plain.needs_frame
+}
+
+internal spec fn Transition.holds_still(self, key: Str) -> Bool {
+  @cast.get(key) is some(actor) and actor.stands_still()
 }
 
 // Whether a time is later than every one that the transition has been given.

@@ -446,19 +446,36 @@ fn apart_from_geometry(box: Placement) -> (Text, Text?, Bool, Bool, Bool, F64) {
   (box.key, box.parent, box.is_lifted, box.is_leaving, box.clips_children, box.opacity)
 }
 
+// Where a box would be if the layouts that are still under way hadn't arrived.
+fn History.start(self, key: Str, now: Duration) -> Rect {
+  index = @layouts.find_last_where(page => now - page.at >= duration) else panic("the first is")
+  @place(key, index, @layouts.size)
+}
+
+fn on_whole_pixels(exact: Rect, start: Rect) -> Rect {
+  shown = List.filled_by(4, side => {
+    (edge, from) = (edges(exact)[side], edges(start)[side])
+    if (edge - from).abs() < 0.5 { from } else { edge.round_half_ceiling() }
+  })
+
+  Rect(shown[0], shown[1], max(shown[2] - shown[0], 0.0), max(shown[3] - shown[1], 0.0))
+}
+
 // The two frames are for the same calls, with whole pixels on and off.
-fn History.expect_rounded(self, frame: [Placement], exact: [Placement]) {
+fn History.expect_rounded(self, frame: [Placement], exact: [Placement], now: Duration) {
   count = @layouts.size
   expect frame.map(apart_from_geometry) == exact.map(apart_from_geometry)
   for at, box in frame {
-    expect edges(box.on_screen) == edges(exact[at].on_screen).map(edge => edge.round_half_ceiling())
+    (unrounded, start) = (exact[at].on_screen, @start(box.key, now))
+    expect is_near(box.on_screen, on_whole_pixels(unrounded, start), 1e-9)
+    if unrounded == exact[at].rect and unrounded == start { expect box.on_screen == unrounded }
     expect_laid_out(box, @place(box.key, count - 1, count))
     expect is_near(rendered(frame, box.key), box.on_screen)
     expect_clip(frame, box)
   }
 }
 
-test "whole pixels round the edges of a page that's on its way, and change nothing else" (
+test "whole pixels round the edges that have left their starts, and change nothing else" (
   seed: Int,
 ) {
   var rng = random.new(seed), now = 0s, rested_at = 0s
@@ -493,7 +510,8 @@ test "whole pixels round the edges of a page that's on its way, and change nothi
     }
 
     (frame, exact) = (transition.frame(now), plain.frame(now))
-    if rested_at == now { expect frame == exact } else { history.expect_rounded(frame, exact) }
+    history.expect_rounded(frame, exact, now)
+    if rested_at == now { expect frame == exact }
     expect transition.is_settled() == plain.is_settled()
   }
 
