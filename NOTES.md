@@ -1,9 +1,7 @@
 # Notes
 
 ## Open questions
-- With whole pixels on, should a page at rest be rounded too? The ticket rounds every frame, but a rectangle with fractions can't be both rounded and exactly where it was supplied, so rules 4 and 9 win and it isn't. By rule 1, nor is the frame for the very moment when a layout sets that page moving. So such a box, even one that stays put, shifts by up to half a pixel as the page starts moving, and again at the end. Layouts of whole numbers never show this.
-- With whole pixels on, should a moving page show a fractional scroll or drag exactly? For now rule 7 is read as "nothing lags": the box's place goes the whole distance at once, and the frame rounds that place like any other.
-- Is a billionth of a pixel acceptable over rule 10's half? Floats can put an edge that two boxes share at 10.5 for one and just under for the other, and strict rounding then opens a gap of a whole pixel. So for now an edge that's up to 1e-9 under a half counts as the half.
+None.
 
 ## Rules that must always hold
 1. A new layout never makes a box jump, even if it arrives midway.
@@ -12,11 +10,12 @@
 4. At the end, every box is exactly at its supplied rectangle, with no transform left over.
 5. A box is never stretched or dragged off its course by its ancestors: the local transforms, applied one inside another, put it where it belongs.
 6. `is_settled()` is true only if the last frame that was returned shows the latest layout at rest.
-7. A dragged box moves the whole distance at once. If nothing is lifted, so does everything inside a scrolled or dragged box, and nothing else moves.
+7. A dragged box moves the whole distance at once. If nothing is lifted, so does everything inside a scrolled or dragged box, and nothing else moves. With whole pixels on, only an edge in mid-move may show the distance up to a pixel off.
 8. Scrolling and dragging never cause a later jump, either as a box lands or as a layout arrives.
 9. They never delay the end, when every box is exactly at its moved rectangle with no transform left over.
-10. Rounding to whole pixels never builds up. However many layouts arrive, no edge is more than half a pixel from where it would be with the choice off, apart from that 1e-9 for the error in floats.
+10. Rounding to whole pixels never builds up. However many layouts arrive, no edge is more than half a pixel from where it would be with the choice off, apart from 1e-9 for the error in floats.
 11. With whole pixels off, frames and the speed of calls are what they'd be without that feature.
+12. With whole pixels on, a box that isn't moving is exactly where it would be with them off, whatever else moves.
 
 ## Other rules
 - A lifted box is wholly unclipped for its whole flight, even if both layouts hide it, and is over everything, dialogs included.
@@ -37,6 +36,7 @@
 - A scroll or a drag that moves something unsettles the transition. If nothing else is under way, the next frame settles it. A distance of zero or a scroll of an empty box unsettles nothing, but its time still counts.
 - A scroll or a drag is refused first for a key that the latest layout doesn't have, and then for a distance that isn't within 1e15 of zero or that would make one of the latest layout's rectangles invalid. Either error names the call's key, and nothing changes, not even the time. Earlier layouts, and boxes that are fading out, may be moved past 1e15.
 - A scroll or a drag costs about as much as a new layout at most, and neither time nor memory grows with how many there have been.
-- Whole pixels are off by default, and are chosen for a transition's life. With them on, a frame rounds each box's four edges to the nearest whole number, and a half to the greater one. A box that rounds to no width or height is still in the frame.
-- That covers every box, moving or not, from just after the page leaves its rest until nothing is moving, fading or lifted.
+- Whole pixels are off by default, and are chosen for a transition's life. With them on, an edge that's less than half a pixel from its start is shown exactly there. Any other is shown at the nearest whole number, and a half at the greater one. In both tests, a number that's up to 1e-9 short of a half counts as the half.
+- An edge's start is where it would be if its moves that are still under way hadn't begun, so it changes as each move ends. Scrolls and drags move it too, and a box that rides with its parent counts that parent's moves as its own.
+- If a right or bottom edge would be shown before the left or top, the box has no width or no height, at that left or top. It's still in the frame.
 - Clips and local transforms follow the rounded places. Boxes are laid out as usual, and opacity, parents, lifting, drawing order and timing don't change.

@@ -111,11 +111,12 @@ fn main() {
 (3, -2), and not (2.5, -2.5)
 ```
 
-- **Each box's `on_screen` has its left, top, right and bottom edges rounded** to the nearest whole number, and a half goes to the greater one. So does an edge that's up to 1e-9 under a half, since floats can just miss one that two boxes share.
-- **Sizes follow from the edges,** so no gap opens between neighbors, and a moving box's size may vary by a pixel. A thin box may round to no width or no height, and is still in the frame.
+- **An edge that isn't moving is never rounded,** whatever else moves. Each of a box's left, top, right and bottom edges has a *start*, which is where it would be if its moves that are still under way hadn't begun. While it's less than half a pixel from there, `on_screen` has it exactly at its start.
+- **Otherwise it's at the nearest whole number,** and a half goes to the greater one. Here and above, a number that's up to 1e-9 short of a half counts as the half, since floats can just miss one.
+- **Sizes follow from the edges,** so no gap opens between neighbors, and a moving box's size may vary by a pixel. If its right or bottom edge would come before its left or top, it has no width or no height, at that left or top, and is still in the frame.
 - **`clip` and `transform` follow the rounded places,** so nested and flat drawing both show them. `rect` is still the one that you supplied, with the exception below, which a size that rounds to zero also meets. Opacity, parents, lifting, drawing order and timing don't change.
-- **Only what's shown is rounded, so it never builds up.** However many layouts arrive, each edge stays within half a pixel of where it would be with the choice off. Scrolls and drags of under a pixel add up too.
-- **A page at rest isn't rounded,** since every box has to end exactly at its supplied rectangle. Nor is the frame for the very moment when a layout sets it moving, since that would be a jump. After that moment every box is rounded, moving or not, until nothing is moving, fading or lifted. So a box with fractions shifts by up to half a pixel as the page starts moving, and again at the end. To be on whole pixels throughout, supply whole numbers in your layouts, scrolls and drags.
+- **Only what's shown is rounded, so it never builds up.** However many layouts arrive, each edge stays within half a pixel of where it would be with the choice off.
+- **Scrolls and drags move the start too,** so a still box shows their distance exactly, fractions and all. An edge in mid-move may show it up to a pixel off. To be on whole pixels throughout, supply whole numbers in your layouts, scrolls and drags.
 
 ## Drawing a frame
 - **With nested elements,** put each box inside its `parent`, or on the page if it has none, as when it `is_lifted`. Lay it out at `rect`, which is in page coordinates, and apply `transform` about its top left corner. In CSS that's `translate(dx, dy) scale(scale_x, scale_y)` with `transform-origin: 0 0`. If it `clips_children`, clip them to `rect`.
@@ -139,10 +140,11 @@ Unless a rule says otherwise, it holds after any series of layouts, scrolls, dra
 - **The right boxes move.** A scroll adds its distance to just those rectangles of the latest layout that are inside its key, and a drag to the key's own as well. If nothing was under way, the next frame shows the whole distance and settles the transition, whatever its time.
 - **Refusals.** A scroll or a drag is refused just as listed above, and then nothing changes.
 - **Rounding never builds up.** With whole pixels on, each edge is within half a pixel (plus 2e-9) of where it would be with them off, however many layouts arrive. Frames have the same boxes, opacity, parents and lifting either way, and settle at the same time.
-- **A moving page is on whole pixels.** With whole pixels on, and from just after the page starts moving until it settles, every edge is on the nearest whole number, with halves going up. That's proved for a frame whose time is later than any you've given before. For other frames, such as one for the same time as a layout that arrives midway, it's only tested.
+- **Still boxes stay still.** A box of the latest layout that has no move under way is exactly at its rectangle, whatever else moves.
+- **Moving edges are on whole pixels.** With whole pixels on, each edge is at its start or on the nearest whole number, as described above.
 
 Where the proofs stop:
-- "No jump" is about a box's place, size and opacity. How much of it shows can change at once, since its clip and its place in the drawing order do. It's also about one moment: with whole pixels on, a box with fractions shifts by up to half a pixel just after the page starts moving.
+- "No jump" is about a box's place, size and opacity. How much of it shows can change at once, since its clip and its place in the drawing order do.
 - Nested drawing is proved for the recipe above (nesting.stet), and a box that's up to 100 deep. It and its ancestors need their corners, and their sizes on the screen, within 100,000 of zero, and none may be scaled from a `rect` less than 1e-9 wide or high.
 - For a deeper box, or larger numbers up to 1e20, only each step is proved: if a parent is in its place, its child's transform puts the child in its own, apart from a few roundings. The limit of 1e-9 still applies.
 - A renderer with 32-bit floats rounds far more, most of all inside a box that's shrinking to nearly nothing. With its numbers rounded that way, a child was up to 0.2 off in a parent that went from 2,000 wide to 1, and over 20 off in one that went to 0.01. To collapse a box, give it a size of exactly 0, or draw from `on_screen`.

@@ -144,7 +144,19 @@ internal fn Actor.is_at_rest(self) -> Bool {
 
 internal fn Actor.target(self) -> Rect { Rect(@x.target, @y.target, @width.target, @height.target) }
 
-internal fn Actor.on_screen(self, timeline: Timeline) -> Rect {
+// Where the box would be if its moves that are under way hadn't begun.
+internal fn Actor.start(self) -> Rect {
+  Rect(@x.start(), @y.start(), @width.start(), @height.start())
+}
+
+internal fn Actor.on_screen(self, timeline: Timeline, whole_pixels: Bool) -> Rect {
+  claim if @stands_still() and @target().is_valid() { result == @target() }
+
+  exact = @exact_place(timeline)
+  if whole_pixels { exact.on_whole_pixels(@start()) } else { exact }
+}
+
+fn Actor.exact_place(self, timeline: Timeline) -> Rect {
   // Rounding can take a size that's nearly zero just below it.
   Rect {
     x: @x.value(timeline),
@@ -164,6 +176,7 @@ internal spec fn Actor.looks_like(self, other: Actor, timeline: Timeline) -> Boo
     and identical(@y.value_at(timeline), other.y.value_at(timeline))
     and identical(@width.value_at(timeline), other.width.value_at(timeline))
     and identical(@height.value_at(timeline), other.height.value_at(timeline))
+    and identical(@start(), other.start())
     and identical(@opacity.value_at(timeline), other.opacity.value_at(timeline))
 }
 

@@ -31,22 +31,22 @@ pub data Placement {
 data Layered { layer: Int, placement: Placement }
 
 // Returns the boxes from back to front.
-internal fn draw(cast: Cast, timeline: Timeline, is_rounded: Bool) -> List<Placement> {
+internal fn draw(cast: Cast, timeline: Timeline, whole_pixels: Bool) -> List<Placement> {
   proved require lists_parents_first(cast)
   claim is_nested(result)
   claim every box in result { is_scalable(box.pose()) }
   claim every key: Text { result.count(box => box.key == key) == Int(cast.has(key)) }
   claim every box in result {
-    cast.get(box.key) is some(actor) and box.shows(actor, timeline, is_rounded)
+    cast.get(box.key) is some(actor) and box.shows(actor, timeline, whole_pixels)
   }
 
-  claim if is_still(cast) and not is_rounded {
+  claim if is_still(cast) {
     every box in result { box.rests_at(cast[box.key].target()) }
   }
 
   var boxes = List<Layered>()
   for key, actor in cast {
-    invariant if is_still(cast) and not is_rounded {
+    invariant if is_still(cast) {
       every box in boxes {
         cast.get(box.placement.key) is some(a) and box.placement.rests_at(a.target())
       }
@@ -61,19 +61,19 @@ internal fn draw(cast: Cast, timeline: Timeline, is_rounded: Bool) -> List<Place
     }
 
     invariant every box in boxes {
-      cast.get(box.placement.key) is some(a) and box.placement.shows(a, timeline, is_rounded)
+      cast.get(box.placement.key) is some(a) and box.placement.shows(a, timeline, whole_pixels)
     }
 
     box = if actor.is_lifted() {
-      Layered { layer: boxes.size + 1, placement: place(key, actor, none, timeline, is_rounded) }
+      Layered { layer: boxes.size + 1, placement: place(key, actor, none, timeline, whole_pixels) }
     } else if actor.parent is some(parent_key) {
       parent = boxes[position_in(cast, parent_key)]
       Layered {
         layer: parent.layer,
-        placement: place(key, actor, parent.placement, timeline, is_rounded),
+        placement: place(key, actor, parent.placement, timeline, whole_pixels),
       }
     } else {
-      Layered { layer: 0, placement: place(key, actor, none, timeline, is_rounded) }
+      Layered { layer: 0, placement: place(key, actor, none, timeline, whole_pixels) }
     }
 
     boxes.push(box)
@@ -98,7 +98,7 @@ fn place(
   actor: Actor,
   parent: read Placement?,
   timeline: Timeline,
-  is_rounded: Bool,
+  whole_pixels: Bool,
 ) -> Placement {
   claim is_scalable(result.pose())
   claim if parent is some(outer) {
@@ -108,14 +108,12 @@ fn place(
   }
 
   claim if actor.is_at_rest()
-      and not is_rounded
       and actor.target().is_valid()
       and (parent?.pose().is_still() else true) {
     result.rests_at(actor.target())
   }
 
-  exact = actor.on_screen(timeline)
-  pose = Pose(actor.target(), if is_rounded { exact.on_whole_pixels() } else { exact })
+  pose = Pose(actor.target(), actor.on_screen(timeline, whole_pixels))
   Placement {
     key,
     parent: parent?.key,
@@ -137,9 +135,13 @@ fn Placement.clip_for_children(self) -> Rect? {
   @clip?.intersection(@on_screen) else @on_screen
 }
 
-internal spec fn Placement.shows(self, actor: Actor, timeline: Timeline, is_rounded: Bool) -> Bool {
-  exact = actor.on_screen(timeline)
-  identical(@on_screen, if is_rounded { exact.on_whole_pixels() } else { exact })
+internal spec fn Placement.shows(
+  self,
+  actor: Actor,
+  timeline: Timeline,
+  whole_pixels: Bool,
+) -> Bool {
+  identical(@on_screen, actor.on_screen(timeline, whole_pixels))
     and identical(@opacity, actor.opacity_at(timeline))
     and @is_laid_out_at(actor.target())
     and @clips_children == actor.clips_children

@@ -42,48 +42,86 @@ pub fn Rect.intersection(self, other: Rect) -> Rect {
   Rect { x, y, width: max(right - x, 0.0), height: max(bottom - y, 0.0) }
 }
 
-// Rounds the edges and not the sizes, so that no gap opens between neighbors.
-internal fn Rect.on_whole_pixels(self) -> Rect {
-  claim result.is_rounded_from(self)
-  claim if not (@width < 0.0) { not (result.width < 0.0) }
-  claim if not (@height < 0.0) { not (result.height < 0.0) }
+// Rounds the edges and not the sizes, so that no gap opens between neighbors. `start` is where the
+// box would be if its moves that are under way hadn't begun.
+internal fn Rect.on_whole_pixels(self, start: Rect) -> Rect {
+  claim result.is_rounded_from(self, start) and result.is_within_half_of(self)
+  claim not (result.width < 0.0 or result.height < 0.0)
 
-  x = nearest_pixel(@x)
-  y = nearest_pixel(@y)
-  right = nearest_pixel(@x + @width)
-  bottom = nearest_pixel(@y + @height)
-  proof span_is_rounded(@x, @width, x, right)
-  proof span_is_rounded(@y, @height, y, bottom)
-  Rect { x, y, width: right - x, height: bottom - y }
+  (x, width) = rounded_span(@x, @x + @width, start.x, start.width)
+  (y, height) = rounded_span(@y, @y + @height, start.y, start.height)
+  Rect { x, y, width, height }
 }
 
-// A box's right edge and its neighbor's left one come from different sums, so where both should be
-// on a half, one may fall just short. Up to this far short still counts, or they'd be rounded
-// apart.
+// Returns the place and the size to show for two opposite edges.
+fn rounded_span(near: F64, far: F64, start: F64, start_size: F64) -> (F64, F64) {
+  claim is_rounded_span(result.0, result.1, near, far, start, start_size)
+
+  far_start = start + start_size
+  place = shown_edge(near, start)
+
+  proof size_reaches(place, shown_edge(far, far_start))
+
+  // The difference of two edges needn't be exactly the size that was supplied.
+  is_still = is_at_start(near, start) and is_at_start(far, far_start)
+  size = if is_still { start_size } else { shown_edge(far, far_start) - place }
+  (place, max(size, 0.0))
+}
+
+fn shown_edge(edge: F64, start: F64) -> F64 {
+  claim if (edge - start).abs() < 0.5 - 1e-9 {
+    result == start
+  } else if edge.abs() <= 3e5 {
+    is_nearest(result, edge)
+  }
+
+  if is_at_start(edge, start) { start } else { nearest_pixel(edge) }
+}
+
+// Floats can leave a number that should be a half just short of one. Up to this far short still
+// counts, or two edges that should be the same would often be rounded apart.
 const float_error = 1e-9
 
+fn is_at_start(edge: F64, start: F64) -> Bool { (edge - start).abs() < 0.5 - float_error }
+
 // A half goes to the greater number.
-fn nearest_pixel(edge: F64) -> F64 {
-  claim if edge.abs() <= 3e5 { is_nearest(result, edge) }
+fn nearest_pixel(edge: F64) -> F64 { (edge + (0.5 + float_error)).floor() }
 
-  (edge + (0.5 + float_error)).floor()
+// Each edge is at its start or on the nearest whole number, if the box isn't huge.
+internal spec fn Rect.is_rounded_from(self, exact: Rect, start: Rect) -> Bool {
+  is_rounded_span(@x, @width, exact.x, exact.x + exact.width, start.x, start.width)
+    and is_rounded_span(@y, @height, exact.y, exact.y + exact.height, start.y, start.height)
 }
 
-// Each edge is the whole number that's nearest to the other rectangle's, if that one isn't huge.
-internal spec fn Rect.is_rounded_from(self, exact: Rect) -> Bool {
-  is_rounded_span(@x, @width, exact.x, exact.width)
-    and is_rounded_span(@y, @height, exact.y, exact.height)
-}
-
-spec fn is_rounded_span(start: F64, size: F64, exact_start: F64, exact_size: F64) -> Bool {
-  if exact_start.abs() <= 1e5 and exact_size.abs() <= 1e5 {
-    is_nearest(start, exact_start) and is_nearest(start + size, exact_start + exact_size)
-  } else {
-    true
-  }
+// A size leads exactly from one whole number to another, but fractions add up with some error.
+spec fn is_rounded_span(
+  place: F64,
+  size: F64,
+  near: F64,
+  far: F64,
+  start: F64,
+  start_size: F64,
+) -> Bool {
+  if not (near.abs() <= 1e5 and far.abs() <= 2e5) { return true }
+  end = max(shown_edge(far, start + start_size), place)
+  place == shown_edge(near, start)
+    and (place + size - end).abs() <= 2e-10
+    and (place + size == end or place != place.floor() or end != end.floor())
 }
 
 // A half can only go up. The bound has room for `float_error`, and for the claim's own rounding.
 spec fn is_nearest(shown: F64, exact: F64) -> Bool {
   shown == shown.floor() and -0.5 < shown - exact <= 0.5 + 2e-9
+}
+
+// No edge is more than half a pixel from the other rectangle's, if that one isn't huge.
+internal spec fn Rect.is_within_half_of(self, exact: Rect) -> Bool {
+  is_span_within_half(@x, @width, exact.x, exact.width)
+    and is_span_within_half(@y, @height, exact.y, exact.height)
+}
+
+spec fn is_span_within_half(place: F64, size: F64, exact_place: F64, exact_size: F64) -> Bool {
+  if not (exact_place.abs() <= 1e5 and 0.0 <= exact_size <= 1e5) { return true }
+  (place - exact_place).abs() <= 0.5 + 2e-9
+    and (place + size - (exact_place + exact_size)).abs() <= 0.5 + 2e-9
 }

@@ -28,6 +28,9 @@ internal fn Motion.is_over(self, timeline: Timeline) -> Bool {
   @moves.all(move => timeline.is_over(move.began))
 }
 
+// Where the number would be if the moves that are under way hadn't begun.
+internal fn Motion.start(self) -> F64 { @target_after(0) }
+
 internal fn Motion.value(self, timeline: Timeline) -> F64 {
   claim identical(result, @value_at(timeline))
 
@@ -42,6 +45,7 @@ internal fn Motion.value(self, timeline: Timeline) -> F64 {
 
 internal fn Motion.aim_at(edit self, target: F64, timeline: Timeline) {
   claim identical(@value_at(timeline), (old self).value_at(timeline))
+  claim identical(@start(), (old self).start())
   claim identical(@target, target)
 
   if target.bits() == @target.bits() { return }
@@ -69,7 +73,7 @@ internal fn Motion.shift(edit self, distance: F64, share: Share, window: ProofOn
   }
 
   if distance == 0.0 or share.is_nothing() { return }
-  var remade = Motion.resting_at(shifted(@target_after(0), distance * share.earliest()))
+  var remade = Motion.resting_at(shifted(@start(), distance * share.earliest()))
   var moves_done = 0, turns_done = 0
   loop {
     invariant 0 <= moves_done <= @moves.size and 0 <= turns_done <= share.turn_count()

@@ -221,15 +221,16 @@ pub fn frames_of_twins(
     rounded.is_twin_of(plain) and rounded.is_settled() == plain.is_settled()
   }
 
-  // Once time has passed, and until the end, every box is rounded. Otherwise it may be left exact.
-  spec is_later = (old rounded).is_before(now)
+  // Each edge is at its start or rounded, and never far off. A still box isn't off at all.
   claim if are_twins {
     every box in result.0 {
       every exact in result.1 {
         if box.key == exact.key {
-          (box.on_screen.is_rounded_from(exact.on_screen)
-              or ((not is_later or rounded.is_settled())
-                and identical(box.on_screen, exact.on_screen)))
+          plain.rounds(box, exact.on_screen)
+            and box.on_screen.is_within_half_of(exact.on_screen)
+            and (box.on_screen == exact.on_screen
+              or not plain.holds_still(box.key)
+              or box.is_leaving)
             and identical(box.opacity, exact.opacity)
             and box.parent == exact.parent
             and box.is_lifted == exact.is_lifted

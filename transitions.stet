@@ -39,10 +39,6 @@ pub type Transition {
   needs_frame: Bool,  // No frame has shown the latest layout at rest yet.
   whole_pixels: Bool,
 
-  // Whether frames are on whole pixels at this moment. A page at rest has to be exactly as it was
-  // supplied, so it isn't rounded. Only time changes this, or a layout could make a box jump.
-  is_rounded: Bool,
-
   // The latest layout, as scrolls and drags have moved it, and the time when it arrived.
   latest: ProofOnly<Layout>,
   arrived: ProofOnly<Duration>,
@@ -53,7 +49,6 @@ pub type Transition {
   // A caller that stops drawing is left with the latest layout, whatever calls came before.
   claim if @is_settled() { is_final_frame(@shown, @latest) and is_at_rest(@cast) }
 
-  claim if @is_rounded { @whole_pixels and not is_at_rest(@cast) }
   claim is_bound_for(@cast, @latest)
   claim @arrived <= @timeline.now and is_current(@cast, @timeline, @arrived)
   claim @lineage.is_current(Window { timeline: @timeline, latest: @arrived })
@@ -61,7 +56,7 @@ pub type Transition {
   claim lists_parents_first(@cast) and parents_outlast(@cast)
 
 // Starts at rest in a layout. Each later layout takes `duration` to reach. With `whole_pixels`,
-// every box's edges are rounded to whole numbers while the page is on its way.
+// an edge that's on its way is rounded to a whole number.
 pub fn Transition.new(
   first: Layout,
   duration: PositiveDuration = 300ms,
@@ -80,7 +75,6 @@ pub fn Transition.new(
     lineage: Lineage(),
     needs_frame: true,
     whole_pixels,
-    is_rounded: false,
     latest: proof_only(first),
     arrived: proof_only(earliest_time),
     shown: proof_only([]),
@@ -203,7 +197,7 @@ pub fn Transition.frame(edit self, now: Duration) -> List<Placement> {
   claim if @is_settled() { is_final_frame(result, @latest) }
 
   @advance(now)
-  boxes = frame.draw(@cast, @timeline, @is_rounded)
+  boxes = frame.draw(@cast, @timeline, @whole_pixels)
   @needs_frame = not is_at_rest(@cast)
   @shown = proof_only(boxes)
   boxes
@@ -245,7 +239,6 @@ fn Transition.advance(edit self, now: Duration) {
   @timeline.now = now
   @lineage.advance(@cast, @timeline)
   drop_finished(edit @cast, @timeline)
-  @is_rounded = @whole_pixels and not is_at_rest(@cast)
   prove every change in @lineage.changes {
     change.is_gone
       or ((old @cast).get(change.key) is some(was)
@@ -297,5 +290,7 @@ internal spec fn Transition.holds_still(self, key: Str) -> Bool {
   @cast.get(key) is some(actor) and actor.stands_still()
 }
 
-// Whether a time is later than every one that the transition has been given.
-internal spec fn Transition.is_before(self, time: Duration) -> Bool { @timeline.now < time }
+// Whether a box's edges follow the rule for whole pixels, given where it would be with them off.
+internal spec fn Transition.rounds(self, box: Placement, exact: Rect) -> Bool {
+  @cast.get(box.key) is some(actor) and box.on_screen.is_rounded_from(exact, actor.start())
+}

@@ -2,22 +2,10 @@
 
 part of geometry
 
-proof fn span_is_rounded(exact_start: F64, exact_size: F64, start: F64, end: F64) {
-  spec exact_end = exact_start + exact_size
+proof fn size_reaches(start: F64, end: F64) {
+  claim if is_small_and_whole(start) and is_small_and_whole(end) { start + (end - start) == end }
 
-  require if exact_start.abs() <= 3e5 { is_nearest(start, exact_start) } else { true }
-  require if exact_end.abs() <= 3e5 { is_nearest(end, exact_end) } else { true }
-
-  claim is_rounded_span(start, end - start, exact_start, exact_size)
-
-  if exact_start.abs() <= 1e5 and exact_size.abs() <= 1e5 {
-    prove exact_end.abs() <= 3e5
-    prove is_small_and_whole(start) and is_small_and_whole(end)
-    size_is_exact(start, end)
-    spec sum = start + (end - start)
-    equal_floats_agree(sum, exact_end, end, exact_end)
-    prove sum == sum.floor()
-  }
+  if is_small_and_whole(start) and is_small_and_whole(end) { size_is_exact(start, end) }
 }
 
 // Whole numbers add up with no error, so a size leads from one rounded edge exactly to the other.

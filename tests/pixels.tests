@@ -87,13 +87,12 @@ test "a box that rounds to nothing is still drawn, and so is what's inside it" {
 
 const uneven = Rect(0.25, 0.5, 10.5, 10.25)
 
-test "a box with fractions is rounded while anything moves, and ends exactly as supplied" {
+test "a box with fractions isn't rounded as it fades in, and nor is one beside it" {
   var transition = going([node("still", uneven)], [node("still", uneven), node("new", uneven)])
-  for now in [1us, 399_999us] {
-    expect transition.frame(now).all(box => box.on_screen == rect(0, 1, 11, 10))
+  for now in [1us, 399_999us, 400ms] {
+    expect transition.frame(now).all(box => box.on_screen == uneven and box.transform.is_identity())
   }
 
-  expect transition.frame(400ms).all(box => box.on_screen == uneven and box.transform.is_identity())
   expect transition.is_settled()
 }
 
@@ -111,14 +110,14 @@ test "a second change of parent doesn't make a box with fractions jump" {
   (apart, inside) =
     ([node("a", uneven), node("b", uneven)], [node("a", uneven, [node("b", uneven)])])
   var transition = going(apart, inside)
-  expect shown(edit transition, "b", 100ms) == rect(0, 1, 11, 10)
+  expect shown(edit transition, "b", 100ms) == uneven
   transition.set_layout(Layout(apart), 100ms)
-  expect shown(edit transition, "b", 100ms) == rect(0, 1, 11, 10)
+  expect shown(edit transition, "b", 100ms) == uneven
 }
 
-test "drags of under a pixel add up on a moving page, and show exactly on one at rest" {
-  var transition = going([], [node("a", rect(0, 0, 10, 10))])
-  for x in [0, 1, 1, 1, 1] {
+test "drags of under a pixel add up on a moving edge, and show exactly on one at rest" {
+  var transition = going([node("a", rect(-40, 0, 10, 10))], [node("a", rect(0, 0, 10, 10))])
+  for x in [-30, -29, -29, -29, -29] {
     transition.drag("a", 0.25, 0.0, 100ms)
     expect shown(edit transition, "a", 100ms) == rect(x, 0, 10, 10)
   }
@@ -140,7 +139,7 @@ test "an edge that stays on a half doesn't flicker as the opposite one moves" {
   var transition = going(split(0.0, 100.5), split(each(7.0, 45.0, -333.0), 100.5))
   for step in 1..400 {
     Rect { x, y, width, height } = shown(edit transition, "left", step * 1ms)
-    expect x + width == 101.0 and y + height == 101.0
+    expect x + width == 100.5 and y + height == 100.5
   }
 }
 
@@ -156,7 +155,8 @@ test "neighbors stay together as their edge passes a half that floats just miss"
 }
 
 test "an edge that's just under a half goes down, and zero has no sign" {
-  var transition = going([], [node("a", Rect(0.49999999, -0.25, 1.0, 1.0))])
+  (from, to) = (Rect(-0.50000001, -1.25, 1.0, 1.0), Rect(3.49999999, 2.75, 1.0, 1.0))
+  var transition = going([node("a", from)], [node("a", to)])
   place = shown(edit transition, "a", 100ms)
   expect place == rect(0, 0, 1, 1) and place.y.bits() == 0
 }
