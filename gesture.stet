@@ -41,6 +41,7 @@ internal fn Gesture.apply(
   claim lineage.is_in_flight(cast)
   claim is_at_rest(cast) == is_at_rest(old cast)
   claim is_current(cast, window.timeline, window.latest) and differs_only_in_places(cast, old cast)
+  claim if @kind is :scroll { identical(cast.get(@key), (old cast).get(@key)) }
   claim if fails or not result { identical(cast, old cast) }
   claim if @refusal_by(latest) is some(reason) { fails error and error == reason } else { succeeds }
   claim if succeeds {

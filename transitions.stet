@@ -248,9 +248,11 @@ fn Transition.advance(edit self, now: Duration) {
 }
 
 // The latest layout has moved, but keeps its time of arrival, so the end comes no later. A page
-// that was at rest still is, so its next frame shows the whole distance. No box is newly lifted.
+// that was at rest still is, so its next frame shows the whole distance. No box is newly lifted,
+// and a scroll leaves its own box alone.
 spec fn Transition.follows(self, was: Transition, action: Gesture, now: Duration) -> Bool {
   action.leads_from(was.latest, @latest)
+    and (action.kind is :drag or @has_left_alone(action.key, was))
     and @arrived == was.arrived
     and (is_at_rest(@cast) or not is_at_rest(was.cast))
     and identical(@shown, was.shown)
@@ -258,6 +260,13 @@ spec fn Transition.follows(self, was: Transition, action: Gesture, now: Duration
     and every key, actor in @cast {
       was.cast.get(key) is some(before) and (before.is_lifted() or not actor.is_lifted())
     }
+}
+
+// Only the passing of time has changed this box.
+spec fn Transition.has_left_alone(self, key: Str, was: Transition) -> Bool {
+  @cast.get(key) is some(actor)
+    and was.cast.get(key) is some(before)
+    and (identical(actor, before) or actor.continues(before, @timeline))
 }
 
 // The frame has just the layout's boxes, each exactly as the layout gives it.

@@ -9,7 +9,10 @@ const duration = 1s
 // With few keys, layouts share most of them. "a" is in every layout.
 const all_keys = ["a", "b", "c", "d", "e", "f", "g"]
 
-data Entry { key: Text, parent: Text?, rect: Rect, clips: Bool }
+data Entry { key: Text, parent: Text?, rect: Rect, clips: Bool, nudges: List<Nudge> = [] }
+
+// What a gesture has added to a new box's place in an earlier layout, which didn't have it.
+data Nudge { index: Int, dx: F64, dy: F64 }
 
 // A layout as a flat list, with parents before their children.
 data Page { at: Duration, entries: List<Entry> }
@@ -112,18 +115,22 @@ fn restless_layout(edit rng: random.Rng, at: Duration) -> Page {
 // The model keeps no state. It works each answer out from all the layouts so far.
 data History { layouts: List<Page>, easing: Easing }
 
+// Moves every layout. If the key's own box is new, it may be riding with one that an earlier box of
+// that key held. It's nudged back, so that it goes just the distance of a drag and none of a
+// scroll.
 fn History.after(self, gesture: Gesture) -> History {
-  History { layouts: @layouts.map(page => page.after(gesture)), easing: @easing }
-}
+  var moved = History { layouts: @layouts.map(page => page.after(gesture)), easing: @easing }
+  (key, count) = (gesture.key, @layouts.size)
+  for index in 0..count {
+    (was, got) = (@place(key, index, count), moved.place(key, index, count))
+    wanted = if gesture.is_drag { gesture.moved(was) } else { was }
+    if @source(key, index, count) <= index { continue }
+    edit entries = moved.layouts[@source(key, index, count)].entries
+    edit entry = entries.first_where(each => each.key == key) else panic("its source has it")
+    entry.nudges.push(Nudge { index, dx: wanted.x - got.x, dy: wanted.y - got.y })
+  }
 
-// Whether moving every layout would take a dragged box too far, which NOTES.md rules out.
-fn History.overshoots(self, gesture: Gesture, now: Duration) -> Bool {
-  (moved, count) = (@after(gesture), @layouts.size)
-  gesture.is_drag
-    and 0.0 != @weighted_mean(now, index => {
-      wanted = gesture.moved(@place(gesture.key, index, count))
-      if is_near(moved.place(gesture.key, index, count), wanted) { 0.0 } else { 1.0 }
-    })
+  moved
 }
 
 // How much of the layout at `index` has taken effect.
@@ -207,18 +214,29 @@ fn History.mean_rect(self, key: Str, now: Duration) -> Rect {
 // Where the layout at `index` puts a box that's on the page after `count` layouts. One that's from
 // before the box entered, or that has dropped it, keeps its size and its distance from its parent.
 fn History.place(self, key: Str, index: Int, count: Int) -> Rect {
+  source = @source(key, index, count)
+  entry = @layouts[source].entry(key) else panic("its source has it")
+  parent = entry.parent else return entry.rect
+  if source == index { return entry.rect }
+  from = @place(parent, source, source + 1)
+  to = @place(parent, index, max(source, index) + 1)
+  nudges = entry.nudges.filter(nudge => nudge.index == index)
+  Rect {
+    ..entry.rect,
+    x: entry.rect.x + to.x - from.x + nudges.sum(nudge => nudge.dx),
+    y: entry.rect.y + to.y - from.y + nudges.sum(nudge => nudge.dy),
+  }
+}
+
+// The layout that a box's place at `index` comes from: the last that had it, or else its first.
+fn History.source(self, key: Str, index: Int, count: Int) -> Int {
   var source = count - 1
   while @layouts[source].entry(key) is none
       or (source > index and @is_on_page(key, source, @layouts[source].at)) {
     source -= 1
   }
 
-  entry = @layouts[source].entry(key) else panic("the loop stopped at one")
-  parent = entry.parent else return entry.rect
-  if source == index { return entry.rect }
-  from = @place(parent, source, source + 1)
-  to = @place(parent, index, max(source, index) + 1)
-  Rect { ..entry.rect, x: entry.rect.x + to.x - from.x, y: entry.rect.y + to.y - from.y }
+  source
 }
 
 // A parent's children after `count` layouts, from back to front. One that's leaving is just over
@@ -372,19 +390,26 @@ fn expect_exact_end(edit transition: Transition, latest: Page) {
   expect end.all(box => box.opacity == 1.0 and not box.is_lifted)
 }
 
-// A dragged box has gone the whole distance. If nothing is lifted, so has everything inside the
-// key, and nothing else has moved.
+// A dragged box has gone the whole distance, a scrolled one has stayed, and no box has gone
+// further. If nothing is lifted, everything inside the key has gone all the way, and nothing else
+// has moved.
 fn expect_moved_at_once(gesture: Gesture, before: [Placement], after: [Placement]) {
   expect after.map(apart_from_place) == before.map(apart_from_place)
   is_grounded = not before.any(box => box.is_lifted)
   for at, box in before {
-    if not (is_grounded or (gesture.is_drag and box.key == gesture.key)) { continue }
+    expect is_part_of(after[at].on_screen.x - box.on_screen.x, gesture.dx)
+    expect is_part_of(after[at].on_screen.y - box.on_screen.y, gesture.dy)
+    if not (is_grounded or box.key == gesture.key) { continue }
     if gesture.reaches(box.key, key => find(before, key).parent) {
       expect is_near(after[at].on_screen, gesture.moved(box.on_screen))
     } else {
       expect after[at].on_screen == box.on_screen
     }
   }
+}
+
+fn is_part_of(moved: F64, distance: F64) -> Bool {
+  min(distance, 0.0) - 1e-9 <= moved <= max(distance, 0.0) + 1e-9
 }
 
 fn apart_from_place(box: Placement) -> (Text, Text?, Bool, F64, F64, F64) {
@@ -422,11 +447,6 @@ test "scrolls and drags give the frames of layouts that were supplied already mo
       expect_no_jump(before, transition.frame(now))
     } else if latest.entry(gesture.key) is none {
       expect gesture.send(edit transition, now + 1h) fails :unknown_key(_)
-    } else if history.overshoots(gesture, now) {
-      // No layouts give these frames, so the run goes on without this drag.
-      var dragged = copy transition
-      gesture.send(edit dragged, now)
-      expect_moved_at_once(gesture, before, dragged.frame(now))
     } else {
       gesture.send(edit transition, now)
       expect_moved_at_once(gesture, before, transition.frame(now))
@@ -438,6 +458,28 @@ test "scrolls and drags give the frames of layouts that were supplied already mo
   }
 
   expect_exact_end(edit transition, latest)
+}
+
+// It takes four layouts with the right timing for a key to fade out, and return inside a box that's
+// still flying out of it. So this test gives many layouts, and tries every key after each.
+test "no scroll or drag goes too far among keys that keep returning" (seed: Int, is_drag: Bool) {
+  var rng = random.new(seed), now = 0s
+  var history = History { layouts: [restless_layout(edit rng, -1h)], easing: :linear }
+  var transition = Transition(history.layouts[0].layout(), duration, :linear)
+  for _ in 0..12 {
+    latest = restless_layout(edit rng, now)
+    history.layouts.push(latest)
+    transition.set_layout(latest.layout(), now)
+    now += (250 + rng.below(500)) * 1ms
+    before = transition.frame(now)
+    for entry in latest.entries {
+      gesture = Gesture { is_drag, key: entry.key, dx: 30.0, dy: -80.0 }
+      var moved = copy transition
+      gesture.send(edit moved, now)
+      expect_moved_at_once(gesture, before, moved.frame(now))
+      history.after(gesture).expect_frame(moved.frame(now), now)
+    }
+  }
 }
 
 fn edges(rect: Rect) -> List<F64> { [rect.x, rect.y, rect.x + rect.width, rect.y + rect.height] }
@@ -502,7 +544,7 @@ test "whole pixels round the edges that have left their starts, and change nothi
       plain.set_layout(latest.layout(), now)
       transition.set_layout(latest.layout(), now)
       expect_no_jump(before, transition.frame(now))
-    } else if latest.entry(gesture.key) is not none and not history.overshoots(gesture, now) {
+    } else if latest.entry(gesture.key) is not none {
       gesture.send(edit plain, now)
       gesture.send(edit transition, now)
       latest = latest.after(gesture)
