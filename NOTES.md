@@ -16,6 +16,7 @@ None.
 10. Rounding to whole pixels never builds up. However many layouts arrive, no edge is more than half a pixel from where it would be with the choice off, apart from 1e-9 for the error in floats.
 11. With whole pixels off, frames and the speed of calls are what they'd be without that feature.
 12. With whole pixels on, a box that isn't moving is exactly where it would be with them off, whatever else moves.
+13. A scroll never moves its own box, and no scroll or drag moves a box by more than the distance, apart from rounding.
 
 ## Other rules
 - A lifted box is wholly unclipped for its whole flight, even if both layouts hide it, and is over everything, dialogs included.
@@ -31,7 +32,7 @@ None.
 - A box that's fading out is drawn just over the nearest sibling that was under it and is staying, or under all its siblings if there's none.
 - A key that returns before it has faded out is matched, and sets off from where it is. One that returns later is new.
 - After a scroll or a drag, frames are, apart from rounding, as if every layout so far had been supplied already moved. In each, the distance is added to the boxes that it had inside the key, and for a drag to the key's own box.
-- A scroll or a drag also reaches layouts from before its key faded out and came back, though a dragged box and what's inside it move by just the distance.
+- A scroll or a drag also reaches layouts from before its key faded out and came back, within rule 13. A dragged box still moves by just the distance.
 - The moved rectangles count as the supplied ones, and nothing is added to later layouts.
 - A scroll or a drag that moves something unsettles the transition. If nothing else is under way, the next frame settles it. A distance of zero or a scroll of an empty box unsettles nothing, but its time still counts.
 - A scroll or a drag is refused first for a key that the latest layout doesn't have, and then for a distance that isn't within 1e15 of zero or that would make one of the latest layout's rectangles invalid. Either error names the call's key, and nothing changes, not even the time. Earlier layouts, and boxes that are fading out, may be moved past 1e15.

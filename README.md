@@ -84,7 +84,7 @@ released, at 350ms: the photo has y = 145
 released, at 500ms: the photo has y = 120
 ```
 
-After either call, frames are, apart from rounding, as if every layout so far had been supplied already moved. So moves and fades run on, and end when they would have. A box that's flying into a scrolled list takes up the scroll as it arrives, and one that's flying out sheds it.
+After either call, frames are, apart from rounding, as if every layout so far had been supplied already moved. So moves and fades run on, and end when they would have. A box that's flying into a scrolled list takes up the scroll as it arrives, and one that's flying out sheds it, even if the list has since faded out and come back. A scroll never moves its own box, nor any box by more than the distance.
 
 The moved rectangles now count as the ones that you supplied. Nothing is added to later layouts, so put the scroll in them yourself, as `gallery` does. Each distance is added to each coordinate in turn, so with fractions your own total may round differently. The boxes then cover that tiny gap as they would any other, and take one duration to settle.
 

@@ -105,12 +105,15 @@ fn update_shares(
   }
 }
 
-// A box goes as far as its parent, since it's either inside it in the layout or riding with it.
+// A box goes as far as its parent, since it's either inside it in the layout or riding with it. But
+// the key's own box never does, as it may be riding with one that an earlier box of that key held.
 fn inherited_times(tree: [Branch], at: Int, gesture: Gesture) -> F64 {
-  if gesture.kind is :drag and tree[at].has_key { return 1.0 }
+  if tree[at].has_key {
+    return if gesture.kind is :drag { 1.0 } else { 0.0 }
+  }
+
   parent = tree[tree[at].parent else return 0.0]
-  is_scrolled = gesture.kind is :scroll and parent.has_key
-  parent.share.earliest() + if is_scrolled { 1.0 } else { 0.0 }
+  if parent.has_key { 1.0 } else { parent.share.earliest() }
 }
 
 spec fn is_current(tree: [Branch], window: Window) -> Bool {
