@@ -95,8 +95,8 @@ internal fn Actor.shift(edit self, dx: F64, dy: F64, share: Share, window: Proof
   claim @differs_only_in_place(old self)
   claim if (old self).is_at_rest() and share.turn_count() == 0 { @is_at_rest() }
   claim if @is_at_rest() { (old self).is_at_rest() }
-  claim if share.latest == 0.0 { identical(@target(), (old self).target()) }
-  claim if share.latest == 1.0 {
+  claim if not share.latest { identical(@target(), (old self).target()) }
+  claim if share.latest {
     identical(@x.target, shifted(old @x.target, dx))
       and identical(@y.target, shifted(old @y.target, dy))
   }

@@ -64,8 +64,8 @@ internal fn Motion.aim_at(edit self, target: F64, timeline: Timeline) {
 // that rounding can't build up into a gap between the end of one and the start of the next.
 internal fn Motion.shift(edit self, distance: F64, share: Share, window: ProofOnly<Window>) {
   proved require distance.is_finite()
-  claim if share.latest == 1.0 { identical(@target, shifted(old @target, distance)) }
-  claim if share.latest == 0.0 { identical(@target, old @target) }
+  claim if share.latest { identical(@target, shifted(old @target, distance)) }
+  claim if not share.latest { identical(@target, old @target) }
   claim if (old self).is_at_rest() and share.turn_count() == 0 { @is_at_rest() }
   claim if @is_at_rest() { (old self).is_at_rest() }
   claim if (old self).is_current(window.timeline, window.latest) and share.is_current(window) {
@@ -73,7 +73,7 @@ internal fn Motion.shift(edit self, distance: F64, share: Share, window: ProofOn
   }
 
   if distance == 0.0 or share.is_nothing() { return }
-  var remade = Motion.resting_at(shifted(@start(), distance * share.earliest()))
+  var remade = Motion.resting_at(shifted(@start(), share.part_of(distance, 0)))
   var moves_done = 0, turns_done = 0
   loop {
     invariant 0 <= moves_done <= @moves.size and 0 <= turns_done <= share.turn_count()
@@ -81,7 +81,7 @@ internal fn Motion.shift(edit self, distance: F64, share: Share, window: ProofOn
     // The new moves so far lead where the old ones did, plus the share at that time.
     invariant identical(
       remade.target,
-      shifted(@target_after(moves_done), distance * share.times_after(turns_done)),
+      shifted(@target_after(moves_done), share.part_of(distance, turns_done)),
     )
 
     decreases @moves.size - moves_done + share.turn_count() - turns_done
@@ -91,11 +91,10 @@ internal fn Motion.shift(edit self, distance: F64, share: Share, window: ProofOn
     began = earlier(next_move, next_turn) else break
     if next_move == began { moves_done += 1 }
     if next_turn == began { turns_done += 1 }
-    target = shifted(@target_after(moves_done), distance * share.times_after(turns_done))
+    target = shifted(@target_after(moves_done), share.part_of(distance, turns_done))
     remade.add_move(target, began)
   }
 
-  prove if share.latest == 1.0 { distance * share.latest == distance }
   self = remade
 }
 

@@ -50,12 +50,12 @@ test "targets that arrive while time is paused take no more memory" {
 }
 
 test "many shifts take no more memory than one, and leave no gap before the end" {
-  var motion = Motion.resting_at(0.3), share = Share(1.0)
+  var motion = Motion.resting_at(0.3), share = Share(true)
   motion.aim_at(100.1, at(0s))
-  share.set_before(500ms, 0.0)
+  share.set_before(500ms, false)
   window = Window { timeline: at(500ms), latest: 500ms }
   for _ in 0..1000 { motion.shift(1e12 / 7.0, share, proof_only(window)) }
-  motion.shift(-motion.target, Share(1.0), proof_only(window))
+  motion.shift(-motion.target, Share(true), proof_only(window))
   expect motion.moves.map(move => move.began) == [0s, 500ms]
   expect motion.moves[1].from + motion.moves[1].distance == motion.target
 }

@@ -1,5 +1,5 @@
-// Works out how much of a scroll or a drag each box gets in each layout that still shows. It starts
-// from the latest tree and undoes the changes of parent, visiting just the boxes that each affects.
+// Works out which boxes a scroll or a drag moves in each layout that still shows. It starts from
+// the latest tree and undoes the changes of parent, visiting just the boxes that each affects.
 
 import ./cast { Cast, position_in }
 import ./gesture { Gesture }
@@ -26,21 +26,15 @@ internal fn shares(
     every share in result { share.turn_count() == 0 }
   }
 
-  claim every at, share in result {
-    share.latest == (if reached[at] { 1.0 } else { 0.0 }) and share.is_current(window)
-  }
+  claim every at, share in result { share.latest == reached[at] and share.is_current(window) }
 
   var tree = List<Branch>()
   for key, actor in cast {
-    invariant every i, branch in tree {
-      branch.share.latest == (if reached[i] { 1.0 } else { 0.0 })
-    }
-
+    invariant every i, branch in tree { branch.share.latest == reached[i] }
     invariant is_current(tree, window)
 
     at = tree.size
-    share = Share(if reached[at] { 1.0 } else { 0.0 })
-    tree.push(Branch { has_key: key == gesture.key, share })
+    tree.push(Branch { has_key: key == gesture.key, share: Share(reached[at]) })
     attach(edit tree, at, actor.parent.map(parent => position_in(cast, parent)))
   }
 
@@ -51,19 +45,17 @@ internal fn shares(
       every branch in tree { branch.share.turn_count() == 0 }
     }
 
-    invariant every i in 0..cast.size {
-      tree[i].share.latest == (if reached[i] { 1.0 } else { 0.0 })
-    }
+    invariant every i in 0..cast.size { tree[i].share.latest == reached[i] }
 
     if change.is_gone {
       restored[change.key] = tree.size
-      tree.push(Branch { has_key: change.key == gesture.key, share: Share(0.0) })
+      tree.push(Branch { has_key: change.key == gesture.key, share: Share(false) })
     }
 
     at = position_of(change.key, restored, cast)
     attach(edit tree, at, change.old_parent.map(parent => position_of(parent, restored, cast)))
     if change.is_gone {
-      tree[at].share = Share(inherited_times(tree, at, gesture))
+      tree[at].share = Share(is_moved(tree, at, gesture))
     } else {
       update_shares(edit tree, at, gesture, change.at, window)
     }
@@ -94,26 +86,23 @@ fn update_shares(
 ) {
   proved require is_current(tree, window) and window.has(time)
   claim tree.size == old tree.size and is_current(tree, window)
-  claim every i, branch in tree { identical(branch.share.latest, (old tree)[i].share.latest) }
+  claim every i, branch in tree { branch.share.latest == (old tree)[i].share.latest }
 
   var pending: List<Int> = [top]
   while pending.pop() is some(at) {
-    times = inherited_times(tree, at, gesture)
-    if times == tree[at].share.earliest() { continue }
-    tree[at].share.set_before(time, times)
+    was_moved = is_moved(tree, at, gesture)
+    if was_moved == tree[at].share.earliest() { continue }
+    tree[at].share.set_before(time, was_moved)
     pending.extend(tree[at].children)
   }
 }
 
 // A box goes as far as its parent, since it's either inside it in the layout or riding with it. But
 // the key's own box never does, as it may be riding with one that an earlier box of that key held.
-fn inherited_times(tree: [Branch], at: Int, gesture: Gesture) -> F64 {
-  if tree[at].has_key {
-    return if gesture.kind is :drag { 1.0 } else { 0.0 }
-  }
-
-  parent = tree[tree[at].parent else return 0.0]
-  if parent.has_key { 1.0 } else { parent.share.earliest() }
+fn is_moved(tree: [Branch], at: Int, gesture: Gesture) -> Bool {
+  if tree[at].has_key { return gesture.kind is :drag }
+  parent = tree[tree[at].parent else return false]
+  parent.has_key or parent.share.earliest()
 }
 
 spec fn is_current(tree: [Branch], window: Window) -> Bool {

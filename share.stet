@@ -1,29 +1,34 @@
-// How much of a scroll or a drag one box gets. That can differ from one layout to the next, since a
+// Whether a scroll or a drag moves one box. That can differ from one layout to the next, since a
 // box may have been inside the key in only some of them.
 
 import ./timeline { Window }
 
-// The layouts that arrived before this time get the distance this many times.
-data Turn { at: Duration, times: F64 }
+// Whether the box moves in the layouts that arrived before this time.
+data Turn { at: Duration, is_moved: Bool }
 
 // The turns are newest first, and `latest` is for the layouts that came after them all.
-internal type Share { internal readonly latest: F64, turns: List<Turn> }
+internal type Share { internal readonly latest: Bool, turns: List<Turn> }
 
-internal fn Share.new(latest: F64) -> Share { Share { latest, turns: [] } }
+internal fn Share.new(latest: Bool) -> Share { Share { latest, turns: [] } }
 
-internal fn Share.is_nothing(self) -> Bool { @latest == 0.0 and @turns.is_empty() }
+internal fn Share.is_nothing(self) -> Bool { not @latest and @turns.is_empty() }
 
-internal fn Share.earliest(self) -> F64 { @times_after(0) }
+internal fn Share.earliest(self) -> Bool { @is_moved_after(0) }
 
 // `time` is no later than any that was given before.
-internal fn Share.set_before(edit self, time: Duration, times: F64) {
+internal fn Share.set_before(edit self, time: Duration, is_moved: Bool) {
   if @turns.last()?.at == time { _ = @turns.pop() }
-  @turns.push(Turn { at: time, times })
+  @turns.push(Turn { at: time, is_moved })
 }
 
 // The share once the first few turns have passed.
-internal fn Share.times_after(self, count: Size) -> F64 {
-  @turns.get(@turns.size - 1 - count)?.times else @latest
+fn Share.is_moved_after(self, count: Size) -> Bool {
+  @turns.get(@turns.size - 1 - count)?.is_moved else @latest
+}
+
+// How far the box moves once the first few turns have passed.
+internal fn Share.part_of(self, distance: F64, count: Size) -> F64 {
+  if @is_moved_after(count) { distance } else { 0.0 }
 }
 
 // When the share next changes, once the first few turns have passed.
