@@ -2,13 +2,11 @@
 
 import random
 import transitions { Easing, Layout, Node, Placement, Rect, Transition }
-import ./helpers { node, rect }
+import ./helpers { node, pick, rect }
 
 const earliest = Duration.from_ms(Int.min_value())
 const latest = Duration.from_ms(Int.max_value())
 const sizes = [0.0, -0.0, 5e-324, 1e-200, 1e-9, 0.1, 1.0 / 3.0, 7.0, 1e9 / 7.0, 1e15]
-
-fn pick<T: Copy>(edit rng: random.Rng, choices: [T]) -> T { choices[rng.below(choices.size)] }
 
 // Some of four keys, each inside the one before.
 fn random_chain(edit rng: random.Rng) -> Layout {

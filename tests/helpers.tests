@@ -1,3 +1,4 @@
+import random
 import transitions { Layout, Node, Placement, Rect, Transition }
 
 pub fn rect(x: Int, y: Int, width: Int, height: Int) -> Rect {
@@ -47,3 +48,5 @@ pub fn rendered(frame: [Placement], key: Str) -> Rect {
 pub fn is_near(a: Rect, b: Rect, tolerance: F64 = 1e-6) -> Bool {
   [a.x - b.x, a.y - b.y, a.width - b.width, a.height - b.height].all(gap => gap.abs() < tolerance)
 }
+
+pub fn pick<T: Copy>(edit rng: random.Rng, choices: [T]) -> T { choices[rng.below(choices.size)] }

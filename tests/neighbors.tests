@@ -1,7 +1,8 @@
 // With whole pixels on, boxes that share an edge in every layout share it in every frame.
 
-import transitions { Layout, Node, Rect, Transition }
-import ./helpers { find, node, rect }
+import random
+import transitions { Easing, Layout, Node, Placement, Rect, Transition }
+import ./helpers { find, node, pick, rect }
 
 fn pair(x: F64, width: F64) -> Layout {
   Layout([node("left", Rect(x, 0.0, width, 20.0)), node("right", Rect(x + width, 0.0, 50.0, 20.0))])
@@ -37,4 +38,103 @@ test "still neighbors stay together as they're scrolled by fractions far down a 
   frame = transition.frame(240ms)
   (up, down) = (find(frame, "up").on_screen, find(frame, "down").on_screen)
   expect (up.y + up.height).is_near(1_048_598.5, 1e-6) and down.y.is_near(1_048_598.5, 1e-6)
+}
+
+const origins = [0.0, -300.0, 4e6, 2e7, -1e9, 1e12, 9e14]
+
+fn length(edit rng: random.Rng, unit: F64) -> F64 { F64(rng.below(400)) * unit }
+
+// Four boxes, each of which begins at the bottom right corner of the one before. Their numbers are
+// multiples of `unit`. They're in the list or beside it, and their keys begin with `name`.
+fn staircase(edit rng: random.Rng, name: Str, origin: F64, unit: F64) -> Layout {
+  var x = origin + length(edit rng, unit), y = origin + length(edit rng, unit), steps = List<Node>()
+  for step in 0..4 {
+    place = Rect(x, y, length(edit rng, unit), length(edit rng, unit))
+    steps.push(node("{name}{step}", place))
+    x += place.width
+    y += place.height
+  }
+
+  list = Rect(origin + length(edit rng, unit), origin, 100.0, 100.0)
+  Layout(if rng.chance(0.7) { [node("list", list, steps)] } else { [node("list", list)] + steps })
+}
+
+// `error` allows for adding a size to a place that has fractions.
+fn expect_together(frame: [Placement], name: Str, error: F64) {
+  if not frame.any(box => box.key == "{name}0") { return }
+  for step in 1..4 {
+    box = find(frame, "{name}{step - 1}").on_screen
+    next = find(frame, "{name}{step}").on_screen
+    expect box.width == 0.0 or (box.x + box.width).is_near(next.x, error)
+    expect box.height == 0.0 or (box.y + box.height).is_near(next.y, error)
+  }
+}
+
+// The frames are for the same calls, with whole pixels on and off. The plain one's sums are only
+// good to about 15 digits of the largest number that has gone into them.
+fn expect_within_half(frame: [Placement], exact: [Placement], largest: F64) {
+  limit = 0.5 + 2e-9 + largest * 2e-15
+  for at, box in frame {
+    (shown, place) = (box.on_screen, exact[at].on_screen)
+    expect (shown.x + shown.width).is_near(place.x + place.width, limit)
+    expect (shown.y + shown.height).is_near(place.y + place.height, limit)
+  }
+}
+
+test "neighbors with whole numbers stay together through any calls, anywhere on the page" (
+  seed: Int,
+) {
+  var rng = random.new(seed), now = 0s, origin = pick(edit rng, origins), largest = origin.abs()
+  first = staircase(edit rng, "a", origin, 1.0)
+  (duration, easing) = (pick(edit rng, [300ms, 1s]), pick(edit rng, Easing.all))
+  var transition = Transition(first, duration, easing, whole_pixels: true)
+  var plain = Transition(first, duration, easing)
+  for _ in 0..80 {
+    if rng.chance(0.02) { origin = pick(edit rng, origins) }
+    largest = max(largest, origin.abs())
+    (dx, dy) = (F64(rng.below(99) - 49), F64(rng.below(99) - 49))
+    if rng.chance(0.3) {
+      next = staircase(edit rng, if rng.chance(0.9) { "a" } else { "b" }, origin, 1.0)
+      transition.set_layout(next, now)
+      plain.set_layout(next, now)
+    } else if rng.chance(0.2) {
+      transition.scroll("list", dx, dy, now)
+      plain.scroll("list", dx, dy, now)
+    } else if rng.chance(0.2) {
+      transition.drag("list", dx, dy, now)
+      plain.drag("list", dx, dy, now)
+    }
+
+    now += rng.below(6) * 10ms
+    (frame, exact) = (transition.frame(now), plain.frame(now))
+    for name in ["a", "b"] { expect_together(frame, name, 0.0) }
+    expect_within_half(frame, exact, largest)
+    for at, box in frame {
+      Rect { x, y, width, height } = box.on_screen
+      expect [x, y, width, height].all(number => number == number.floor())
+      expect x == (exact[at].on_screen.x + 0.500000001).floor()
+      expect y == (exact[at].on_screen.y + 0.500000001).floor()
+    }
+  }
+}
+
+test "neighbors with fractions stay together if each begins at the other's x + width" (seed: Int) {
+  var rng = random.new(seed), now = 0s
+  (origin, unit) = (pick(edit rng, origins[..6]), pick(edit rng, [0.5, 0.1, 1.0 / 3.0]))
+  first = staircase(edit rng, "a", origin, unit)
+  (duration, easing) = (pick(edit rng, [300ms, 1s]), pick(edit rng, Easing.all))
+  var transition = Transition(first, duration, easing, whole_pixels: true)
+  var plain = Transition(first, duration, easing)
+  for _ in 0..80 {
+    if rng.chance(0.2) {
+      next = staircase(edit rng, "a", origin, unit)
+      transition.set_layout(next, now)
+      plain.set_layout(next, now)
+    }
+
+    now += rng.below(6) * 10ms
+    frame = transition.frame(now)
+    expect_together(frame, "a", 1e-12 + origin.abs() * F64.epsilon())
+    expect_within_half(frame, plain.frame(now), origin.abs())
+  }
 }
