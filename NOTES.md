@@ -13,10 +13,11 @@ None.
 7. A dragged box moves the whole distance at once. If nothing is lifted, so does everything inside a scrolled or dragged box, and nothing else moves. With whole pixels on, only an edge in mid-move may show the distance up to a pixel off.
 8. Scrolling and dragging never cause a later jump, either as a box lands or as a layout arrives.
 9. They never delay the end, when every box is exactly at its moved rectangle with no transform left over.
-10. Rounding to whole pixels never builds up. However many layouts arrive, no edge is more than half a pixel from where it would be with the choice off, apart from 1e-9 for the error in floats.
+10. Rounding to whole pixels never builds up. However many layouts arrive, no edge is more than half a pixel from where it would be with the choice off, apart from the error in floats. That's the allowance of 1e-9, and for a right or bottom edge, the error of the unrounded `x + width` itself.
 11. With whole pixels off, frames and the speed of calls are what they'd be without that feature.
 12. With whole pixels on, a box that isn't moving is exactly where it would be with them off, whatever else moves.
 13. A scroll never moves its own box, and no scroll or drag moves a box by more than the distance, apart from rounding.
+14. With whole pixels on, boxes that share an edge in every layout share it in every frame, unless one is shown with no size. README.md gives the limit for fractions.
 
 ## Other rules
 - A lifted box is wholly unclipped for its whole flight, even if both layouts hide it, and is over everything, dialogs included.

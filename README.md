@@ -113,9 +113,10 @@ fn main() {
 
 - **An edge that isn't moving is never rounded,** whatever else moves. Each of a box's left, top, right and bottom edges has a *start*, which is where it would be if its moves that are still under way hadn't begun. While it's less than half a pixel from there, `on_screen` has it exactly at its start.
 - **Otherwise it's at the nearest whole number,** and a half goes to the greater one. Here and above, a number that's up to 1e-9 short of a half counts as the half, since floats can just miss one.
-- **Sizes follow from the edges,** so no gap opens between neighbors, and a moving box's size may vary by a pixel. If its right or bottom edge would come before its left or top, it has no width or no height, at that left or top, and is still in the frame.
+- **Sizes follow from the edges,** so a moving box's size may vary by a pixel. If its right or bottom edge would come before its left or top, it has no width or no height, at that left or top, and is still in the frame.
+- **Neighbors stay together.** Boxes that share an edge in every layout share it in every frame, unless one is shown with no size. With whole numbers, that holds anywhere on the page. With fractions, two edges are the same if one box's `x + width` is exactly the other's `x` in 64-bit floats, and likewise for `y`. Floats can leave two edges slightly apart, as with 0.1 + 0.2 and 0.3, after a scroll or a drag by a fraction, or in boxes with fractions that ride with their parent as they fade. While those move, they can on rare frames be shown up to a pixel apart, mostly past 1,000,000 or after thousands of such scrolls.
 - **`clip` and `transform` follow the rounded places,** so nested and flat drawing both show them. `rect` is still the one that you supplied, with the exception below, which a size that rounds to zero also meets. Opacity, parents, lifting, drawing order and timing don't change.
-- **Only what's shown is rounded, so it never builds up.** However many layouts arrive, each edge stays within half a pixel of where it would be with the choice off.
+- **Only what's shown is rounded, so it never builds up.** However many layouts arrive, each edge stays within half a pixel of where it would be with the choice off, apart from the error in floats.
 - **Scrolls and drags move the start too,** so a still box shows their distance exactly, fractions and all. An edge in mid-move may show it up to a pixel off. To be on whole pixels throughout, supply whole numbers in your layouts, scrolls and drags.
 
 ## Drawing a frame
@@ -148,7 +149,7 @@ Where the proofs stop:
 - Nested drawing is proved for the recipe above (nesting.stet), and a box that's up to 100 deep. It and its ancestors need their corners, and their sizes on the screen, within 100,000 of zero, and none may be scaled from a `rect` less than 1e-9 wide or high.
 - For a deeper box, or larger numbers up to 1e20, only each step is proved: if a parent is in its place, its child's transform puts the child in its own, apart from a few roundings. The limit of 1e-9 still applies.
 - A renderer with 32-bit floats rounds far more, most of all inside a box that's shrinking to nearly nothing. With its numbers rounded that way, a child was up to 0.2 off in a parent that went from 2,000 wide to 1, and over 20 off in one that went to 0.01. To collapse a box, give it a size of exactly 0, or draw from `on_screen`.
-- The two rules about whole pixels are proved only until a transition's first scroll or drag, and for places and sizes within 100,000 of zero. That neighbors stay together isn't proved, and REVIEWS.md has rare cases where they don't.
+- The two rules about whole pixels are proved only until a transition's first scroll or drag, and for places and sizes within 100,000 of zero.
 - The proofs rely on what Stet's standard library claims, and a few of those claims, such as one about sorting, are assumed.
 
 ## What's only tested

@@ -1,6 +1,6 @@
 // One box's journey through the layouts.
 
-import ./geometry { Rect, shifted }
+import ./geometry { Edges, Rect, shifted }
 import ./layout { Slot }
 import ./motion { Motion }
 import ./share { Share }
@@ -152,17 +152,23 @@ internal fn Actor.start(self) -> Rect {
 internal fn Actor.on_screen(self, timeline: Timeline, whole_pixels: Bool) -> Rect {
   claim if @stands_still() and @target().is_valid() { result == @target() }
 
-  exact = @exact_place(timeline)
-  if whole_pixels { exact.on_whole_pixels(@start()) } else { exact }
-}
+  if whole_pixels { return @edges(timeline).on_whole_pixels(@start()) }
 
-fn Actor.exact_place(self, timeline: Timeline) -> Rect {
   // Rounding can take a size that's nearly zero just below it.
   Rect {
     x: @x.value(timeline),
     y: @y.value(timeline),
     width: max(@width.value(timeline), 0.0),
     height: max(@height.value(timeline), 0.0),
+  }
+}
+
+internal fn Actor.edges(self, timeline: Timeline) -> Edges {
+  Edges {
+    left: @x.value(timeline),
+    top: @y.value(timeline),
+    right: @x.value_plus(@width, timeline),
+    bottom: @y.value_plus(@height, timeline),
   }
 }
 
@@ -177,6 +183,7 @@ internal spec fn Actor.looks_like(self, other: Actor, timeline: Timeline) -> Boo
     and identical(@width.value_at(timeline), other.width.value_at(timeline))
     and identical(@height.value_at(timeline), other.height.value_at(timeline))
     and identical(@start(), other.start())
+    and identical(@edges(timeline), other.edges(timeline))
     and identical(@opacity.value_at(timeline), other.opacity.value_at(timeline))
 }
 

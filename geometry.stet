@@ -42,14 +42,16 @@ pub fn Rect.intersection(self, other: Rect) -> Rect {
   Rect { x, y, width: max(right - x, 0.0), height: max(bottom - y, 0.0) }
 }
 
+internal data Edges { left: F64, top: F64, right: F64, bottom: F64 }
+
 // Rounds the edges and not the sizes, so that no gap opens between neighbors. `start` is where the
 // box would be if its moves that are under way hadn't begun.
-internal fn Rect.on_whole_pixels(self, start: Rect) -> Rect {
+internal fn Edges.on_whole_pixels(self, start: Rect) -> Rect {
   claim result.is_rounded_from(self, start) and result.is_within_half_of(self)
   claim not (result.width < 0.0 or result.height < 0.0)
 
-  (x, width) = rounded_span(@x, @x + @width, start.x, start.width)
-  (y, height) = rounded_span(@y, @y + @height, start.y, start.height)
+  (x, width) = rounded_span(@left, @right, start.x, start.width)
+  (y, height) = rounded_span(@top, @bottom, start.y, start.height)
   Rect { x, y, width, height }
 }
 
@@ -88,9 +90,9 @@ fn is_at_start(edge: F64, start: F64) -> Bool { (edge - start).abs() < 0.5 - flo
 fn nearest_pixel(edge: F64) -> F64 { (edge + (0.5 + float_error)).floor() }
 
 // Each edge is at its start or on the nearest whole number, if the box isn't huge.
-internal spec fn Rect.is_rounded_from(self, exact: Rect, start: Rect) -> Bool {
-  is_rounded_span(@x, @width, exact.x, exact.x + exact.width, start.x, start.width)
-    and is_rounded_span(@y, @height, exact.y, exact.y + exact.height, start.y, start.height)
+internal spec fn Rect.is_rounded_from(self, exact: Edges, start: Rect) -> Bool {
+  is_rounded_span(@x, @width, exact.left, exact.right, start.x, start.width)
+    and is_rounded_span(@y, @height, exact.top, exact.bottom, start.y, start.height)
 }
 
 // A size leads exactly from one whole number to another, but fractions add up with some error.
@@ -114,14 +116,13 @@ spec fn is_nearest(shown: F64, exact: F64) -> Bool {
   shown == shown.floor() and -0.5 < shown - exact <= 0.5 + 2e-9
 }
 
-// No edge is more than half a pixel from the other rectangle's, if that one isn't huge.
-internal spec fn Rect.is_within_half_of(self, exact: Rect) -> Bool {
-  is_span_within_half(@x, @width, exact.x, exact.width)
-    and is_span_within_half(@y, @height, exact.y, exact.height)
+// No edge is more than half a pixel off, if the box isn't huge.
+internal spec fn Rect.is_within_half_of(self, exact: Edges) -> Bool {
+  is_span_within_half(@x, @width, exact.left, exact.right)
+    and is_span_within_half(@y, @height, exact.top, exact.bottom)
 }
 
-spec fn is_span_within_half(place: F64, size: F64, exact_place: F64, exact_size: F64) -> Bool {
-  if not (exact_place.abs() <= 1e5 and 0.0 <= exact_size <= 1e5) { return true }
-  (place - exact_place).abs() <= 0.5 + 2e-9
-    and (place + size - (exact_place + exact_size)).abs() <= 0.5 + 2e-9
+spec fn is_span_within_half(place: F64, size: F64, near: F64, far: F64) -> Bool {
+  if not (near.abs() <= 1e5 and far.abs() <= 2e5) { return true }
+  (place - near).abs() <= 0.5 + 2e-9 and (place + size - max(near, far)).abs() <= 0.5 + 2e-9
 }

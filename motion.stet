@@ -43,9 +43,47 @@ internal fn Motion.value(self, timeline: Timeline) -> F64 {
   value
 }
 
+// The value of one number that's sent to the sum of these two's targets. Floats round that a little
+// differently from the sum of their values, and this gives a box's right edge exactly the value of
+// its neighbor's left one.
+internal fn Motion.value_plus(self, other: Motion, timeline: Timeline) -> F64 {
+  sum_of(@past(timeline), other.past(timeline), timeline)
+}
+
+// A number as it was before any target that has only just arrived, which has no effect yet.
+internal type Past { target: F64, moves: [Move] }
+
+internal fn Motion.past(self, timeline: Timeline) -> Past {
+  if @moves.last() is some(newest) and newest.began == timeline.now {
+    Past { target: newest.from, moves: @moves[..@moves.size - 1] }
+  } else {
+    Past { target: @target, moves: @moves }
+  }
+}
+
+fn Past.target_after(self, count: Int) -> F64 { @moves.get(count)?.from else @target }
+
+// This has to do the same arithmetic as `add_move` and `value`, in the same order.
+fn sum_of(a: Past, b: Past, timeline: Timeline) -> F64 {
+  var a_done = 0, b_done = 0, from = a.target_after(0) + b.target_after(0), value = from
+  loop {
+    invariant 0 <= a_done <= a.moves.size and 0 <= b_done <= b.moves.size
+    decreases a.moves.size - a_done + b.moves.size - b_done
+
+    (next_a, next_b) = (a.moves.get(a_done)?.began, b.moves.get(b_done)?.began)
+    began = earlier(next_a, next_b) else return value
+    if next_a == began { a_done += 1 }
+    if next_b == began { b_done += 1 }
+    target = a.target_after(a_done) + b.target_after(b_done)
+    value += (target - from) * timeline.progress(began)
+    from = target
+  }
+}
+
 internal fn Motion.aim_at(edit self, target: F64, timeline: Timeline) {
   claim identical(@value_at(timeline), (old self).value_at(timeline))
   claim identical(@start(), (old self).start())
+  claim identical(@past(timeline), (old self).past(timeline))
   claim identical(@target, target)
 
   if target.bits() == @target.bits() { return }

@@ -227,7 +227,6 @@ pub fn frames_of_twins(
       every exact in result.1 {
         if box.key == exact.key {
           plain.rounds(box, exact.on_screen)
-            and box.on_screen.is_within_half_of(exact.on_screen)
             and (box.on_screen == exact.on_screen
               or not plain.holds_still(box.key)
               or box.is_leaving)

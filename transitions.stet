@@ -9,7 +9,7 @@ import ./cast {
   parents_outlast, recast,
 }
 import ./frame
-import ./geometry
+import ./geometry { Edges }
 import ./gesture { Gesture }
 import ./layout
 import ./lineage { Lineage }
@@ -299,7 +299,9 @@ internal spec fn Transition.holds_still(self, key: Str) -> Bool {
   @cast.get(key) is some(actor) and actor.stands_still()
 }
 
-// Whether a box's edges follow the rule for whole pixels, given where it would be with them off.
+// Whether a box's edges follow the rules for whole pixels, given where it would be with them off.
 internal spec fn Transition.rounds(self, box: Placement, exact: Rect) -> Bool {
-  @cast.get(box.key) is some(actor) and box.on_screen.is_rounded_from(exact, actor.start())
+  actor = @cast.get(box.key) else return false
+  edges = Edges { ..actor.edges(@timeline), left: exact.x, top: exact.y }
+  box.on_screen.is_rounded_from(edges, actor.start()) and box.on_screen.is_within_half_of(edges)
 }
