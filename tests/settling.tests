@@ -92,3 +92,18 @@ test "after any calls, a caller may stop only if it shows the latest layout" (se
     }
   }
 }
+
+test "minus zero is the same number as zero" {
+  whole_pixels = each(true, false)
+  list = rect(0, 0, 100, 100)
+  negated = Layout([node("list", list, [node("row", Rect(0.0, -0.0, 100.0, 20.0))])])
+  var scrolled = Transition(negated, 400ms, :linear, whole_pixels)
+  scrolled.scroll("list", 0.0, -5.0, 0s)
+  scrolled.scroll("list", 0.0, 5.0, 0s)
+  plain = Layout([node("list", list, [node("row", rect(0, 0, 100, 20))])])
+  var transition = each(scrolled, Transition(plain, 400ms, :linear, whole_pixels))
+  _ = transition.frame(0s)
+  expect transition.is_settled()
+  transition.set_layout(negated, 0s)
+  expect transition.is_settled()
+}
