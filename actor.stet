@@ -55,6 +55,11 @@ internal fn Actor.moved_to(self, slot: Slot, timeline: Timeline) -> Actor {
   claim result.flies_on(self, timeline.now)
   claim if @is_current(timeline, timeline.now) { result.is_current(timeline, timeline.now) }
 
+  // A layout that has the box where it already rests sets nothing going.
+  claim if @is_at_rest() and @target() == slot.rect and @parent == slot.parent {
+    result.is_at_rest() or @opacity.target != 1.0
+  }
+
   var actor = Actor { ..self, parent: slot.parent, clips_children: slot.clips_children }
   if slot.parent != @parent { actor.lifted_at = timeline.now }
   actor.x.aim_at(slot.rect.x, timeline)
