@@ -23,6 +23,7 @@ None.
 - A lifted box is wholly unclipped for its whole flight, even if both layouts hide it, and is over everything, dialogs included.
 - Layouts that arrive together each count, so a box that's sent to another parent and straight back is lifted for a whole duration.
 - A box is scaled up to a million times before it's laid out at another size. README.md warns of what that does in 32-bit floats.
+- Zero and minus zero are the same number, in places and in sizes, and a frame may show either.
 - Time never goes back, so after a time far ahead, no move advances until the caller's clock catches up.
 - A key that only one layout has fades in or out, and rides with its parent.
 - A box starts or stops clipping its children, and siblings change their drawing order, as soon as the new layout arrives.

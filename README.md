@@ -37,7 +37,7 @@ demo/main.stet is a fuller start, with a renderer. It prints an SVG filmstrip of
 |-|-|
 | `Layout(roots)` | Checks trees of `Node`s. Every rectangle is in page coordinates, and later siblings are drawn over earlier ones. It fails on a repeated key, a negative size, or a number that isn't within 1e15 of zero. |
 | `Transition(layout, duration, easing, whole_pixels)` | Starts at rest. The duration is above zero, and 300ms by default. The easing is `:ease_in_out` (the default), `:ease_out` or `:linear`. `whole_pixels` is false by default (see below). To show a layout at once, make a new Transition. |
-| `set_layout(layout, now)` | Sends the boxes to a new layout. Moves that are under way run on, and the new one is added to them, so a box keeps its momentum. Giving the same layout again changes nothing. |
+| `set_layout(layout, now)` | Sends the boxes to a new layout. Moves that are under way run on, and the new one is added to them, so a box keeps its momentum. Giving the same layout again changes nothing. Zero and minus zero are the same number, and a frame may show either. |
 | `scroll(key, dx, dy, now)` | Moves everything inside that box, at any depth, without animating it. |
 | `drag(key, dx, dy, now)` | Does the same, and moves the box itself as well. |
 | `frame(now)` | Returns a `Placement` for each box, from back to front. |

@@ -1,6 +1,6 @@
 // One box's journey through the layouts.
 
-import ./geometry { Edges, Rect, shifted }
+import ./geometry { Edges, Rect }
 import ./layout { Slot }
 import ./motion { Motion }
 import ./share { Share }
@@ -100,10 +100,9 @@ internal fn Actor.shift(edit self, dx: F64, dy: F64, share: Share, window: Proof
   claim @differs_only_in_place(old self)
   claim if (old self).is_at_rest() and share.turn_count() == 0 { @is_at_rest() }
   claim if @is_at_rest() { (old self).is_at_rest() }
-  claim if not share.latest { identical(@target(), (old self).target()) }
-  claim if share.latest {
-    identical(@x.target, shifted(old @x.target, dx))
-      and identical(@y.target, shifted(old @y.target, dy))
+  spec was = (old self).target()
+  claim if was.is_valid() {
+    @target() == if share.latest { Rect { ..was, x: was.x + dx, y: was.y + dy } } else { was }
   }
 
   claim if (old self).is_current(window.timeline, window.latest) and share.is_current(window) {
@@ -202,7 +201,7 @@ internal spec fn Actor.differs_only_in_place(self, was: Actor) -> Bool {
 }
 
 internal spec fn Actor.is_bound_for(self, slot: Slot) -> Bool {
-  identical(@target(), slot.rect)
+  @target() == slot.rect
     and @parent == slot.parent
     and @clips_children == slot.clips_children
     and @opacity.target == 1.0
@@ -260,14 +259,14 @@ internal spec fn Actor.flies_on(self, was: Actor, now: Duration) -> Bool {
 
 // Whether the other box will have faded out by the time that this one has.
 internal spec fn Actor.outlasts(self, other: Actor) -> Bool {
-  not @is_leaving() or (identical(other.opacity.target, 0.0) and other.opacity.ends_by(@opacity))
+  not @is_leaving() or (other.is_leaving() and other.opacity.ends_by(@opacity))
 }
 
 // Whether this is the same box, just after a layout that doesn't have it.
 internal spec fn Actor.is_dropped_from(self, was: Actor, timeline: Timeline) -> Bool {
   @parent == was.parent
-    and identical(@opacity.target, 0.0)
-    and if identical(was.opacity.target, 0.0) {
+    and @is_leaving()
+    and if was.is_leaving() {
       identical(@opacity, was.opacity)
     } else {
       @opacity.has_move_from(timeline.now)

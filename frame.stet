@@ -160,16 +160,19 @@ internal spec fn is_still(cast: Cast) -> Bool {
 
 // The box has the supplied rectangle, but for a size that would be scaled over a million times.
 internal spec fn Placement.is_laid_out_at(self, supplied: Rect) -> Bool {
-  identical(@rect.x, supplied.x)
-    and identical(@rect.y, supplied.y)
+  is_same_number(@rect.x, supplied.x)
+    and is_same_number(@rect.y, supplied.y)
     and is_size_for(@rect.width, supplied.width, @on_screen.width)
     and is_size_for(@rect.height, supplied.height, @on_screen.height)
 }
 
 spec fn is_size_for(laid_out: F64, supplied: F64, shown: F64) -> Bool {
   is_in_reach = shown <= supplied * 1e6 and supplied <= shown * 1e6
-  identical(laid_out, if is_in_reach { supplied } else { shown })
+  is_same_number(laid_out, if is_in_reach { supplied } else { shown })
 }
+
+// The two zeros are the same number.
+spec fn is_same_number(a: F64, b: F64) -> Bool { a == b or identical(a, b) }
 
 // Each box comes after its parent, and has a transform that suits that parent's.
 internal spec fn is_nested(frame: [Placement]) -> Bool {

@@ -6,13 +6,6 @@ part proofs/geometry
 // distance and transform finite.
 pub const max_coordinate = 1e15
 
-// Adding zero would turn -0 into 0, and the same layout again would then look like a change.
-internal fn shifted(coordinate: F64, distance: F64) -> F64 {
-  claim if coordinate.is_finite() and distance.is_finite() { result == coordinate + distance }
-
-  if distance == 0.0 { coordinate } else { coordinate + distance }
-}
-
 // x and y are the top left corner.
 pub data Rect { x: F64, y: F64, width: F64, height: F64 }
 

@@ -4,7 +4,7 @@ import ./cast {
   Cast, differs_only_in_places, is_at_rest, is_bound_for, is_current, lists_parents_first,
   position_in,
 }
-import ./geometry { Rect, max_coordinate, shifted }
+import ./geometry { Rect, max_coordinate }
 import ./layout { Layout, Slot }
 import ./lineage { Lineage }
 import ./rewind
@@ -48,7 +48,7 @@ internal fn Gesture.apply(
     every key, slot in latest.slots {
       cast.get(key) is some(actor)
         and actor.target().is_valid()
-        and identical(actor.target(), @place_of(latest, key, slot.rect))
+        and actor.target() == @place_of(latest, key, slot.rect)
     }
   }
 
@@ -65,10 +65,8 @@ internal fn Gesture.apply(
     invariant every i in at..cast.size { identical(cast.value_at(i), (old cast).value_at(i)) }
     invariant every i in 0..at {
       cast.value_at(i).is_current(window.timeline, window.latest)
-        and identical(
-          cast.value_at(i).target(),
-          @moved_if(reached[i], (old cast).value_at(i).target()),
-        )
+        and (not (old cast).value_at(i).target().is_valid()
+          or cast.value_at(i).target() == @moved_if(reached[i], (old cast).value_at(i).target()))
     }
 
     cast.value_at(at).shift(@dx, @dy, share, window)
@@ -104,9 +102,7 @@ fn Gesture.has_valid_distance(self, cast: Cast, reached: [Bool]) -> Bool {
   @dx.abs() <= max_coordinate and @dy.abs() <= max_coordinate
 }
 
-fn Gesture.moved(self, rect: Rect) -> Rect {
-  Rect { ..rect, x: shifted(rect.x, @dx), y: shifted(rect.y, @dy) }
-}
+fn Gesture.moved(self, rect: Rect) -> Rect { Rect { ..rect, x: rect.x + @dx, y: rect.y + @dy } }
 
 spec fn Gesture.moved_if(self, is_reached: Bool, rect: Rect) -> Rect {
   if is_reached { @moved(rect) } else { rect }
@@ -126,7 +122,7 @@ spec fn Gesture.reaches(self, layout: Layout, key: Text) -> Bool {
 // Where the gesture puts one of a layout's boxes.
 spec fn Gesture.place_of(self, layout: Layout, key: Text, was: Rect) -> Rect {
   if not @reaches(layout, key) { return was }
-  Rect { ..was, x: shifted(was.x, @dx), y: shifted(was.y, @dy) }
+  Rect { ..was, x: was.x + @dx, y: was.y + @dy }
 }
 
 internal spec fn Gesture.refusal_by(self, layout: Layout) -> GestureError? {
@@ -142,6 +138,6 @@ internal spec fn Gesture.refusal_by(self, layout: Layout) -> GestureError? {
 internal spec fn Gesture.leads_from(self, before: Layout, after: Layout) -> Bool {
   (every key: Text { after.slots.position(key) == before.slots.position(key) })
     and every key, was in before.slots {
-      identical(after.slots.get(key), Slot { ..was, rect: @place_of(before, key, was.rect) })
+      after.slots.get(key) == Slot { ..was, rect: @place_of(before, key, was.rect) }
     }
 }

@@ -5,7 +5,6 @@
 // is always a weighted mean of its targets. The weights depend only on when the targets arrived, so
 // two numbers that are the same distance apart in every layout stay that far apart in between.
 
-import ./geometry { shifted }
 import ./share { Share }
 import ./timeline { Timeline, Window }
 
@@ -84,9 +83,9 @@ internal fn Motion.aim_at(edit self, target: F64, timeline: Timeline) {
   claim identical(@value_at(timeline), (old self).value_at(timeline))
   claim identical(@start(), (old self).start())
   claim identical(@past(timeline), (old self).past(timeline))
-  claim identical(@target, target)
+  claim @target == target or target.is_nan()
 
-  if target.bits() == @target.bits() { return }
+  if target == @target { return }
 
   // Targets that arrive together share a move, so that moves can't pile up while time is paused.
   if edit @moves.last() is some(newest) and newest.began == timeline.now {
@@ -102,8 +101,8 @@ internal fn Motion.aim_at(edit self, target: F64, timeline: Timeline) {
 // that rounding can't build up into a gap between the end of one and the start of the next.
 internal fn Motion.shift(edit self, distance: F64, share: Share, window: ProofOnly<Window>) {
   proved require distance.is_finite()
-  claim if share.latest { identical(@target, shifted(old @target, distance)) }
-  claim if not share.latest { identical(@target, old @target) }
+  claim if share.latest { @target == old @target + distance or (old @target).is_nan() }
+  claim if not share.latest { @target == old @target or (old @target).is_nan() }
   claim if (old self).is_at_rest() and share.turn_count() == 0 { @is_at_rest() }
   claim if @is_at_rest() { (old self).is_at_rest() }
   claim if (old self).is_current(window.timeline, window.latest) and share.is_current(window) {
@@ -111,7 +110,7 @@ internal fn Motion.shift(edit self, distance: F64, share: Share, window: ProofOn
   }
 
   if distance == 0.0 or share.is_nothing() { return }
-  var remade = Motion.resting_at(shifted(@start(), share.part_of(distance, 0)))
+  var remade = Motion.resting_at(@start() + share.part_of(distance, 0))
   var moves_done = 0, turns_done = 0
   loop {
     invariant 0 <= moves_done <= @moves.size and 0 <= turns_done <= share.turn_count()
@@ -119,7 +118,7 @@ internal fn Motion.shift(edit self, distance: F64, share: Share, window: ProofOn
     // The new moves so far lead where the old ones did, plus the share at that time.
     invariant identical(
       remade.target,
-      shifted(@target_after(moves_done), share.part_of(distance, turns_done)),
+      @target_after(moves_done) + share.part_of(distance, turns_done),
     )
 
     decreases @moves.size - moves_done + share.turn_count() - turns_done
@@ -129,7 +128,7 @@ internal fn Motion.shift(edit self, distance: F64, share: Share, window: ProofOn
     began = earlier(next_move, next_turn) else break
     if next_move == began { moves_done += 1 }
     if next_turn == began { turns_done += 1 }
-    target = shifted(@target_after(moves_done), share.part_of(distance, turns_done))
+    target = @target_after(moves_done) + share.part_of(distance, turns_done)
     remade.add_move(target, began)
   }
 
