@@ -98,7 +98,9 @@ internal fn Actor.leaving(
 internal fn Actor.shift(edit self, dx: F64, dy: F64, share: Share, window: ProofOnly<Window>) {
   proved require dx.is_finite() and dy.is_finite()
   claim @differs_only_in_place(old self)
+  claim if share.is_nothing() { identical(self, old self) }
   claim if (old self).is_at_rest() and share.turn_count() == 0 { @is_at_rest() }
+  claim if (old self).stands_still() and share.turn_count() == 0 { @stands_still() }
   claim if @is_at_rest() { (old self).is_at_rest() }
   spec was = (old self).target()
   claim if was.is_valid() {
@@ -191,6 +193,13 @@ internal spec fn Actor.looks_like(self, other: Actor, timeline: Timeline) -> Boo
     and identical(@opacity.value_at(timeline), other.opacity.value_at(timeline))
 }
 
+internal proof fn looks_alike(a: Actor, b: Actor, timeline: Timeline) {
+  require a.looks_like(b, timeline)
+  claim identical(a.on_screen(timeline, true), b.on_screen(timeline, true))
+  claim identical(a.on_screen(timeline, false), b.on_screen(timeline, false))
+  claim identical(a.opacity_at(timeline), b.opacity_at(timeline))
+}
+
 // Whether the box has no move under way. It may be fading or lifted.
 internal spec fn Actor.stands_still(self) -> Bool {
   @x.is_at_rest() and @y.is_at_rest() and @width.is_at_rest() and @height.is_at_rest()
@@ -201,7 +210,7 @@ internal spec fn Actor.differs_only_in_place(self, was: Actor) -> Bool {
 }
 
 internal spec fn Actor.is_bound_for(self, slot: Slot) -> Bool {
-  @target() == slot.rect
+  @target().is_same_as(slot.rect)
     and @parent == slot.parent
     and @clips_children == slot.clips_children
     and @opacity.target == 1.0

@@ -276,6 +276,10 @@ internal spec fn lists_parents_first(cast: Cast) -> Bool {
   }
 }
 
+internal spec fn is_grounded(cast: Cast) -> Bool {
+  every _, actor in cast { not actor.is_lifted() }
+}
+
 // No box will stay on the page longer than its parent.
 internal spec fn parents_outlast(cast: Cast) -> Bool {
   every _, actor in cast {

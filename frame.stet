@@ -2,7 +2,7 @@
 
 import ./actor { Actor }
 import ./cast { Cast, lists_parents_first, position_in }
-import ./geometry { Rect }
+import ./geometry { Rect, is_same_number }
 import ./nesting { fits_inside, is_scalable }
 import ./timeline { Timeline }
 import ./transform { Pose, Transform, page }
@@ -171,8 +171,10 @@ spec fn is_size_for(laid_out: F64, supplied: F64, shown: F64) -> Bool {
   is_same_number(laid_out, if is_in_reach { supplied } else { shown })
 }
 
-// The two zeros are the same number.
-spec fn is_same_number(a: F64, b: F64) -> Bool { a == b or identical(a, b) }
+internal proof fn laid_out_alike(box: Placement, a: Rect, b: Rect) {
+  require a == b, b.is_valid(), box.is_laid_out_at(a)
+  claim box.is_laid_out_at(b)
+}
 
 // Each box comes after its parent, and has a transform that suits that parent's.
 internal spec fn is_nested(frame: [Placement]) -> Bool {

@@ -6,6 +6,9 @@ part proofs/geometry
 // distance and transform finite.
 pub const max_coordinate = 1e15
 
+// The two zeros are the same number. A NaN is the same as itself, so claims needn't rule one out.
+internal spec fn is_same_number(a: F64, b: F64) -> Bool { a == b or identical(a, b) }
+
 // x and y are the top left corner.
 pub data Rect { x: F64, y: F64, width: F64, height: F64 }
 
@@ -24,6 +27,13 @@ internal fn Rect.is_valid(self) -> Bool {
     and @y.abs() <= max_coordinate
     and 0.0 <= @width <= max_coordinate
     and 0.0 <= @height <= max_coordinate
+}
+
+internal spec fn Rect.is_same_as(self, other: Rect) -> Bool {
+  is_same_number(@x, other.x)
+    and is_same_number(@y, other.y)
+    and is_same_number(@width, other.width)
+    and is_same_number(@height, other.height)
 }
 
 // The part that two rectangles share. If there's none, its width or its height is zero.
@@ -51,6 +61,10 @@ internal fn Edges.on_whole_pixels(self, start: Rect) -> Rect {
 // Returns the place and the size to show for two opposite edges.
 fn rounded_span(near: F64, far: F64, start: F64, start_size: F64) -> (F64, F64) {
   claim is_rounded_span(result.0, result.1, near, far, start, start_size)
+  claim is_span_within_half(result.0, result.1, near, far)
+  claim if start.abs() <= 1e15 and 0.0 <= start_size <= 1e15 {
+    if identical((near, far), (start, start + start_size)) { result == (start, start_size) }
+  }
 
   far_start = start + start_size
   place = shown_edge(near, start)
@@ -60,6 +74,7 @@ fn rounded_span(near: F64, far: F64, start: F64, start_size: F64) -> (F64, F64) 
   // The difference of two edges needn't be exactly the size that was supplied.
   is_still = is_at_start(near, start) and is_at_start(far, far_start)
   size = if is_still { start_size } else { shown_edge(far, far_start) - place }
+  proof is_within_half(place, max(size, 0.0), near, far, start, start_size)
   (place, max(size, 0.0))
 }
 
@@ -69,6 +84,8 @@ fn shown_edge(edge: F64, start: F64) -> F64 {
   } else if edge.abs() <= 3e5 {
     is_nearest(result, edge)
   }
+
+  claim if edge.abs() <= 2e5 { (result - edge).abs() <= 0.5 + 1.2e-9 }
 
   if is_at_start(edge, start) { start } else { nearest_pixel(edge) }
 }

@@ -1,8 +1,8 @@
 // Scrolls and drags, which move boxes at once, as if every layout had been supplied already moved.
 
 import ./cast {
-  Cast, differs_only_in_places, is_at_rest, is_bound_for, is_current, lists_parents_first,
-  position_in,
+  Cast, differs_only_in_places, is_at_rest, is_bound_for, is_current, is_grounded,
+  lists_parents_first, position_in,
 }
 import ./geometry { Rect, max_coordinate }
 import ./layout { Layout, Slot }
@@ -42,6 +42,12 @@ internal fn Gesture.apply(
   claim is_at_rest(cast) == is_at_rest(old cast)
   claim is_current(cast, window.timeline, window.latest) and differs_only_in_places(cast, old cast)
   claim if @kind is :scroll { identical(cast.get(@key), (old cast).get(@key)) }
+  claim every key, was in old cast {
+    if was.stands_still() and (key == @key or is_grounded(old cast)) {
+      cast.get(key) is some(actor) and actor.stands_still()
+    }
+  }
+
   claim if fails or not result { identical(cast, old cast) }
   claim if @refusal_by(latest) is some(reason) { fails error and error == reason } else { succeeds }
   claim if succeeds {
@@ -54,14 +60,31 @@ internal fn Gesture.apply(
 
   if cast.get(@key)?.is_leaving() else true { fail :unknown_key(@key) }
   reached = @reached_in(cast, latest)
+  prove every key, slot in latest.slots {
+    cast.get(key) is some(actor)
+      and actor.target().is_valid()
+      and actor.target() == slot.rect
+      and @moves_alike(actor.target(), slot.rect)
+  } by {
+    equal_rects_move_alike(self, cast[key].target(), slot.rect)
+  }
+
   if not @has_valid_distance(cast, reached) { fail :invalid_distance(@key) }
 
+  prove if is_grounded(cast) { lineage.changes.all(change => change.is_gone) }
   prove if is_at_rest(cast) { lineage.changes.all(change => change.is_gone) }
   shares = rewind.shares(self, cast, reached, lineage, window)
   if (@dx == 0.0 and @dy == 0.0) or shares.all(share => share.is_nothing()) { return false }
   for at, share in shares {
     invariant differs_only_in_places(cast, old cast)
     invariant is_at_rest(cast) == is_at_rest(old cast)
+    invariant if @kind is :scroll { identical(cast.get(@key), (old cast).get(@key)) }
+    invariant every i in 0..cast.size {
+      if (old cast).value_at(i).stands_still() and shares[i].turn_count() == 0 {
+        cast.value_at(i).stands_still()
+      }
+    }
+
     invariant every i in at..cast.size { identical(cast.value_at(i), (old cast).value_at(i)) }
     invariant every i in 0..at {
       cast.value_at(i).is_current(window.timeline, window.latest)
@@ -79,9 +102,15 @@ internal fn Gesture.apply(
 fn Gesture.reached_in(self, cast: Cast, latest: ProofOnly<Layout>) -> List<Bool> {
   proved require is_bound_for(cast, latest) and lists_parents_first(cast)
   claim result.size == cast.size and @agrees_with(result, cast, latest)
+  claim if cast.position(@key) is some(own) { result[own] == (@kind is :drag) }
 
   var reached = List<Bool>()
   for key, actor in cast {
+    // Parents come first, so nothing before the key's own box is inside it.
+    invariant if cast.position(@key) is some(own) {
+      every at, is_reached in reached { at > own or is_reached == (at == own and @kind is :drag) }
+    }
+
     is_inside =
       actor.parent is some(parent) and (parent == @key or reached[position_in(cast, parent)])
     reached.push(is_inside or (@kind is :drag and key == @key))
@@ -140,4 +169,17 @@ internal spec fn Gesture.leads_from(self, before: Layout, after: Layout) -> Bool
     and every key, was in before.slots {
       after.slots.get(key) == Slot { ..was, rect: @place_of(before, key, was.rect) }
     }
+}
+
+spec fn Gesture.moves_alike(self, a: Rect, b: Rect) -> Bool {
+  not (@dx.abs() <= 1e15 and @dy.abs() <= 1e15)
+    or (@moved(a) == @moved(b)
+      and @moved(a).is_valid() == @moved(b).is_valid()
+      and (@dx != 0.0 or @dy != 0.0 or a == @moved(b)))
+}
+
+// Equal rectangles needn't be identical, since 0 equals -0.
+proof fn equal_rects_move_alike(gesture: Gesture, a: Rect, b: Rect) {
+  require a.is_same_as(b), b.is_valid()
+  claim a == b and a.is_valid() and gesture.moves_alike(a, b)
 }

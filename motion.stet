@@ -5,6 +5,7 @@
 // is always a weighted mean of its targets. The weights depend only on when the targets arrived, so
 // two numbers that are the same distance apart in every layout stay that far apart in between.
 
+import ./geometry { is_same_number }
 import ./share { Share }
 import ./timeline { Timeline, Window }
 
@@ -46,6 +47,8 @@ internal fn Motion.value(self, timeline: Timeline) -> F64 {
 // differently from the sum of their values, and this gives a box's right edge exactly the value of
 // its neighbor's left one.
 internal fn Motion.value_plus(self, other: Motion, timeline: Timeline) -> F64 {
+  claim if @is_at_rest() and other.is_at_rest() { identical(result, @target + other.target) }
+
   sum_of(@past(timeline), other.past(timeline), timeline)
 }
 
@@ -64,6 +67,8 @@ fn Past.target_after(self, count: Int) -> F64 { @moves.get(count)?.from else @ta
 
 // This has to do the same arithmetic as `add_move` and `value`, in the same order.
 fn sum_of(a: Past, b: Past, timeline: Timeline) -> F64 {
+  claim if a.moves.is_empty() and b.moves.is_empty() { identical(result, a.target + b.target) }
+
   var a_done = 0, b_done = 0, from = a.target_after(0) + b.target_after(0), value = from
   loop {
     invariant 0 <= a_done <= a.moves.size and 0 <= b_done <= b.moves.size
@@ -83,7 +88,7 @@ internal fn Motion.aim_at(edit self, target: F64, timeline: Timeline) {
   claim identical(@value_at(timeline), (old self).value_at(timeline))
   claim identical(@start(), (old self).start())
   claim identical(@past(timeline), (old self).past(timeline))
-  claim @target == target or target.is_nan()
+  claim is_same_number(@target, target)
 
   if target == @target { return }
 
@@ -101,8 +106,14 @@ internal fn Motion.aim_at(edit self, target: F64, timeline: Timeline) {
 // that rounding can't build up into a gap between the end of one and the start of the next.
 internal fn Motion.shift(edit self, distance: F64, share: Share, window: ProofOnly<Window>) {
   proved require distance.is_finite()
-  claim if share.latest { @target == old @target + distance or (old @target).is_nan() }
-  claim if not share.latest { @target == old @target or (old @target).is_nan() }
+  claim if share.latest {
+    is_same_number(@target, old @target + distance) or (old @target).is_nan()
+  }
+
+  claim if not share.latest {
+    is_same_number(@target, old @target) or (old @target).is_nan()
+  }
+
   claim if (old self).is_at_rest() and share.turn_count() == 0 { @is_at_rest() }
   claim if @is_at_rest() { (old self).is_at_rest() }
   claim if (old self).is_current(window.timeline, window.latest) and share.is_current(window) {

@@ -1,5 +1,6 @@
 // The package's rules that take more than one call to state. This file is only here for its proofs.
 
+import ./actor { looks_alike }
 import ./layout { flattened }
 import ./nesting {
   both_near, is_modest, is_near, is_rendered_on_screen, rendered, renders_on_screen,
@@ -46,8 +47,52 @@ pub fn frames_around_a_layout(
   claim is_rendered_on_screen(before) and is_rendered_on_screen(after)
 
   first = nested_frame(edit transition, now)
+  spec earlier = transition.actors()
+  prove transition.is_shown_by(first)
   transition.set_layout(next, now)
+  spec later = transition.actors()
+  prove every key, _ in earlier { later.has(key) }
+  spec timeline = transition.clock()
+  prove every key, actor in later {
+    if earlier.get(key) is some(was) {
+      actor.is_lifted()
+        == (was.is_lifted() or (next.slots.get(key) is some(slot) and slot.parent != was.parent))
+    } else {
+      not actor.is_lifted() and actor.opacity_at(timeline) == 0.0
+    }
+  }
+
   second = nested_frame(edit transition, now)
+  prove identical(transition.actors(), later)
+  prove transition.is_shown_by(second) and transition.clock() == timeline
+  prove every box in second {
+    earlier.has(box.key) or (box.opacity == 0.0 and not box.is_lifted)
+  }
+
+  prove every box in second {
+    if earlier.has(box.key) { first.count(was => was.key == box.key) == 1 }
+  }
+
+  prove every was in first {
+    earlier.get(was.key) is some(actor)
+      and was.is_lifted == actor.is_lifted()
+      and (was.is_lifted or was.parent == actor.parent)
+  }
+
+  prove every key, was in earlier {
+    later.get(key) is some(actor) and actor.looks_like(was, timeline)
+  }
+
+  prove every was in first {
+    every box in second {
+      if box.key == was.key {
+        identical(box.on_screen, was.on_screen) and identical(box.opacity, was.opacity)
+      }
+    }
+  } by {
+    looks_alike(later[was.key], earlier[was.key], timeline)
+  }
+
   prove every was in first { second.count(box => box.key == was.key) == 1 }
   prove every box in second {
     if box.is_lifted { first.count(was => was.key == box.key) == 1 }
@@ -228,8 +273,7 @@ pub fn frames_of_twins(
         if box.key == exact.key {
           plain.rounds(box, exact.on_screen)
             and (box.on_screen == exact.on_screen
-              or not plain.holds_still(box.key)
-              or box.is_leaving)
+              or not (plain.holds_still(box.key) and plain.actors()[box.key].target().is_valid()))
             and identical(box.opacity, exact.opacity)
             and box.parent == exact.parent
             and box.is_lifted == exact.is_lifted

@@ -20,6 +20,10 @@ internal fn shares(
 ) -> List<Share> {
   proved require reached.size == cast.size
   proved require lineage.is_current(window)
+  proved require if cast.position(gesture.key) is some(own) {
+    reached[own] == (gesture.kind is :drag)
+  }
+
   claim result.size == cast.size
   spec is_calm = lineage.changes.all(change => change.is_gone)
   claim if is_calm {
@@ -28,10 +32,17 @@ internal fn shares(
 
   claim every at, share in result { share.latest == reached[at] and share.is_current(window) }
 
+  // The key's own box has the same share in every layout.
+  claim if cast.position(gesture.key) is some(own) { result[own].turn_count() == 0 }
+
   var tree = List<Branch>()
   for key, actor in cast {
     invariant every i, branch in tree { branch.share.latest == reached[i] }
     invariant is_current(tree, window)
+    invariant tree.size == cast.size - _rest.size()
+    invariant every i, branch in tree {
+      branch.has_key == (cast.key_at(i) == gesture.key) and branch.share.turn_count() == 0
+    }
 
     at = tree.size
     tree.push(Branch { has_key: key == gesture.key, share: Share(reached[at]) })
@@ -46,6 +57,7 @@ internal fn shares(
     }
 
     invariant every i in 0..cast.size { tree[i].share.latest == reached[i] }
+    invariant if cast.position(gesture.key) is some(own) { tree[own].is_own_box_of(gesture) }
 
     if change.is_gone {
       restored[change.key] = tree.size
@@ -70,7 +82,9 @@ fn position_of(key: Str, restored: Map<Text, Int>, cast: Cast) -> Int {
 
 fn attach(edit tree: List<Branch>, at: Int, parent: Int?) {
   claim tree.size == old tree.size
-  claim every i, branch in tree { identical(branch.share, (old tree)[i].share) }
+  claim every i, branch in tree {
+    identical(branch.share, (old tree)[i].share) and branch.has_key == (old tree)[i].has_key
+  }
 
   tree[at].parent = parent
   if parent is some(outer) { tree[outer].children.push(at) }
@@ -87,6 +101,9 @@ fn update_shares(
   proved require is_current(tree, window) and window.has(time)
   claim tree.size == old tree.size and is_current(tree, window)
   claim every i, branch in tree { branch.share.latest == (old tree)[i].share.latest }
+  claim every i, was in old tree {
+    if was.is_own_box_of(gesture) { tree[i].is_own_box_of(gesture) }
+  }
 
   var pending: List<Int> = [top]
   while pending.pop() is some(at) {
@@ -107,4 +124,9 @@ fn is_moved(tree: [Branch], at: Int, gesture: Gesture) -> Bool {
 
 spec fn is_current(tree: [Branch], window: Window) -> Bool {
   every branch in tree { branch.share.is_current(window) }
+}
+
+// The box has the gesture's key, and in every layout a drag moves it and a scroll doesn't.
+spec fn Branch.is_own_box_of(self, gesture: Gesture) -> Bool {
+  @has_key and @share.turn_count() == 0 and @share.latest == (gesture.kind is :drag)
 }

@@ -5,8 +5,8 @@ pub module
 
 import ./actor { Actor }
 import ./cast {
-  Cast, drop_finished, is_at_rest, is_bound_for, is_current, is_same, lists_parents_first,
-  parents_outlast, recast,
+  Cast, drop_finished, ends_on_time, is_at_rest, is_bound_for, is_current, is_grounded, is_same,
+  lists_parents_first, parents_outlast, recast,
 }
 import ./frame
 import ./geometry { Edges }
@@ -146,7 +146,7 @@ pub fn Transition.drag(edit self, key: Str, dx: F64, dy: F64, now: Duration) fai
 // Returns what to draw at `now`, from back to front.
 pub fn Transition.frame(edit self, now: Duration) -> List<Placement> {
   claim identical(@latest, old @latest) and @arrived == old @arrived
-  claim identical(@shown, result)
+  claim identical(@shown, result) and @is_shown_by(result)
   claim @timeline == Timeline { ..old @timeline, now: max(now, old @timeline.now) }
   claim never panics
   claim terminates
@@ -197,7 +197,25 @@ pub fn Transition.frame(edit self, now: Duration) -> List<Placement> {
   claim if @is_settled() { is_final_frame(result, @latest) }
 
   @advance(now)
+  prove @timeline == Timeline { ..old @timeline, now: max(now, old @timeline.now) }
+  prove if is_at_rest(old @cast) { is_at_rest(@cast) }
+  prove is_current(@cast, @timeline, @arrived)
+  prove if now - @arrived >= @timeline.duration { is_at_rest(@cast) } by {
+    ends_on_time(@cast, @timeline, @arrived)
+  }
+
   boxes = frame.draw(@cast, @timeline, @whole_pixels)
+  prove every key, slot in @latest.slots {
+    @cast.get(key) is some(actor) and actor.target() == slot.rect and actor.target().is_valid()
+  }
+
+  prove if is_at_rest(@cast) { frame.is_still(@cast) }
+  prove every box in boxes {
+    if @latest.slots.get(box.key) is some(slot) { box.is_laid_out_at(slot.rect) }
+  } by {
+    frame.laid_out_alike(box, @cast[box.key].target(), @latest.slots[box.key].rect)
+  }
+
   @needs_frame = not is_at_rest(@cast)
   @shown = proof_only(boxes)
   boxes
@@ -249,7 +267,8 @@ fn Transition.advance(edit self, now: Duration) {
 
 // The latest layout has moved, but keeps its time of arrival, so the end comes no later. A page
 // that was at rest still is, so its next frame shows the whole distance. No box is newly lifted,
-// and a scroll leaves its own box alone.
+// and a scroll leaves its own box alone. A still box stays still, unless it or an ancestor may be
+// flying in or out of the key, so it too shows the whole distance.
 spec fn Transition.follows(self, was: Transition, action: Gesture, now: Duration) -> Bool {
   action.leads_from(was.latest, @latest)
     and (action.kind is :drag or @has_left_alone(action.key, was))
@@ -259,6 +278,13 @@ spec fn Transition.follows(self, was: Transition, action: Gesture, now: Duration
     and @timeline == Timeline { ..was.timeline, now: max(now, was.timeline.now) }
     and every key, actor in @cast {
       was.cast.get(key) is some(before) and (before.is_lifted() or not actor.is_lifted())
+    }
+    and every key: Text {
+      if was.holds_still(key)
+          and was.latest.slots.has(key)
+          and (key == action.key or is_grounded(was.cast)) {
+        @holds_still(key)
+      }
     }
 }
 
@@ -293,6 +319,18 @@ internal spec fn Transition.is_twin_of(self, plain: Transition) -> Bool {
     and identical(@latest, plain.latest)
     and @arrived == plain.arrived
     and @needs_frame == plain.needs_frame
+}
+
+internal spec fn Transition.actors(self) -> Cast { @cast }
+
+internal spec fn Transition.clock(self) -> Timeline { @timeline }
+
+// The frame has each box that's on the page once, as it is at this moment.
+internal spec fn Transition.is_shown_by(self, boxes: [Placement]) -> Bool {
+  (every key: Text { boxes.count(box => box.key == key) == Int(@cast.has(key)) })
+    and every box in boxes {
+      @cast.get(box.key) is some(actor) and box.shows(actor, @timeline, @whole_pixels)
+    }
 }
 
 internal spec fn Transition.holds_still(self, key: Str) -> Bool {

@@ -57,3 +57,9 @@ proof fn none_ready_means_all_ranked(cast: Cast, ranks: Map<Text, Int>) {
 
   pigeonhole(cast.keys(), key => key, ranks.keys())
 }
+
+// One duration after the latest layout, no change can still be under way.
+internal proof fn ends_on_time(cast: Cast, timeline: Timeline, latest: Duration) {
+  require is_current(cast, timeline, latest), timeline.is_over(latest)
+  claim is_at_rest(cast)
+}

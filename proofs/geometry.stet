@@ -2,6 +2,12 @@
 
 part of geometry
 
+proof fn is_within_half(place: F64, size: F64, near: F64, far: F64, start: F64, start_size: F64) {
+  claim if is_rounded_span(place, size, near, far, start, start_size) {
+    is_span_within_half(place, size, near, far)
+  }
+}
+
 proof fn size_reaches(start: F64, end: F64) {
   claim if is_small_and_whole(start) and is_small_and_whole(end) { start + (end - start) == end }
 
