@@ -85,7 +85,7 @@ fn shown_edge(edge: F64, start: F64) -> F64 {
     is_nearest(result, edge)
   }
 
-  claim if edge.abs() <= 2e5 { (result - edge).abs() <= 0.5 + 1.2e-9 }
+  claim if edge.abs() <= 2.1e5 { (result - edge).abs() <= 0.5 + 1.2e-9 }
 
   if is_at_start(edge, start) { start } else { nearest_pixel(edge) }
 }
@@ -114,7 +114,7 @@ spec fn is_rounded_span(
   start: F64,
   start_size: F64,
 ) -> Bool {
-  if not (near.abs() <= 1e5 and far.abs() <= 2e5) { return true }
+  if not (near.abs() <= 1e5 and far.abs() <= 2.1e5) { return true }
   end = max(shown_edge(far, start + start_size), place)
   place == shown_edge(near, start)
     and (place + size - end).abs() <= 2e-10
@@ -133,6 +133,17 @@ internal spec fn Rect.is_within_half_of(self, exact: Edges) -> Bool {
 }
 
 spec fn is_span_within_half(place: F64, size: F64, near: F64, far: F64) -> Bool {
-  if not (near.abs() <= 1e5 and far.abs() <= 2e5) { return true }
+  if not (near.abs() <= 1e5 and far.abs() <= 2.1e5) { return true }
   (place - near).abs() <= 0.5 + 2e-9 and (place + size - max(near, far)).abs() <= 0.5 + 2e-9
+}
+
+// The right and bottom edges are within half a pixel of the other rectangle's, if that isn't huge.
+// They're worked out apart from its sums, so the bound has more room for the error in floats.
+internal spec fn Rect.ends_within_half_of(self, exact: Rect) -> Bool {
+  ends_within_half(@x + @width, exact.x, exact.width)
+    and ends_within_half(@y + @height, exact.y, exact.height)
+}
+
+spec fn ends_within_half(end: F64, place: F64, size: F64) -> Bool {
+  not (place.abs() <= 1e5 and 0.0 < size <= 1e5) or (end - (place + size)).abs() <= 0.5002
 }

@@ -5,6 +5,8 @@
 // is always a weighted mean of its targets. The weights depend only on when the targets arrived, so
 // two numbers that are the same distance apart in every layout stay that far apart in between.
 
+part proofs/motion
+
 import ./geometry { is_same_number }
 import ./share { Share }
 import ./timeline { Timeline, Window }
@@ -48,6 +50,9 @@ internal fn Motion.value(self, timeline: Timeline) -> F64 {
 // its neighbor's left one.
 internal fn Motion.value_plus(self, other: Motion, timeline: Timeline) -> F64 {
   claim if @is_at_rest() and other.is_at_rest() { identical(result, @target + other.target) }
+  claim if @past(timeline).is_modest(timeline) and other.past(timeline).is_modest(timeline) {
+    (result - (@value_at(timeline) + other.value_at(timeline))).abs() <= 1e-4
+  }
 
   sum_of(@past(timeline), other.past(timeline), timeline)
 }
@@ -69,15 +74,30 @@ fn Past.target_after(self, count: Int) -> F64 { @moves.get(count)?.from else @ta
 fn sum_of(a: Past, b: Past, timeline: Timeline) -> F64 {
   claim if a.moves.is_empty() and b.moves.is_empty() { identical(result, a.target + b.target) }
 
+  spec is_modest = a.is_modest(timeline) and b.is_modest(timeline)
+  claim if is_modest {
+    (result - (a.value_after(a.moves.size, timeline) + b.value_after(b.moves.size, timeline))).abs()
+      <= 1e-4
+  }
+
   var a_done = 0, b_done = 0, from = a.target_after(0) + b.target_after(0), value = from
   loop {
     invariant 0 <= a_done <= a.moves.size and 0 <= b_done <= b.moves.size
+    invariant identical(from, a.target_after(a_done) + b.target_after(b_done))
+    invariant if is_modest {
+      (value - (a.value_after(a_done, timeline) + b.value_after(b_done, timeline))).abs()
+        <= F64(a_done + b_done + 1) * 4e-7
+    }
+
     decreases a.moves.size - a_done + b.moves.size - b_done
 
     (next_a, next_b) = (a.moves.get(a_done)?.began, b.moves.get(b_done)?.began)
     began = earlier(next_a, next_b) else return value
+    spec a_was = a_done
+    spec b_was = b_done
     if next_a == began { a_done += 1 }
     if next_b == began { b_done += 1 }
+    proof sum_keeps_up(a, a_was, a_done, b, b_was, b_done, value, began, timeline)
     target = a.target_after(a_done) + b.target_after(b_done)
     value += (target - from) * timeline.progress(began)
     from = target
@@ -198,4 +218,15 @@ internal spec fn Motion.ends_by(self, other: Motion) -> Bool {
   prove @moves.size == 0 or not other.is_at_rest() or not other.has_move_from(@moves[0].began)
 
   every move in @moves { other.has_move_from(move.began) }
+}
+
+// The number has up to 100 moves, within 100,000 of zero, and each ends where the next begins.
+internal spec fn Past.is_modest(self, timeline: Timeline) -> Bool {
+  @moves.size <= 100 and @target.abs() <= 1e5 and every at, move in @moves {
+    move.from.abs() <= 1e5
+      and move.distance.abs() <= 3e5
+      and (move.from + move.distance - @target_after(at + 1)).abs() <= 1e-9
+      and move.began < timeline.now
+      and not timeline.is_over(move.began)
+  }
 }

@@ -1,6 +1,6 @@
 // The package's rules that take more than one call to state. This file is only here for its proofs.
 
-import ./actor { looks_alike }
+import ./actor { far_edges_are_near, looks_alike }
 import ./layout { flattened }
 import ./nesting {
   both_near, is_modest, is_near, is_rendered_on_screen, rendered, renders_on_screen,
@@ -280,6 +280,17 @@ pub fn frames_of_twins(
         }
       }
     }
+  }
+
+  // Right and bottom edges have sums of their own, which keep close to those of the plain frame.
+  claim every box in result.0 {
+    every exact in result.1 {
+      if are_twins and box.key == exact.key and plain.actors()[box.key].is_modest(plain.clock()) {
+        box.on_screen.ends_within_half_of(exact.on_screen)
+      }
+    }
+  } by {
+    far_edges_are_near(plain.actors()[box.key], plain.clock())
   }
 
   // No box is lost or added.

@@ -8,6 +8,11 @@ proof fn is_within_half(place: F64, size: F64, near: F64, far: F64, start: F64, 
   }
 }
 
+internal proof fn ends_near(place: F64, size: F64, near: F64, far: F64, exact_size: F64) {
+  require is_span_within_half(place, size, near, far), (far - (near + exact_size)).abs() <= 1e-4
+  claim ends_within_half(place + size, near, max(exact_size, 0.0))
+}
+
 proof fn size_reaches(start: F64, end: F64) {
   claim if is_small_and_whole(start) and is_small_and_whole(end) { start + (end - start) == end }
 
