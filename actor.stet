@@ -56,6 +56,7 @@ internal fn Actor.moved_to(self, slot: Slot, timeline: Timeline) -> Actor {
   claim if @is_current(timeline, timeline.now) { result.is_current(timeline, timeline.now) }
 
   // A layout that has the box where it already rests sets nothing going.
+  claim if @stands_still() and @target() == slot.rect { result.stands_still() }
   claim if @is_at_rest() and @target() == slot.rect and @parent == slot.parent {
     result.is_at_rest() or @opacity.target != 1.0
   }

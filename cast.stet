@@ -241,12 +241,15 @@ internal spec fn is_recast(before: Cast, after: Cast, layout: Layout, timeline: 
 }
 
 // A box that was on the page looks as it did, and a new one doesn't show yet. Only a change of
-// parent lifts a box, and nothing brings one to rest.
+// parent lifts a box, only another rectangle moves a still one, and nothing brings one to rest.
 spec fn follows(before: Cast, key: Text, actor: Actor, layout: Layout, timeline: Timeline) -> Bool {
   if before.get(key) is some(was) {
     actor.looks_like(was, timeline)
       and actor.flies_on(was, timeline.now)
       and (was.is_at_rest() or not actor.is_at_rest())
+      and (actor.stands_still()
+        or not was.stands_still()
+        or layout.slots.get(key)?.rect != was.target())
       and actor.is_lifted()
         == (was.is_lifted() or (layout.slots.get(key) is some(slot) and slot.parent != was.parent))
   } else {

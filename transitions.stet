@@ -64,6 +64,7 @@ pub fn Transition.new(
   whole_pixels: Bool = false,
 ) -> Transition {
   claim identical(result.latest, first) and is_at_rest(result.cast)
+  claim every key, _ in first.slots { result.holds_still(key) }
   claim result.shown.is_empty()
   claim result.timeline == Timeline { now: earliest_time, duration, easing }
   claim never panics
@@ -103,7 +104,22 @@ pub fn Transition.set_layout(edit self, next: Layout, now: Duration) {
   claim never panics
   claim terminates
 
+  // A still box that keeps its rectangle stays still. Zero and minus zero count as the same.
+  claim every key, slot in next.slots {
+    if (old self).holds_still(key)
+        and (old @latest).slots.get(key) is some(was)
+        and was.rect == slot.rect {
+      @holds_still(key)
+    }
+  }
+
   @advance(now)
+  prove every key, slot in (old @latest).slots {
+    @cast.get(key) is some(actor)
+      and actor.target() == slot.rect
+      and (actor.stands_still() or not (old self).holds_still(key))
+  }
+
   cast = recast(@cast, next, @timeline)
 
   // The proof can do without this, but takes much longer.
@@ -177,6 +193,7 @@ pub fn Transition.frame(edit self, now: Duration) -> List<Placement> {
   }
 
   // A box that isn't moving is exactly at its rectangle, whatever else moves.
+  claim every key, _ in @latest.slots { @holds_still(key) or not (old self).holds_still(key) }
   claim every box in result {
     if @holds_still(box.key) and @latest.slots.get(box.key) is some(slot) {
       box.on_screen == slot.rect
