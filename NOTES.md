@@ -38,7 +38,7 @@ None.
 - The moved rectangles count as the supplied ones, and nothing is added to later layouts.
 - A scroll or a drag that moves something unsettles the transition. If nothing else is under way, the next frame settles it. A distance of zero or a scroll of an empty box unsettles nothing, but its time still counts.
 - A scroll or a drag is refused first for a key that the latest layout doesn't have, and then for a distance that isn't within 1e15 of zero or that would make one of the latest layout's rectangles invalid. Either error names the call's key, and nothing changes, not even the time. Earlier layouts, and boxes that are fading out, may be moved past 1e15.
-- A scroll or a drag costs about as much as a new layout at most, and neither time nor memory grows with how many there have been.
+- A scroll or a drag usually costs less than a new layout, but can cost many times more while many boxes keep changing parents. Neither time nor memory grows with how many there have been.
 - Whole pixels are off by default, and are chosen for a transition's life. With them on, an edge that's less than half a pixel from its start is shown exactly there. Any other is shown at the nearest whole number, and a half at the greater one. In both tests, a number that's up to 1e-9 short of a half counts as the half.
 - An edge's start is where it would be if its moves that are still under way hadn't begun, so it changes as each move ends. Scrolls and drags move it too, and a box that rides with its parent counts that parent's moves as its own.
 - If a right or bottom edge would be shown before the left or top, the box has no width or no height, at that left or top. It's still in the frame.

@@ -125,7 +125,13 @@ fn main() {
 
 Either way, apply `opacity` to the box's own paint, and not to its children. `rect` is the rectangle that you supplied, with one exception. Children can't undo a scale of zero or infinity, so where a width or a height would be scaled more than a million times either way, `rect` has the size on the screen instead.
 
-With 100,000 moving boxes, a frame took about 70 ms and a new layout about 200 ms, whether the tree was wide or deep (test/large.stet). Both grow with the number of boxes, and with the number of layouts that are under way. A scroll or a drag took less than half as long as a new layout, and neither time nor memory grows with how many there have been. Whole pixels made no difference that could be measured.
+With 100,000 moving boxes, a frame took about 70 ms and a new layout about 200 ms, whether the tree was wide or deep (test/large.stet). Both grow with the number of boxes, and with the number of layouts that are under way. There, a scroll or a drag took less than half as long as a new layout. But it also works through every change of parent that's under way, so it can cost far more when many boxes keep changing parents. In a chain of 2,000 that turned over with each layout, it took 7 times as long as a layout with 19 under way, and over 25 times (260 ms) with 250. Neither time nor memory grows with how many scrolls or drags there have been. Whole pixels made no difference that could be measured.
+
+## What may surprise you
+- **A caption is hidden behind a lifted photo,** since a lifted box is over everything, and pops in as the photo lands. Make it the photo's child, and it flies along.
+- **A new box can show outside a parent that's still growing,** since it keeps its final distance from that parent's top left corner. Have the parent clip its children.
+- **A layout that's given only for measuring still counts.** A box that you add and then move at the same time flies in from where it was never seen. Only pass layouts that you want shown.
+- **Unseen boxes pile up while the clock stands still.** A removed box stays in every frame until a duration has passed, even if it never showed, and every call gets slower. Keep the time running, or make a new Transition.
 
 ## What's proved
 Unless a rule says otherwise, it holds after any series of layouts, scrolls, drags and times, with whole pixels on or off. The claims are on `Layout.new`, on `Transition` and its methods, and in proved.stet.
