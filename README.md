@@ -144,30 +144,31 @@ Unless a rule says otherwise, it holds after any series of layouts, scrolls, dra
 - **Nested drawing agrees.** In 64-bit floats, and within the limits below, the local transforms, applied one inside another, put a box within 0.04 of its `on_screen`. So a new layout moves it by no more than 0.1.
 - **An exact end.** A frame that's one duration after the latest layout, or later, settles the transition. Only that layout's boxes are drawn, each opaque, inside its own parent, exactly at its rectangle and with the identity transform. Scrolls and drags don't delay that, and the rectangles are then the moved ones. If a layout's time is earlier than one you've already given, its duration counts from the later one.
 - **Safe to stop.** Whenever `is_settled()` is true, the last frame that you were given is such a frame, with the latest layout's `clips_children`. That it also has the latest drawing order is only tested.
-- **The right boxes move.** A scroll adds its distance to just those rectangles of the latest layout that are inside its key, and a drag to the key's own as well. If nothing was under way, the next frame shows the whole distance and settles the transition, whatever its time.
+- **The right boxes move.** A scroll adds its distance to just those rectangles of the latest layout that are inside its key, and a drag to the key's own as well. A scroll never moves its own box. If nothing was under way, the next frame shows the whole distance and settles the transition, whatever its time.
 - **Refusals.** A scroll or a drag is refused just as listed above, and then nothing changes.
-- **Rounding never builds up.** With whole pixels on, each edge is within half a pixel (plus 2e-9) of where it would be with them off, however many layouts arrive. Frames have the same boxes, opacity, parents and lifting either way, and settle at the same time.
-- **Still boxes stay still.** A box of the latest layout that has no move under way is exactly at its rectangle, whatever else moves.
-- **Moving edges are on whole pixels.** With whole pixels on, each edge is at its start or on the nearest whole number, as described above.
+- **Still boxes stay still.** A box of the latest layout that has no move under way is exactly at its rectangle, whatever else moves. Neither time nor a layout that keeps its rectangle gives it a move. Nor does a drag of that box, or any scroll or drag while nothing is lifted, so it shows their whole distance at once.
+- **Moving edges are on whole pixels.** With whole pixels on, each edge is at its start or on the nearest whole number, as described above. Finding its start is only tested.
+- **Rounding never builds up.** With whole pixels on, each left and top edge is within half a pixel (plus 2e-9) of where it would be with them off, however many layouts arrive. So is each right and bottom edge (plus 0.0002), within the limits below. Frames have the same boxes, opacity, parents and lifting either way, and settle at the same time.
 
 Where the proofs stop:
 - "No jump" is about a box's place, size and opacity. How much of it shows can change at once, since its clip and its place in the drawing order do.
 - Nested drawing is proved for the recipe above (nesting.stet), and a box that's up to 100 deep. It and its ancestors need their corners, and their sizes on the screen, within 100,000 of zero, and none may be scaled from a `rect` less than 1e-9 wide or high.
 - For a deeper box, or larger numbers up to 1e20, only each step is proved: if a parent is in its place, its child's transform puts the child in its own, apart from a few roundings. The limit of 1e-9 still applies.
 - A renderer with 32-bit floats rounds far more, most of all inside a box that's shrinking to nearly nothing. With its numbers rounded that way, a child was up to 0.2 off in a parent that went from 2,000 wide to 1, and over 20 off in one that went to 0.01. To collapse a box, give it a size of exactly 0, or draw from `on_screen`.
-- The two rules about whole pixels are proved only until a transition's first scroll or drag, and for places and sizes within 100,000 of zero.
+- The last two rules are proved only until a transition's first scroll or drag, and for places and sizes within 100,000 of zero.
+- To keep neighbors together, a right or bottom edge is worked out apart from `x + width`, and floats can round the two differently. The bound on it is proved for a box that has a size, and up to 100 moves under way, all within 100,000 of zero. It assumes that each move ends where the next begins.
 - The proofs rely on what Stet's standard library claims, and a few of those claims, such as one about sorting, are assumed.
 
 ## What's only tested
-tests/model.tests plays random layouts, scrolls and drags at random times against a plain model, tests/extremes.tests plays extreme ones, tests/settling.tests plays calls in any order, and the other tests are examples.
+tests/model.tests plays random layouts, scrolls and drags at random times against a plain model, tests/extremes.tests plays extreme ones, tests/neighbors.tests plays neighbors anywhere on the page, tests/settling.tests plays calls in any order, and the other tests are examples.
 - Boxes move and fade smoothly, along the right path, and one that's fading rides with its parent.
 - A lifted box lands on time, and a removed one stays until it has faded out.
 - The clips are right, and so is the rest of the drawing order, with lifted boxes on top.
 - Every number in a frame is finite. The proofs about nested drawing and about ranges say nothing of one that isn't.
-- Giving the same layout again changes nothing, and leaves a settled transition settled.
-- A scroll or a drag that comes while boxes are moving or fading gives the frames of layouts that were supplied already moved. So a dragged box goes the whole distance at once, nothing jumps as it lands, and sizes, opacity, lifting and drawing order don't change.
+- Giving the same layout again changes nothing, and leaves a settled transition settled, whatever the signs of its zeros.
+- A scroll or a drag that comes while boxes are moving or fading gives the frames of layouts that were supplied already moved. So a dragged box goes the whole distance at once, no box goes further, nothing jumps as it lands, and sizes, opacity, lifting and drawing order don't change.
 - A distance of zero, or a scroll of an empty box, leaves a settled transition settled.
-- With whole pixels on, frames are rounded just as described after a scroll or a drag too. Neighbors stay together, the clips follow the rounded places, and the drawing order doesn't change. With them off, nothing is rounded.
+- With whole pixels on, frames are rounded just as described after a scroll or a drag too. Neighbors stay together, right and bottom edges keep within half a pixel beyond the limits above (apart from the error in floats), the clips follow the rounded places, and the drawing order doesn't change. With them off, nothing is rounded.
 - The default duration and easing, and which error a refused layout gets.
 - A tree that's 100,000 deep fits on the stack (test/large.stet).
 - What the calls cost is only measured, by that same script.

@@ -1,4 +1,5 @@
 # Reviews
+All that these found has since been fixed or settled. README.md and NOTES.md say what holds today.
 
 ## 2027-01-07, at ca767b4
 One small bug was found, in whole pixels. Nothing was found against SPEC.md's own rules.
