@@ -160,7 +160,6 @@ pub fn nested_frame(edit transition: Transition, now: Duration) -> List<Placemen
   claim is_rendered_on_screen(result)
 
   frame = transition.frame(now)
-  prove frame.all_distinct(box => box.key)
   proof renders_on_screen(frame)
   frame
 }

@@ -38,7 +38,6 @@ internal fn shares(
   var tree = List<Branch>()
   for key, actor in cast {
     invariant every i, branch in tree { branch.share.latest == reached[i] }
-    invariant is_current(tree, window)
     invariant tree.size == cast.size - _rest.size()
     invariant every i, branch in tree {
       branch.has_key == (cast.key_at(i) == gesture.key) and branch.share.turn_count() == 0

@@ -37,12 +37,7 @@ proof fn progress_is_bounded(timeline: Timeline, began: Duration) {
   require began < timeline.now, not timeline.is_over(began)
   claim timeline.progress(began).abs() <= 3.2
 
-  spec passed = F64((timeline.now - began).micros())
-  spec whole = F64(timeline.duration.micros())
   prove 0 < (timeline.now - began).micros() < timeline.duration.micros()
-  prove 1.0 <= passed <= 1e19 and 1.0 <= whole <= 1e19
-  prove passed <= whole * 1.001
-  prove 0.0 <= passed / whole <= 1.01
 }
 
 proof fn value_steps(past: Past, done: Int, timeline: Timeline) {
@@ -70,7 +65,6 @@ proof fn value_is_bounded(past: Past, count: Int, timeline: Timeline) {
     spec move = past.moves[count - 1]
     value_is_bounded(past, count - 1, timeline)
     progress_is_bounded(timeline, move.began)
-    value_steps(past, count - 1, timeline)
     size_adds(
       past.value_after(count - 1, timeline),
       move.distance,
@@ -103,9 +97,6 @@ proof fn errors_add(a: Step, b: Step, sum: F64, progress: F64, steps: Int, next_
 
   spec distance = (a.to + b.to) - (a.from + b.from)
   claim (sum + distance * progress - (a.after + b.after)).abs() <= F64(next_steps + 1) * 4e-7
-
-  prove (distance - (a.distance + b.distance)).abs() <= 3e-9
-  prove (distance * progress - (a.distance * progress + b.distance * progress)).abs() <= 2e-8
 }
 
 spec fn Past.goes_to(self, done: Int, next_done: Int, began: Duration) -> Bool {
