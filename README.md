@@ -146,7 +146,7 @@ Unless a rule says otherwise, it holds after any series of layouts, scrolls, dra
 - **Safe to stop.** Whenever `is_settled()` is true, the last frame that you were given is such a frame, with the latest layout's `clips_children`. That it also has the latest drawing order is only tested.
 - **The right boxes move.** A scroll adds its distance to just those rectangles of the latest layout that are inside its key, and a drag to the key's own as well. A scroll never moves its own box. If nothing was under way, the next frame shows the whole distance and settles the transition, whatever its time.
 - **Refusals.** A scroll or a drag is refused just as listed above, and then nothing changes.
-- **Still boxes stay still.** A box of the latest layout that has no move under way is exactly at its rectangle, whatever else moves. Neither time nor a layout that keeps its rectangle gives it a move. Nor does a drag of that box, or any scroll or drag while nothing is lifted, so it shows their whole distance at once.
+- **Still boxes stay still.** A box of the latest layout that has no move under way is exactly at its rectangle, whatever else moves. Neither time nor a layout that keeps its rectangle gives it a move. Nor does a drag of that box, or any scroll or drag while nothing is lifted, so if those move it, it shows the whole distance at once.
 - **Moving edges are on whole pixels.** With whole pixels on, each edge is at its start or on the nearest whole number, as described above. Finding its start is only tested.
 - **Rounding never builds up.** With whole pixels on, each left and top edge is within half a pixel (plus 2e-9) of where it would be with them off, however many layouts arrive. So is each right and bottom edge (plus 0.0002), within the limits below. Frames have the same boxes, opacity, parents and lifting either way, and settle at the same time.
 

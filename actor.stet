@@ -1,5 +1,7 @@
 // One box's journey through the layouts.
 
+part proofs/actor
+
 import ./geometry { Edges, Rect, ends_near }
 import ./layout { Slot }
 import ./motion { Motion }
@@ -194,31 +196,12 @@ internal spec fn Actor.looks_like(self, other: Actor, timeline: Timeline) -> Boo
     and identical(@opacity.value_at(timeline), other.opacity.value_at(timeline))
 }
 
-internal proof fn looks_alike(a: Actor, b: Actor, timeline: Timeline) {
-  require a.looks_like(b, timeline)
-  claim identical(a.on_screen(timeline, true), b.on_screen(timeline, true))
-  claim identical(a.on_screen(timeline, false), b.on_screen(timeline, false))
-  claim identical(a.opacity_at(timeline), b.opacity_at(timeline))
-}
-
 // Whether the box's moves are few and short enough for the proof about its right and bottom edges.
 internal spec fn Actor.is_modest(self, timeline: Timeline) -> Bool {
   @x.past(timeline).is_modest(timeline)
     and @y.past(timeline).is_modest(timeline)
     and @width.past(timeline).is_modest(timeline)
     and @height.past(timeline).is_modest(timeline)
-}
-
-internal proof fn far_edges_are_near(actor: Actor, timeline: Timeline) {
-  spec shown = actor.on_screen(timeline, true)
-  spec exact = actor.on_screen(timeline, false)
-  claim if actor.is_modest(timeline) { shown.ends_within_half_of(exact) }
-
-  spec edges = actor.edges(timeline)
-  if actor.is_modest(timeline) {
-    ends_near(shown.x, shown.width, edges.left, edges.right, actor.width.value(timeline))
-    ends_near(shown.y, shown.height, edges.top, edges.bottom, actor.height.value(timeline))
-  }
 }
 
 // Whether the box has no move under way. It may be fading or lifted.

@@ -1,5 +1,7 @@
 // Turns the boxes' state at one moment into instructions for drawing them.
 
+part proofs/frame
+
 import ./actor { Actor }
 import ./cast { Cast, lists_parents_first, position_in }
 import ./geometry { Rect, is_same_number }
@@ -169,11 +171,6 @@ internal spec fn Placement.is_laid_out_at(self, supplied: Rect) -> Bool {
 spec fn is_size_for(laid_out: F64, supplied: F64, shown: F64) -> Bool {
   is_in_reach = shown <= supplied * 1e6 and supplied <= shown * 1e6
   is_same_number(laid_out, if is_in_reach { supplied } else { shown })
-}
-
-internal proof fn laid_out_alike(box: Placement, a: Rect, b: Rect) {
-  require a == b, b.is_valid(), box.is_laid_out_at(a)
-  claim box.is_laid_out_at(b)
 }
 
 // Each box comes after its parent, and has a transform that suits that parent's.

@@ -1,5 +1,7 @@
 // Scrolls and drags, which move boxes at once, as if every layout had been supplied already moved.
 
+part proofs/gesture
+
 import ./cast {
   Cast, differs_only_in_places, is_at_rest, is_bound_for, is_current, is_grounded,
   lists_parents_first, position_in,
@@ -169,17 +171,4 @@ internal spec fn Gesture.leads_from(self, before: Layout, after: Layout) -> Bool
     and every key, was in before.slots {
       after.slots.get(key) == Slot { ..was, rect: @place_of(before, key, was.rect) }
     }
-}
-
-spec fn Gesture.moves_alike(self, a: Rect, b: Rect) -> Bool {
-  not (@dx.abs() <= 1e15 and @dy.abs() <= 1e15)
-    or (@moved(a) == @moved(b)
-      and @moved(a).is_valid() == @moved(b).is_valid()
-      and (@dx != 0.0 or @dy != 0.0 or a == @moved(b)))
-}
-
-// Equal rectangles needn't be identical, since 0 equals -0.
-proof fn equal_rects_move_alike(gesture: Gesture, a: Rect, b: Rect) {
-  require a.is_same_as(b), b.is_valid()
-  claim a == b and a.is_valid() and gesture.moves_alike(a, b)
 }

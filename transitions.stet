@@ -233,6 +233,16 @@ pub fn Transition.frame(edit self, now: Duration) -> List<Placement> {
     frame.laid_out_alike(box, @cast[box.key].target(), @latest.slots[box.key].rect)
   }
 
+  // The proof can do without this, but takes much longer.
+  prove if is_at_rest(@cast) {
+    every box in boxes {
+      @latest.slots.get(box.key) is some(slot)
+        and box.rests_at(slot.rect)
+        and box.opacity == 1.0
+        and not box.is_lifted
+    }
+  }
+
   @needs_frame = not is_at_rest(@cast)
   @shown = proof_only(boxes)
   boxes
@@ -266,7 +276,17 @@ fn Transition.perform(edit self, action: Gesture, now: Duration) fails GestureEr
     (old @cast).get(key) is some(was) and was.is_lifted() == actor.is_lifted()
   }
 
+  spec moved = @cast
   @advance(now)  // This comes last, so that a refusal leaves the time alone.
+
+  // The proof can do without these too.
+  prove every key, _ in @latest.slots {
+    @cast.get(key) is some(actor)
+      and moved.get(key) is some(was)
+      and (identical(actor, was) or actor.continues(was, @timeline))
+  }
+
+  prove action.kind is :drag or @has_left_alone(action.key, old self)
 }
 
 fn Transition.advance(edit self, now: Duration) {
