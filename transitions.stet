@@ -127,6 +127,16 @@ pub fn Transition.set_layout(edit self, next: Layout, now: Duration) {
     was.is_at_rest() or (cast.get(key) is some(actor) and not actor.is_at_rest())
   }
 
+  // It can do without this too.
+  prove if is_same(@cast, cast) {
+    (every key, _ in @latest.slots { next.slots.has(key) }) and every key, slot in next.slots {
+      @latest.slots.get(key) is some(was)
+        and was.rect == slot.rect
+        and was.parent == slot.parent
+        and was.clips_children == slot.clips_children
+    }
+  }
+
   @needs_frame = @needs_frame or not is_same(@cast, cast)
   @lineage.record(@cast, cast, @timeline.now)
   @cast = cast
@@ -231,16 +241,6 @@ pub fn Transition.frame(edit self, now: Duration) -> List<Placement> {
     if @latest.slots.get(box.key) is some(slot) { box.is_laid_out_at(slot.rect) }
   } by {
     frame.laid_out_alike(box, @cast[box.key].target(), @latest.slots[box.key].rect)
-  }
-
-  // The proof can do without this, but takes much longer.
-  prove if is_at_rest(@cast) {
-    every box in boxes {
-      @latest.slots.get(box.key) is some(slot)
-        and box.rests_at(slot.rect)
-        and box.opacity == 1.0
-        and not box.is_lifted
-    }
   }
 
   @needs_frame = not is_at_rest(@cast)
