@@ -1,5 +1,5 @@
-import transitions { Layout }
-import ./helpers { between, find, node, rect }
+import transitions { Layout, Rect }
+import ./helpers { between, clipping, find, node, rect }
 
 test "a new box fades in where it belongs" {
   var transition = between([], [node("a", rect(5, 6, 7, 8), [node("b", rect(6, 7, 1, 1))])])
@@ -43,4 +43,20 @@ test "a matched box stays opaque as it flies into a page that's fading in" {
     [node("page", rect(0, 0, 100, 100), [node("photo", rect(0, 0, 100, 50))])],
   )
   expect transition.frame(250ms).map(box => box.opacity) == [0.25, 1.0]
+}
+
+test "a layout that's given only for measuring still counts" {
+  var transition = between([], [node("tip", rect(0, 0, 100, 20))], 400ms)
+  transition.set_layout(Layout([node("tip", rect(800, 600, 100, 20))]), 0s)
+  tip = find(transition.frame(200ms), "tip")
+  expect tip.on_screen == rect(400, 300, 100, 20) and tip.opacity == 0.5
+}
+
+test "a new box keeps its final distance from the corner of a parent that's still growing" {
+  opened = clipping("photo", rect(0, 0, 1000, 800), [node("close", rect(960, 10, 30, 30))])
+  var transition = between([node("photo", rect(10, 10, 60, 60))], [opened], 400ms)
+  [photo, close] = transition.frame(100ms) else panic("there are two boxes")
+  expect photo.on_screen == Rect(7.5, 7.5, 295.0, 245.0)
+  expect close.on_screen == Rect(967.5, 17.5, 30.0, 30.0)
+  expect close.opacity == 0.25 and close.clip == photo.on_screen
 }

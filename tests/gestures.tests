@@ -1,5 +1,5 @@
 import transitions { GestureError, Layout, Node, Rect, Transition }
-import ./helpers { clipping, find, keys, node, rect }
+import ./helpers { between, clipping, find, keys, node, rect }
 
 const list = rect(0, 100, 320, 400)
 const row = node("row", rect(0, 400, 320, 50))
@@ -85,6 +85,23 @@ test "a box that was sent back midway is scrolled in just the layouts that had i
   expect shown(edit transition, "photo", 375ms).y == 90.0
   expect find(transition.frame(449ms), "photo").is_lifted
   expect shown(edit transition, "photo", 450ms).y == 120.0 and transition.is_settled()
+}
+
+test "a box that's flying into a strip on a page takes up the scrolls of both" {
+  (page, strip) = (rect(0, 0, 320, 480), rect(0, 100, 320, 100))
+  small = node("photo", rect(10, 110, 80, 80))
+  var transition = between(
+    [clipping("page", page, [clipping("strip", strip)]), hero],
+    [clipping("page", page, [clipping("strip", strip, [small])])],
+    400ms,
+  )
+  transition.scroll("strip", -40.0, 0.0, 100ms)
+  transition.scroll("page", 0.0, -20.0, 100ms)
+  expect shown(edit transition, "strip", 100ms) == rect(0, 80, 320, 100)
+  expect shown(edit transition, "photo", 100ms) == Rect(-7.5, 22.5, 260.0, 200.0)
+  expect shown(edit transition, "photo", 200ms) == rect(-15, 45, 200, 160)
+  landed = find(transition.frame(400ms), "photo")
+  expect landed.on_screen == rect(-30, 90, 80, 80) and landed.clip == rect(0, 80, 320, 100)
 }
 
 fn board(left: List<Node>, right: List<Node>) -> List<Node> {

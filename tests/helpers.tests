@@ -13,9 +13,9 @@ pub fn clipping(key: Str, place: Rect, take children: List<Node> = []) -> Node {
   Node { key, rect: place, clips_children: true, children }
 }
 
-// Moves at a steady speed for a second, so that the expected numbers are easy to work out.
-pub fn between(before: List<Node>, after: List<Node>) -> Transition {
-  var transition = Transition(Layout(before), 1s, :linear)
+// Moves at a steady speed from 0s, so that the expected numbers are easy to work out.
+pub fn between(before: [Node], after: [Node], duration: Duration = 1s) -> Transition {
+  var transition = Transition(Layout(before), duration, :linear)
   transition.set_layout(Layout(after), 0s)
   transition
 }

@@ -66,3 +66,20 @@ test "a parent and its child can trade places, without moving" {
   expect not transition.is_settled()
   expect find(transition.frame(1s), "a").parent == "b" and transition.is_settled()
 }
+
+test "a box that's sent away and straight back is lifted for a whole duration" {
+  (left, right, card) = (rect(0, 0, 100, 100), rect(200, 0, 100, 100), rect(10, 10, 20, 20))
+  home = [clipping("left", left, [node("card", card)]), node("right", right)]
+  away = [clipping("left", left), node("right", right, [node("card", rect(210, 10, 20, 20))])]
+  var transition = between(home, away, 400ms)
+  transition.set_layout(Layout(home), 0s)
+  for now in [0s, 399ms] {
+    frame = transition.frame(now)
+    expect keys(frame) == "left right card"
+    expect frame[2].on_screen == card and frame[2].is_lifted and frame[2].clip is none
+  }
+
+  end = transition.frame(400ms)
+  expect keys(end) == "left card right" and transition.is_settled()
+  expect end[1].parent == "left" and end[1].clip == left
+}

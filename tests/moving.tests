@@ -71,3 +71,13 @@ test "times may be negative, or far in the future" {
   expect transition.frame(start + 150ms)[0].on_screen.x == 50.0
   expect transition.frame(start + 300ms)[0].on_screen.x == 100.0 and transition.is_settled()
 }
+
+test "after a time far ahead, no move advances until the caller's clock catches up" {
+  var transition = Transition(Layout([node("a", rect(0, 0, 10, 10))]), 400ms, :linear)
+  _ = transition.frame(10s)
+  transition.set_layout(Layout([node("a", rect(100, 0, 10, 10))]), 0s)
+  for (now, x) in [(400ms, 0), (10s, 0), (10_200ms, 50), (10_400ms, 100)] {
+    expect transition.frame(now)[0].on_screen == rect(x, 0, 10, 10)
+    expect transition.is_settled() == (now == 10_400ms)
+  }
+}

@@ -218,3 +218,22 @@ test "a box whose bottom would be rounded past its top has no height" {
     expect shown(edit transition, "next", now) == Rect { ..next, y }
   }
 }
+
+test "an edge's start changes as a move ends" {
+  first = rect(0, 0, 10, 10)
+  var transition = going([node("a", first)], [node("a", Rect { ..first, x: 10.25 })])
+  transition.set_layout(Layout([node("a", Rect { ..first, x: 10.5 })]), 200ms)
+  for (now, x) in [(300ms, 8.0), (399ms, 10.0), (400ms, 10.25), (599ms, 10.25), (600ms, 10.5)] {
+    expect shown(edit transition, "a", now) == Rect { ..first, x }
+  }
+}
+
+test "a new box's start is where it rides in from" {
+  tag = node("tag", Rect(15.25, 5.5, 20.0, 10.0))
+  var transition =
+    going([node("card", rect(0, 0, 100, 100))], [node("card", rect(10, 0, 100, 100), [tag])])
+  for (now, card_x, tag_x) in [(10ms, 0.0, 5.25), (100ms, 3.0, 8.0), (400ms, 10.0, 15.25)] {
+    expect shown(edit transition, "card", now).x == card_x
+    expect shown(edit transition, "tag", now) == Rect { ..tag.rect, x: tag_x }
+  }
+}
