@@ -1,5 +1,5 @@
 import transitions { GestureError, Layout, Node, Rect, Transition }
-import ./helpers { between, clipping, find, keys, node, rect }
+import ./helpers { between, clipping, find, keys, node, rect, shown }
 
 const list = rect(0, 100, 320, 400)
 const row = node("row", rect(0, 400, 320, 50))
@@ -12,16 +12,6 @@ fn settled_in(roots: [Node]) -> Transition {
   var transition = Transition(Layout(roots), 300ms, :linear)
   _ = transition.frame(0s)
   transition
-}
-
-fn going(from: [Node], to: [Node]) -> Transition {
-  var transition = settled_in(from)
-  transition.set_layout(Layout(to), 0s)
-  transition
-}
-
-fn shown(edit transition: Transition, key: Str, now: Duration) -> Rect {
-  find(transition.frame(now), key).on_screen
 }
 
 test "a scroll moves what's inside a box at once, and the next frame settles it" {
@@ -55,7 +45,7 @@ test "a drag takes along a box's clip and all that's inside it, and nothing else
 }
 
 test "a box that's flying into a list takes up the scroll as it arrives" {
-  var transition = going(detail, gallery)
+  var transition = between(detail, gallery, 300ms)
   expect shown(edit transition, "photo", 75ms) == Rect(2.5, 50.0, 265.0, 205.0)
   transition.scroll("list", 0.0, -80.0, 75ms)
   expect shown(edit transition, "row", 75ms).y == 320.0
@@ -68,7 +58,7 @@ test "a box that's flying into a list takes up the scroll as it arrives" {
 }
 
 test "a box that's flying out of a list sheds the scroll as it leaves" {
-  var transition = going(gallery, detail)
+  var transition = between(gallery, detail, 300ms)
   expect shown(edit transition, "photo", 75ms).y == 150.0
   transition.scroll("list", 0.0, -80.0, 75ms)
   expect shown(edit transition, "photo", 75ms).y == 90.0
@@ -77,7 +67,7 @@ test "a box that's flying out of a list sheds the scroll as it leaves" {
 }
 
 test "a box that was sent back midway is scrolled in just the layouts that had it in the list" {
-  var transition = going(gallery, detail)
+  var transition = between(gallery, detail, 300ms)
   transition.set_layout(Layout(gallery), 150ms)
   expect shown(edit transition, "photo", 225ms).y == 100.0
   transition.scroll("list", 0.0, -80.0, 225ms)
@@ -113,9 +103,10 @@ fn board(left: List<Node>, right: List<Node>) -> List<Node> {
 }
 
 fn crossing_a_board() -> Transition {
-  going(
+  between(
     board([node("card", rect(10, 100, 180, 50))], []),
     board([], [node("card", rect(210, 100, 180, 50))]),
+    300ms,
   )
 }
 
@@ -152,7 +143,7 @@ test "a photo is dragged, released and caught" {
 
 test "boxes that are fading in and out are scrolled with their parent" {
   fresh = node("fresh", rect(0, 450, 320, 50))
-  var transition = going(gallery, [clipping("list", list, [fresh, thumbnail])])
+  var transition = between(gallery, [clipping("list", list, [fresh, thumbnail])], 300ms)
   transition.scroll("list", 0.0, -80.0, 150ms)
   frame = transition.frame(150ms)
   expect find(frame, "row").on_screen.y == 320.0 and find(frame, "row").opacity == 0.5
@@ -165,7 +156,7 @@ test "boxes that are fading in and out are scrolled with their parent" {
 fn rescued_from_an_album() -> Transition {
   empty = node("list", list)
   album = node("album", list, [node("sleeve", list, [thumbnail])])
-  var transition = going([node("list", list, [album])], [empty])
+  var transition = between([node("list", list, [album])], [empty], 300ms)
   transition.set_layout(Layout([empty, hero]), 150ms)
   transition
 }
@@ -206,14 +197,14 @@ test "a call that moves nothing leaves a settled transition settled" {
 }
 
 test "a call's time counts as a layout's does, even if it moves nothing" {
-  var transition = going(gallery, detail)
+  var transition = between(gallery, detail, 300ms)
   transition.scroll("row", 0.0, 0.0, 150ms)
   transition.drag("photo", 0.0, 1.0, 75ms)
   expect shown(edit transition, "photo", 0s).y == 101.0
 }
 
 test "a key is refused before a distance, and a refusal changes nothing, not even the time" {
-  var transition = going(gallery, detail)
+  var transition = between(gallery, detail, 300ms)
   bad = each(0.0 / 0.0, F64.infinity(), -2e15, 1e15)
   expect transition.scroll("nothing", 0.0, bad, 300ms) fails :unknown_key("nothing")
   expect transition.scroll("list", 0.0, bad, 300ms) fails :invalid_distance("list")
@@ -229,7 +220,7 @@ test "a distance that's out of range is refused even if it would move nothing" {
 }
 
 test "only the latest layout's rectangles limit a distance" {
-  var transition = going(gallery, [clipping("list", list), hero])
+  var transition = between(gallery, [clipping("list", list), hero], 300ms)
   transition.scroll("list", 1e15, 1e15, 0s)
   transition.drag("photo", 1e15, 1e15, 0s)
   expect transition.drag("photo", 1.0, 0.0, 0s) fails :invalid_distance("photo")

@@ -1,5 +1,5 @@
 import random
-import transitions { Layout, Node, Placement, Rect, Transition }
+import transitions { Layout, Node, Placement, PositiveDuration, Rect, Transition }
 
 pub fn rect(x: Int, y: Int, width: Int, height: Int) -> Rect {
   Rect(F64(x), F64(y), F64(width), F64(height))
@@ -14,10 +14,24 @@ pub fn clipping(key: Str, place: Rect, take children: List<Node> = []) -> Node {
 }
 
 // Moves at a steady speed from 0s, so that the expected numbers are easy to work out.
-pub fn between(before: [Node], after: [Node], duration: Duration = 1s) -> Transition {
-  var transition = Transition(Layout(before), duration, :linear)
+pub fn between(
+  before: [Node],
+  after: [Node],
+  duration: PositiveDuration = 1s,
+  whole_pixels: Bool = false,
+) -> Transition {
+  var transition = Transition(Layout(before), duration, :linear, whole_pixels)
   transition.set_layout(Layout(after), 0s)
   transition
+}
+
+pub fn rounded_between(before: [Node], after: [Node]) -> Transition {
+  between(before, after, 400ms, whole_pixels: true)
+}
+
+// Draws a frame, and returns where it has one box.
+pub fn shown(edit transition: Transition, key: Str, now: Duration) -> Rect {
+  find(transition.frame(now), key).on_screen
 }
 
 pub fn find(frame: [Placement], key: Str) -> Placement {

@@ -2,7 +2,7 @@
 
 import random
 import transitions { Easing, Layout, Node, Placement, Rect, Transition }
-import ./helpers { find, is_near, rendered }
+import ./helpers { find, is_near, pick, rendered }
 
 const duration = 1s
 
@@ -64,7 +64,7 @@ fn random_gesture(edit rng: random.Rng, latest: Page) -> Gesture {
   usual = if rng.chance(0.8) { rng.choice(latest.entries)?.key } else { none }
   Gesture {
     is_drag: rng.chance(0.4),
-    key: usual else all_keys[rng.below(all_keys.size)],
+    key: usual else pick(edit rng, all_keys),
     dx: if rng.chance(0.3) { 0.0 } else { rng.float() * 100.0 - 50.0 },
     dy: if rng.chance(0.1) { 0.0 } else { rng.float() * 100.0 - 50.0 },
   }
@@ -348,14 +348,14 @@ fn resting(nodes: [Node]) -> List<(Text, Rect)> {
 
 test "random layouts at random times follow every rule" (seed: Int) {
   var rng = random.new(seed), now = 0s
-  easing = rng.choice(Easing.all) else panic("there are easings")
+  easing = pick(edit rng, Easing.all)
   var latest = random_layout(edit rng, Page { at: -1h, entries: [] }, -1h)
   var history = History { layouts: [latest], easing }
   var transition = Transition(latest.layout(), duration, easing)
   for _ in 0..20 {
     // Round steps make layouts arrive together, and just as earlier changes end.
     waits = [0s, 1us, 250ms, 250ms, 500ms, 1s, rng.below(400_000) * 1us]
-    now += waits[rng.below(waits.size)]
+    now += pick(edit rng, waits)
     var undrawn = copy transition
     just_earlier = transition.frame(now - 1us)
     before = transition.frame(now)
@@ -418,14 +418,14 @@ fn apart_from_place(box: Placement) -> (Text, Text?, Bool, F64, F64, F64) {
 
 test "scrolls and drags give the frames of layouts that were supplied already moved" (seed: Int) {
   var rng = random.new(seed), now = 0s
-  easing = rng.choice(Easing.all) else panic("there are easings")
+  easing = pick(edit rng, Easing.all)
   var latest = random_layout(edit rng, Page { at: -1h, entries: [] }, -1h)
   var history = History { layouts: [latest], easing }
   var transition = Transition(latest.layout(), duration, easing)
   is_restless = rng.chance(0.5)
   for _ in 0..30 {
     waits = [0s, 0s, 1us, 125ms, 250ms, 250ms, 500ms, rng.below(400_000) * 1us]
-    now += waits[rng.below(waits.size)]
+    now += pick(edit rng, waits)
 
     // These frames are drawn from a copy, since a call needn't have one just before it.
     var drawn = copy transition
@@ -521,14 +521,14 @@ test "whole pixels round the edges that have left their starts, and change nothi
   seed: Int,
 ) {
   var rng = random.new(seed), now = 0s, rested_at = 0s
-  easing = rng.choice(Easing.all) else panic("there are easings")
+  easing = pick(edit rng, Easing.all)
   var latest = random_layout(edit rng, Page { at: -1h, entries: [] }, -1h)
   var history = History { layouts: [latest], easing }
   var plain = Transition(latest.layout(), duration, easing)
   var transition = Transition(latest.layout(), duration, easing, whole_pixels: true)
   for _ in 0..30 {
     waits = [0s, 0s, 1us, 250ms, 500ms, 1s, rng.below(400_000) * 1us]
-    now += waits[rng.below(waits.size)]
+    now += pick(edit rng, waits)
     _ = plain.frame(now)
     if plain.is_settled() { rested_at = now }
 

@@ -1,18 +1,9 @@
 import transitions { Layout, Node, Rect, Transition }
-import ./helpers { clipping, find, is_near, keys, node, rect, rendered }
-
-fn going(from: [Node], to: [Node]) -> Transition {
-  var transition = Transition(Layout(from), 400ms, :linear, whole_pixels: true)
-  transition.set_layout(Layout(to), 0s)
-  transition
-}
-
-fn shown(edit transition: Transition, key: Str, now: Duration) -> Rect {
-  find(transition.frame(now), key).on_screen
-}
+import ./helpers { clipping, find, is_near, keys, node, rect, rendered, rounded_between, shown }
 
 test "a half goes to the greater number" {
-  var transition = going([node("a", rect(0, 0, 10, 10))], [node("a", rect(10, -10, 10, 10))])
+  var transition =
+    rounded_between([node("a", rect(0, 0, 10, 10))], [node("a", rect(10, -10, 10, 10))])
   expect shown(edit transition, "a", 100ms) == rect(3, -2, 10, 10)
   expect shown(edit transition, "a", 300ms) == rect(8, -7, 10, 10)
 }
@@ -24,7 +15,7 @@ test "nothing is rounded unless the caller asks" {
 }
 
 test "edges are rounded and not sizes, so neighbors stay together" {
-  var transition = going(
+  var transition = rounded_between(
     [node("left", rect(0, 0, 10, 20)), node("right", rect(10, 0, 20, 20))],
     [node("left", rect(0, 0, 15, 20)), node("right", rect(15, 0, 15, 20))],
   )
@@ -35,8 +26,10 @@ test "edges are rounded and not sizes, so neighbors stay together" {
 test "clips and local transforms follow the rounded places" {
   (label, badge) = (node("label", rect(20, 10, 30, 10)), node("badge", rect(105, 10, 8, 8)))
   card = clipping("card", rect(5, 0, 150, 103), [label, badge])
-  var transition =
-    going([clipping("card", rect(0, 0, 100, 100), [node("label", rect(10, 10, 30, 10))])], [card])
+  var transition = rounded_between(
+    [clipping("card", rect(0, 0, 100, 100), [node("label", rect(10, 10, 30, 10))])],
+    [card],
+  )
   frame = transition.frame(100ms)
   expect frame.map(box => box.on_screen)
     == [rect(1, 0, 113, 101), rect(13, 10, 30, 10), rect(101, 10, 8, 8)]
@@ -47,7 +40,7 @@ test "clips and local transforms follow the rounded places" {
 }
 
 test "steps of under a pixel add up, and take their whole time" {
-  var transition = going([node("a", rect(0, 0, 10, 10))], [node("a", rect(1, 0, 10, 10))])
+  var transition = rounded_between([node("a", rect(0, 0, 10, 10))], [node("a", rect(1, 0, 10, 10))])
   for step, x in [0, 1, 2, 2, 3, 3] {
     now = (step + 1) * 100ms
     if now <= 200ms {
@@ -61,7 +54,7 @@ test "steps of under a pixel add up, and take their whole time" {
 
 test "a box that's flying into a scrolled list is rounded after the scroll" {
   list = rect(0, 100, 320, 400)
-  var transition = going(
+  var transition = rounded_between(
     [clipping("list", list), node("photo", rect(0, 0, 320, 240))],
     [clipping("list", list, [node("photo", rect(10, 200, 100, 100))])],
   )
@@ -76,8 +69,10 @@ test "a box that's flying into a scrolled list is rounded after the scroll" {
 test "a box that rounds to nothing is still drawn, and so is what's inside it" {
   text = node("text", rect(10, 0, 40, 20))
   supplied = Rect(0.0, 0.0, 100.0, each(0.0, 0.25))
-  var transition =
-    going([node("drawer", rect(0, 0, 100, 1), [text])], [node("drawer", supplied, [text])])
+  var transition = rounded_between(
+    [node("drawer", rect(0, 0, 100, 1), [text])],
+    [node("drawer", supplied, [text])],
+  )
   for (now, height) in [(200ms, 1), (300ms, 0)] {
     frame = transition.frame(now)
     expect keys(frame) == "drawer text" and frame[0].on_screen == rect(0, 0, 100, height)
@@ -88,7 +83,8 @@ test "a box that rounds to nothing is still drawn, and so is what's inside it" {
 const uneven = Rect(0.25, 0.5, 10.5, 10.25)
 
 test "a box with fractions isn't rounded as it fades in, and nor is one beside it" {
-  var transition = going([node("still", uneven)], [node("still", uneven), node("new", uneven)])
+  var transition =
+    rounded_between([node("still", uneven)], [node("still", uneven), node("new", uneven)])
   for now in [1us, 399_999us, 400ms] {
     expect transition.frame(now).all(box => box.on_screen == uneven and box.transform.is_identity())
   }
@@ -97,7 +93,7 @@ test "a box with fractions isn't rounded as it fades in, and nor is one beside i
 }
 
 test "a layout doesn't make a box with fractions jump, whether it's at rest or on its way" {
-  var transition = going([node("a", rect(9, 9, 9, 9))], [node("a", uneven)])
+  var transition = rounded_between([node("a", rect(9, 9, 9, 9))], [node("a", uneven)])
   now = each(0s, 100ms, 400ms, 1s)
   before = shown(edit transition, "a", now)
   for next in [rect(50, 50, 5, 5), uneven] {
@@ -109,14 +105,15 @@ test "a layout doesn't make a box with fractions jump, whether it's at rest or o
 test "a second change of parent doesn't make a box with fractions jump" {
   (apart, inside) =
     ([node("a", uneven), node("b", uneven)], [node("a", uneven, [node("b", uneven)])])
-  var transition = going(apart, inside)
+  var transition = rounded_between(apart, inside)
   expect shown(edit transition, "b", 100ms) == uneven
   transition.set_layout(Layout(apart), 100ms)
   expect shown(edit transition, "b", 100ms) == uneven
 }
 
 test "drags of under a pixel add up on a moving edge, and show exactly on one at rest" {
-  var transition = going([node("a", rect(-40, 0, 10, 10))], [node("a", rect(0, 0, 10, 10))])
+  var transition =
+    rounded_between([node("a", rect(-40, 0, 10, 10))], [node("a", rect(0, 0, 10, 10))])
   for x in [-30, -29, -29, -29, -29] {
     transition.drag("a", 0.25, 0.0, 100ms)
     expect shown(edit transition, "a", 100ms) == rect(x, 0, 10, 10)
@@ -136,7 +133,7 @@ fn split(left: F64, middle: F64) -> List<Node> {
 }
 
 test "an edge that stays on a half doesn't flicker as the opposite one moves" {
-  var transition = going(split(0.0, 100.5), split(each(7.0, 45.0, -333.0), 100.5))
+  var transition = rounded_between(split(0.0, 100.5), split(each(7.0, 45.0, -333.0), 100.5))
   for step in 1..400 {
     Rect { x, y, width, height } = shown(edit transition, "left", step * 1ms)
     expect x + width == 100.5 and y + height == 100.5
@@ -145,7 +142,7 @@ test "an edge that stays on a half doesn't flicker as the opposite one moves" {
 
 test "neighbors stay together as their edge passes a half that floats just miss" {
   (left, middle) = (each(0, 3, 35), each(45, 55, 100))
-  var transition = going(split(0.0, 10.0), split(F64(left), F64(middle)))
+  var transition = rounded_between(split(0.0, 10.0), split(F64(left), F64(middle)))
   for step in 1..400 {
     edge = (10 * 400 + (middle - 10) * step + 200) / 400
     Rect { x, y, width, height } = shown(edit transition, "left", step * 1ms)
@@ -156,7 +153,7 @@ test "neighbors stay together as their edge passes a half that floats just miss"
 
 test "an edge that's just under a half goes down, and zero has no sign" {
   (from, to) = (Rect(-0.50000001, -1.25, 1.0, 1.0), Rect(3.49999999, 2.75, 1.0, 1.0))
-  var transition = going([node("a", from)], [node("a", to)])
+  var transition = rounded_between([node("a", from)], [node("a", to)])
   place = shown(edit transition, "a", 100ms)
   expect place == rect(0, 0, 1, 1) and place.y.bits() == 0
 }
@@ -165,7 +162,7 @@ const title = node("title", Rect(100.5, 10.0, 99.0, 20.0))
 const hairline = node("line", Rect(0.0, 40.0, 300.0, 0.25))
 
 fn sliding_a_knob() -> Transition {
-  going(
+  rounded_between(
     [title, hairline, node("knob", rect(0, 50, 10, 10))],
     [title, hairline, node("knob", rect(10, 50, 10, 10))],
   )
@@ -196,7 +193,7 @@ test "a drag goes its whole distance, apart from an edge that's in mid-move" {
 
 test "an edge stays at its start until it has gone half a pixel, and is then rounded" {
   first = Rect(0.25, 5.5, 10.0, 10.0)
-  var transition = going([node("a", first)], [node("a", Rect { ..first, x: 10.25 })])
+  var transition = rounded_between([node("a", first)], [node("a", Rect { ..first, x: 10.25 })])
   for (now, x) in [(10ms, 0.25), (20ms, 1.0), (100ms, 3.0), (200ms, 5.0)] {
     expect shown(edit transition, "a", now) == Rect { ..first, x }
   }
@@ -209,7 +206,7 @@ test "an edge stays at its start until it has gone half a pixel, and is then rou
 
 test "a box whose bottom would be rounded past its top has no height" {
   (drawer, next) = (Rect(0.0, 20.25, 100.0, 10.0), Rect(0.0, 30.25, 100.0, 20.0))
-  var transition = going(
+  var transition = rounded_between(
     [node("drawer", drawer), node("next", next)],
     [node("drawer", Rect { ..drawer, height: 0.0 }), node("next", Rect { ..next, y: 20.25 })],
   )
@@ -221,7 +218,7 @@ test "a box whose bottom would be rounded past its top has no height" {
 
 test "an edge's start changes as a move ends" {
   first = rect(0, 0, 10, 10)
-  var transition = going([node("a", first)], [node("a", Rect { ..first, x: 10.25 })])
+  var transition = rounded_between([node("a", first)], [node("a", Rect { ..first, x: 10.25 })])
   transition.set_layout(Layout([node("a", Rect { ..first, x: 10.5 })]), 200ms)
   for (now, x) in [(300ms, 8.0), (399ms, 10.0), (400ms, 10.25), (599ms, 10.25), (600ms, 10.5)] {
     expect shown(edit transition, "a", now) == Rect { ..first, x }
@@ -230,8 +227,10 @@ test "an edge's start changes as a move ends" {
 
 test "a new box's start is where it rides in from" {
   tag = node("tag", Rect(15.25, 5.5, 20.0, 10.0))
-  var transition =
-    going([node("card", rect(0, 0, 100, 100))], [node("card", rect(10, 0, 100, 100), [tag])])
+  var transition = rounded_between(
+    [node("card", rect(0, 0, 100, 100))],
+    [node("card", rect(10, 0, 100, 100), [tag])],
+  )
   for (now, card_x, tag_x) in [(10ms, 0.0, 5.25), (100ms, 3.0, 8.0), (400ms, 10.0, 15.25)] {
     expect shown(edit transition, "card", now).x == card_x
     expect shown(edit transition, "tag", now) == Rect { ..tag.rect, x: tag_x }

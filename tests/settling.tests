@@ -64,11 +64,11 @@ test "after any calls, a caller may stop only if it shows the latest layout" (se
   var rng = random.new(seed), features = Set<Feature>(), now = 0s, changed_at = -1h
   var transition = Transition(page(features), 1s), screen = List<Placement>()
   for _ in 0..60 {
-    now += rng.choice([0s, 400ms, 1s]) else panic("there are waits")
+    now += pick(edit rng, [0s, 400ms, 1s])
     if transition.is_settled() { expect screen == final_frame(page(features)) }
     match rng.below(3) {
       0 => {
-        feature = rng.choice(Feature.all) else panic("there are features")
+        feature = pick(edit rng, Feature.all)
         if features.has(feature) {
           _ = features.swap_remove(feature)
         } else {
