@@ -186,6 +186,21 @@ test "a dragged box moves just the distance, even while riding with one that its
   expect shown(edit transition, "album", 375ms).y == 70.0
 }
 
+test "a scroll doesn't move its own box, even while that rides with one that its key once held" {
+  card = node("card", rect(10, 110, 200, 200))
+  inner = node("list", rect(20, 120, 100, 100), [node("row", rect(20, 130, 100, 20))])
+  var transition = Transition(Layout([node("list", list, [card])]), 400ms, :linear)
+  transition.set_layout(Layout([]), 0s)
+  transition.set_layout(Layout([card]), 200ms)
+  transition.set_layout(Layout([Node { ..card, children: [inner] }]), 400ms)
+  transition.scroll("list", 0.0, -80.0, 450ms)
+  for (now, card_y) in [(450ms, 80.0), (600ms, 110.0), (800ms, 110.0)] {
+    expect shown(edit transition, "list", now).y == 120.0
+    expect shown(edit transition, "row", now).y == 50.0
+    expect shown(edit transition, "card", now).y == card_y
+  }
+}
+
 test "a call that moves nothing leaves a settled transition settled" {
   page = gallery + [node("edge", Rect(-0.0, -0.0, 1.0, 1.0))]
   var transition = settled_in(page)
@@ -230,19 +245,4 @@ test "only the latest layout's rectangles limit a distance" {
 test "an error's message names the key" {
   error = each(GestureError.unknown_key("list"), GestureError.invalid_distance("list"))
   expect "{error}".contains("'list'")
-}
-
-test "a scroll doesn't move its own box, even while that rides with one that its key once held" {
-  card = node("card", rect(10, 110, 200, 200))
-  inner = node("list", rect(20, 120, 100, 100), [node("row", rect(20, 130, 100, 20))])
-  var transition = Transition(Layout([node("list", list, [card])]), 400ms, :linear)
-  transition.set_layout(Layout([]), 0s)
-  transition.set_layout(Layout([card]), 200ms)
-  transition.set_layout(Layout([Node { ..card, children: [inner] }]), 400ms)
-  transition.scroll("list", 0.0, -80.0, 450ms)
-  for (now, card_y) in [(450ms, 80.0), (600ms, 110.0), (800ms, 110.0)] {
-    expect shown(edit transition, "list", now).y == 120.0
-    expect shown(edit transition, "row", now).y == 50.0
-    expect shown(edit transition, "card", now).y == card_y
-  }
 }

@@ -2,15 +2,47 @@
 
 import random
 import transitions { Easing, Layout, Node, Placement, Rect, Transition }
-import ./helpers { find, node, pick, rect }
+import ./helpers { between, find, node, pick, rect, rounded_between, shown }
 
-fn pair(x: F64, width: F64) -> Layout {
-  Layout([node("left", Rect(x, 0.0, width, 20.0)), node("right", Rect(x + width, 0.0, 50.0, 20.0))])
+// Two boxes that share a corner, and so an edge along both x and y.
+fn split(left: F64, middle: F64) -> List<Node> {
+  [
+    node("left", Rect(left, left, middle - left, middle - left)),
+    node("right", Rect(middle, middle, 10.0, 10.0)),
+  ]
+}
+
+test "edges are rounded and not sizes, so neighbors stay together" {
+  var transition = rounded_between(
+    [node("left", rect(0, 0, 10, 20)), node("right", rect(10, 0, 20, 20))],
+    [node("left", rect(0, 0, 15, 20)), node("right", rect(15, 0, 15, 20))],
+  )
+  expect shown(edit transition, "left", 200ms) == rect(0, 0, 13, 20)
+  expect shown(edit transition, "right", 200ms) == rect(13, 0, 17, 20)
+}
+
+test "an edge that stays on a half doesn't flicker as the opposite one moves" {
+  var transition = rounded_between(split(0.0, 100.5), split(each(7.0, 45.0, -333.0), 100.5))
+  for step in 1..400 {
+    Rect { x, y, width, height } = shown(edit transition, "left", step * 1ms)
+    expect x + width == 100.5 and y + height == 100.5
+  }
+}
+
+test "neighbors stay together as their edge passes a half that floats just miss" {
+  (left, middle) = (each(0, 3, 35), each(45, 55, 100))
+  var transition = rounded_between(split(0.0, 10.0), split(F64(left), F64(middle)))
+  for step in 1..400 {
+    edge = (10 * 400 + (middle - 10) * step + 200) / 400
+    Rect { x, y, width, height } = shown(edit transition, "left", step * 1ms)
+    expect x + width == F64(edge) and y + height == F64(edge)
+    expect shown(edit transition, "right", step * 1ms) == rect(edge, edge, 10, 10)
+  }
 }
 
 test "neighbors stay together as their edge eases to just under a half" {
-  var transition = Transition(pair(12.5, 24.0), 1s, :ease_out, whole_pixels: true)
-  transition.set_layout(pair(18.0, 19.5), 0s)
+  var transition = Transition(Layout(split(12.5, 36.5)), 1s, :ease_out, whole_pixels: true)
+  transition.set_layout(Layout(split(18.0, 37.5)), 0s)
   for step in 0..=1000 {
     [left, right] = transition.frame(step * 1ms) else panic("there are two boxes")
     expect left.on_screen.x + left.on_screen.width == right.on_screen.x
@@ -18,9 +50,9 @@ test "neighbors stay together as their edge eases to just under a half" {
 }
 
 test "neighbors stay together far along a page" {
-  var transition = Transition(pair(20_000_253.0, 158.0), 300ms, :linear, whole_pixels: true)
-  transition.set_layout(pair(20_000_124.0, 387.0), 0s)
-  transition.set_layout(pair(20_000_224.0, 294.0), 10ms)
+  (first, second) = (split(20_000_253.0, 20_000_411.0), split(20_000_124.0, 20_000_511.0))
+  var transition = between(first, second, 300ms, whole_pixels: true)
+  transition.set_layout(Layout(split(20_000_224.0, 20_000_518.0)), 10ms)
   [left, right] = transition.frame(260ms) else panic("there are two boxes")
   expect left.on_screen.x + left.on_screen.width == 20_000_504.0
   expect right.on_screen.x == 20_000_504.0
@@ -32,8 +64,8 @@ test "still neighbors stay together as they're scrolled by fractions far down a 
     node("down", rect(0, 1_048_600, 100, 300)),
   ]
   list = node("list", rect(0, 1_048_000, 100, 1000), rows)
-  var transition = Transition(Layout([list]), 300ms, :linear, whole_pixels: true)
-  transition.set_layout(Layout([list, node("other", rect(0, 0, 10, 10))]), 0s)
+  var transition =
+    between([list], [list, node("other", rect(0, 0, 10, 10))], 300ms, whole_pixels: true)
   for step in 1..=15 { transition.scroll("list", 0.0, -0.1, step * 16ms) }
   frame = transition.frame(240ms)
   (up, down) = (find(frame, "up").on_screen, find(frame, "down").on_screen)
@@ -75,9 +107,9 @@ fn expect_together(frame: [Placement], name: Str, error: F64) {
 fn expect_within_half(frame: [Placement], exact: [Placement], largest: F64) {
   limit = 0.5 + 2e-9 + largest * 2e-15
   for at, box in frame {
-    (shown, place) = (box.on_screen, exact[at].on_screen)
-    expect (shown.x + shown.width).is_near(place.x + place.width, limit)
-    expect (shown.y + shown.height).is_near(place.y + place.height, limit)
+    (rounded, place) = (box.on_screen, exact[at].on_screen)
+    expect (rounded.x + rounded.width).is_near(place.x + place.width, limit)
+    expect (rounded.y + rounded.height).is_near(place.y + place.height, limit)
   }
 }
 

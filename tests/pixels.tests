@@ -14,15 +14,6 @@ test "nothing is rounded unless the caller asks" {
   expect shown(edit transition, "a", 100ms) == Rect(2.5, -2.5, 10.0, 10.0)
 }
 
-test "edges are rounded and not sizes, so neighbors stay together" {
-  var transition = rounded_between(
-    [node("left", rect(0, 0, 10, 20)), node("right", rect(10, 0, 20, 20))],
-    [node("left", rect(0, 0, 15, 20)), node("right", rect(15, 0, 15, 20))],
-  )
-  expect shown(edit transition, "left", 200ms) == rect(0, 0, 13, 20)
-  expect shown(edit transition, "right", 200ms) == rect(13, 0, 17, 20)
-}
-
 test "clips and local transforms follow the rounded places" {
   (label, badge) = (node("label", rect(20, 10, 30, 10)), node("badge", rect(105, 10, 8, 8)))
   card = clipping("card", rect(5, 0, 150, 103), [label, badge])
@@ -122,33 +113,6 @@ test "drags of under a pixel add up on a moving edge, and show exactly on one at
   expect shown(edit transition, "a", 400ms).x == 1.25
   transition.drag("a", 0.5, 0.0, 500ms)
   expect shown(edit transition, "a", 500ms).x == 1.75 and transition.is_settled()
-}
-
-// Two boxes that share an edge.
-fn split(left: F64, middle: F64) -> List<Node> {
-  [
-    node("left", Rect(left, left, middle - left, middle - left)),
-    node("right", Rect(middle, middle, 10.0, 10.0)),
-  ]
-}
-
-test "an edge that stays on a half doesn't flicker as the opposite one moves" {
-  var transition = rounded_between(split(0.0, 100.5), split(each(7.0, 45.0, -333.0), 100.5))
-  for step in 1..400 {
-    Rect { x, y, width, height } = shown(edit transition, "left", step * 1ms)
-    expect x + width == 100.5 and y + height == 100.5
-  }
-}
-
-test "neighbors stay together as their edge passes a half that floats just miss" {
-  (left, middle) = (each(0, 3, 35), each(45, 55, 100))
-  var transition = rounded_between(split(0.0, 10.0), split(F64(left), F64(middle)))
-  for step in 1..400 {
-    edge = (10 * 400 + (middle - 10) * step + 200) / 400
-    Rect { x, y, width, height } = shown(edit transition, "left", step * 1ms)
-    expect x + width == F64(edge) and y + height == F64(edge)
-    expect shown(edit transition, "right", step * 1ms) == rect(edge, edge, 10, 10)
-  }
 }
 
 test "an edge that's just under a half goes down, and zero has no sign" {
