@@ -9,10 +9,7 @@ const duration = 1s
 // With few keys, layouts share most of them. "a" is in every layout.
 const all_keys = ["a", "b", "c", "d", "e", "f", "g"]
 
-data Entry { key: Text, parent: Text?, rect: Rect, clips: Bool, nudges: List<Nudge> = [] }
-
-// What a gesture has added to a new box's place in an earlier layout, which didn't have it.
-data Nudge { index: Int, dx: F64, dy: F64 }
+data Entry { key: Text, parent: Text?, rect: Rect, clips: Bool }
 
 // A layout as a flat list, with parents before their children.
 data Page { at: Duration, entries: List<Entry> }
@@ -112,24 +109,13 @@ fn restless_layout(edit rng: random.Rng, at: Duration) -> Page {
   next
 }
 
-// The model keeps no state. It works each answer out from all the layouts so far.
-data History { layouts: List<Page>, easing: Easing }
+// The model works each answer out afresh, from all the layouts so far.
+data History { layouts: List<Page>, easing: Easing, corrections: List<Correction> = [] }
 
-// Moves every layout. If the key's own box is new, it may be riding with one that an earlier box of
-// that key held. It's nudged back, so that it goes just the distance of a drag and none of a
-// scroll.
+// A gesture moves every layout.
 fn History.after(self, gesture: Gesture) -> History {
-  var moved = History { layouts: @layouts.map(page => page.after(gesture)), easing: @easing }
-  (key, count) = (gesture.key, @layouts.size)
-  for index in 0..count {
-    (was, got) = (@place(key, index, count), moved.place(key, index, count))
-    wanted = if gesture.is_drag { gesture.moved(was) } else { was }
-    if @source(key, index, count) <= index { continue }
-    edit entries = moved.layouts[@source(key, index, count)].entries
-    edit entry = entries.first_where(each => each.key == key) else panic("its source has it")
-    entry.nudges.push(Nudge { index, dx: wanted.x - got.x, dy: wanted.y - got.y })
-  }
-
+  var moved = History { ..self, layouts: @layouts.map(page => page.after(gesture)) }
+  moved.corrections += own_box_corrections(gesture, self, moved)
   moved
 }
 
@@ -220,12 +206,8 @@ fn History.place(self, key: Str, index: Int, count: Int) -> Rect {
   if source == index { return entry.rect }
   from = @place(parent, source, source + 1)
   to = @place(parent, index, max(source, index) + 1)
-  nudges = entry.nudges.filter(nudge => nudge.index == index)
-  Rect {
-    ..entry.rect,
-    x: entry.rect.x + to.x - from.x + nudges.sum(nudge => nudge.dx),
-    y: entry.rect.y + to.y - from.y + nudges.sum(nudge => nudge.dy),
-  }
+  riding = Rect { ..entry.rect, x: entry.rect.x + to.x - from.x, y: entry.rect.y + to.y - from.y }
+  @corrected(riding, Ride { key, source, index })
 }
 
 // The layout that a box's place at `index` comes from: the last that had it, or else its first.
@@ -237,6 +219,33 @@ fn History.source(self, key: Str, index: Int, count: Int) -> Int {
   }
 
   source
+}
+
+// The rule of the key's own box: a drag moves it by just the distance, and a scroll doesn't move
+// it. Moving every layout nearly always does that. But a box that's fading in rides with its parent
+// through the layouts from before it came, and those may have had that parent inside an earlier box
+// of the same key. The box would then get the distance through its parent too, so that's taken
+// back.
+data Correction { ride: Ride, dx: F64, dy: F64 }
+
+// A box's place in the layout at `index`, which it gets from its entry in the one at `source`.
+data Ride { key: Text, source: Int, index: Int }
+
+// `moved` is `before` with every layout moved by the gesture.
+fn own_box_corrections(gesture: Gesture, before: History, moved: History) -> List<Correction> {
+  (key, count) = (gesture.key, before.layouts.size)
+  rides =
+    List.filled_by(count, index => Ride { key, source: before.source(key, index, count), index })
+  rides.filter(ride => ride.index < ride.source).map(ride => {
+    (was, got) = (before.place(key, ride.index, count), moved.place(key, ride.index, count))
+    wanted = if gesture.is_drag { gesture.moved(was) } else { was }
+    Correction { ride, dx: wanted.x - got.x, dy: wanted.y - got.y }
+  })
+}
+
+fn History.corrected(self, place: Rect, ride: Ride) -> Rect {
+  own = @corrections.filter(correction => correction.ride == ride)
+  Rect { ..place, x: place.x + own.sum(each => each.dx), y: place.y + own.sum(each => each.dy) }
 }
 
 // A parent's children after `count` layouts, from back to front. One that's leaving is just over
