@@ -58,7 +58,7 @@ internal fn Actor.moved_to(self, slot: Slot, timeline: Timeline) -> Actor {
   claim if @is_current(timeline, timeline.now) { result.is_current(timeline, timeline.now) }
 
   // A layout that has the box where it already rests sets nothing going.
-  claim if @stands_still() and @target() == slot.rect { result.stands_still() }
+  claim if @has_no_moves() and @target() == slot.rect { result.has_no_moves() }
   claim if @is_at_rest() and @target() == slot.rect and @parent == slot.parent {
     result.is_at_rest() or @opacity.target != 1.0
   }
@@ -103,11 +103,12 @@ internal fn Actor.shift(edit self, dx: F64, dy: F64, share: Share, window: Proof
   claim @differs_only_in_place(old self)
   claim if share.is_nothing() { identical(self, old self) }
   claim if (old self).is_at_rest() and share.turn_count() == 0 { @is_at_rest() }
-  claim if (old self).stands_still() and share.turn_count() == 0 { @stands_still() }
+  claim if (old self).has_no_moves() and share.turn_count() == 0 { @has_no_moves() }
   claim if @is_at_rest() { (old self).is_at_rest() }
   spec was = (old self).target()
   claim if was.is_valid() {
-    @target() == if share.latest { Rect { ..was, x: was.x + dx, y: was.y + dy } } else { was }
+    @target()
+      == if share.is_moved_last { Rect { ..was, x: was.x + dx, y: was.y + dy } } else { was }
   }
 
   claim if (old self).is_current(window.timeline, window.latest) and share.is_current(window) {
@@ -159,7 +160,7 @@ internal fn Actor.start(self) -> Rect {
 }
 
 internal fn Actor.on_screen(self, timeline: Timeline, whole_pixels: Bool) -> Rect {
-  claim if @stands_still() and @target().is_valid() { result == @target() }
+  claim if @has_no_moves() and @target().is_valid() { result == @target() }
 
   if whole_pixels { return @edges(timeline).on_whole_pixels(@start()) }
 
@@ -197,15 +198,15 @@ internal spec fn Actor.looks_like(self, other: Actor, timeline: Timeline) -> Boo
 }
 
 // Whether the box's moves are few and short enough for the proof about its right and bottom edges.
-internal spec fn Actor.is_modest(self, timeline: Timeline) -> Bool {
-  @x.past(timeline).is_modest(timeline)
-    and @y.past(timeline).is_modest(timeline)
-    and @width.past(timeline).is_modest(timeline)
-    and @height.past(timeline).is_modest(timeline)
+internal spec fn Actor.has_few_small_moves(self, timeline: Timeline) -> Bool {
+  @x.past(timeline).has_few_small_moves(timeline)
+    and @y.past(timeline).has_few_small_moves(timeline)
+    and @width.past(timeline).has_few_small_moves(timeline)
+    and @height.past(timeline).has_few_small_moves(timeline)
 }
 
 // Whether the box has no move under way. It may be fading or lifted.
-internal spec fn Actor.stands_still(self) -> Bool {
+internal spec fn Actor.has_no_moves(self) -> Bool {
   @x.is_at_rest() and @y.is_at_rest() and @width.is_at_rest() and @height.is_at_rest()
 }
 

@@ -247,8 +247,8 @@ spec fn follows(before: Cast, key: Text, actor: Actor, layout: Layout, timeline:
     actor.looks_like(was, timeline)
       and actor.flies_on(was, timeline.now)
       and (was.is_at_rest() or not actor.is_at_rest())
-      and (actor.stands_still()
-        or not was.stands_still()
+      and (actor.has_no_moves()
+        or not was.has_no_moves()
         or layout.slots.get(key)?.rect != was.target())
       and actor.is_lifted()
         == (was.is_lifted() or (layout.slots.get(key) is some(slot) and slot.parent != was.parent))

@@ -42,15 +42,15 @@ internal fn draw(cast: Cast, timeline: Timeline, whole_pixels: Bool) -> List<Pla
     cast.get(box.key) is some(actor) and box.shows(actor, timeline, whole_pixels)
   }
 
-  claim if is_still(cast) {
-    every box in result { box.rests_at(cast[box.key].target()) }
+  claim if rests_on_valid_targets(cast) {
+    every box in result { box.is_exactly_at(cast[box.key].target()) }
   }
 
   var boxes = List<Layered>()
   for key, actor in cast {
-    invariant if is_still(cast) {
+    invariant if rests_on_valid_targets(cast) {
       every box in boxes {
-        cast.get(box.placement.key) is some(a) and box.placement.rests_at(a.target())
+        cast.get(box.placement.key) is some(a) and box.placement.is_exactly_at(a.target())
       }
     }
 
@@ -111,8 +111,8 @@ fn place(
 
   claim if actor.is_at_rest()
       and actor.target().is_valid()
-      and (parent?.pose().is_still() else true) {
-    result.rests_at(actor.target())
+      and (parent?.pose().shows_as_laid_out() else true) {
+    result.is_exactly_at(actor.target())
   }
 
   pose = Pose(actor.target(), actor.on_screen(timeline, whole_pixels))
@@ -152,11 +152,14 @@ internal spec fn Placement.shows(
     and if @is_lifted { @parent is none and @clip is none } else { @parent == actor.parent }
 }
 
-internal spec fn Placement.rests_at(self, target: Rect) -> Bool {
-  @pose().is_still() and @rect == target and @on_screen == target and @transform.is_identity()
+internal spec fn Placement.is_exactly_at(self, target: Rect) -> Bool {
+  @pose().shows_as_laid_out()
+    and @rect == target
+    and @on_screen == target
+    and @transform.is_identity()
 }
 
-internal spec fn is_still(cast: Cast) -> Bool {
+internal spec fn rests_on_valid_targets(cast: Cast) -> Bool {
   every _, actor in cast { actor.is_at_rest() and actor.target().is_valid() }
 }
 

@@ -72,8 +72,8 @@ fn rounded_span(near: F64, far: F64, start: F64, start_size: F64) -> (F64, F64) 
   proof size_reaches(place, shown_edge(far, far_start))
 
   // The difference of two edges needn't be exactly the size that was supplied.
-  is_still = is_at_start(near, start) and is_at_start(far, far_start)
-  size = if is_still { start_size } else { shown_edge(far, far_start) - place }
+  are_both_at_start = is_at_start(near, start) and is_at_start(far, far_start)
+  size = if are_both_at_start { start_size } else { shown_edge(far, far_start) - place }
   proof is_within_half(place, max(size, 0.0), near, far, start, start_size)
   (place, max(size, 0.0))
 }

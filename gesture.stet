@@ -45,8 +45,8 @@ internal fn Gesture.apply(
   claim is_current(cast, window.timeline, window.latest) and differs_only_in_places(cast, old cast)
   claim if @kind is :scroll { identical(cast.get(@key), (old cast).get(@key)) }
   claim every key, was in old cast {
-    if was.stands_still() and (key == @key or is_grounded(old cast)) {
-      cast.get(key) is some(actor) and actor.stands_still()
+    if was.has_no_moves() and (key == @key or is_grounded(old cast)) {
+      cast.get(key) is some(actor) and actor.has_no_moves()
     }
   }
 
@@ -73,8 +73,8 @@ internal fn Gesture.apply(
 
   if not @has_valid_distance(cast, reached) { fail :invalid_distance(@key) }
 
-  prove if is_grounded(cast) { lineage.changes.all(change => change.is_gone) }
-  prove if is_at_rest(cast) { lineage.changes.all(change => change.is_gone) }
+  prove if is_grounded(cast) { lineage.has_no_flights() }
+  prove if is_at_rest(cast) { lineage.has_no_flights() }
   shares = rewind.shares(self, cast, reached, lineage, window)
   if (@dx == 0.0 and @dy == 0.0) or shares.all(share => share.is_nothing()) { return false }
   for at, share in shares {
@@ -82,8 +82,8 @@ internal fn Gesture.apply(
     invariant is_at_rest(cast) == is_at_rest(old cast)
     invariant if @kind is :scroll { identical(cast.get(@key), (old cast).get(@key)) }
     invariant every i in 0..cast.size {
-      if (old cast).value_at(i).stands_still() and shares[i].turn_count() == 0 {
-        cast.value_at(i).stands_still()
+      if (old cast).value_at(i).has_no_moves() and shares[i].turn_count() == 0 {
+        cast.value_at(i).has_no_moves()
       }
     }
 

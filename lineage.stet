@@ -14,6 +14,9 @@ internal type Lineage { internal readonly changes: List<Change> }
 
 internal fn Lineage.new() -> Lineage { Lineage { changes: [] } }
 
+// Whether no box is logged as changing parents.
+internal fn Lineage.has_no_flights(self) -> Bool { @changes.all(change => change.is_gone) }
+
 // Logs the boxes that a new layout has given other parents.
 internal fn Lineage.record(edit self, before: Cast, after: Cast, now: Duration) {
   claim every change in @changes {
@@ -46,7 +49,7 @@ internal fn Lineage.advance(edit self, cast: Cast, timeline: Timeline) {
   }
 
   @changes.retain(change => not timeline.is_over(change.at))
-  if @changes.all(change => change.is_gone) {
+  if @has_no_flights() {
     @changes.clear()
     return
   }

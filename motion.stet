@@ -50,7 +50,8 @@ internal fn Motion.value(self, timeline: Timeline) -> F64 {
 // its neighbor's left one.
 internal fn Motion.value_plus(self, other: Motion, timeline: Timeline) -> F64 {
   claim if @is_at_rest() and other.is_at_rest() { identical(result, @target + other.target) }
-  claim if @past(timeline).is_modest(timeline) and other.past(timeline).is_modest(timeline) {
+  claim if @past(timeline).has_few_small_moves(timeline)
+      and other.past(timeline).has_few_small_moves(timeline) {
     (result - (@value_at(timeline) + other.value_at(timeline))).abs() <= 1e-4
   }
 
@@ -74,8 +75,8 @@ fn Past.target_after(self, count: Int) -> F64 { @moves.get(count)?.from else @ta
 fn sum_of(a: Past, b: Past, timeline: Timeline) -> F64 {
   claim if a.moves.is_empty() and b.moves.is_empty() { identical(result, a.target + b.target) }
 
-  spec is_modest = a.is_modest(timeline) and b.is_modest(timeline)
-  claim if is_modest {
+  spec has_few_small_moves = a.has_few_small_moves(timeline) and b.has_few_small_moves(timeline)
+  claim if has_few_small_moves {
     (result - (a.value_after(a.moves.size, timeline) + b.value_after(b.moves.size, timeline))).abs()
       <= 1e-4
   }
@@ -84,7 +85,7 @@ fn sum_of(a: Past, b: Past, timeline: Timeline) -> F64 {
   loop {
     invariant 0 <= a_done <= a.moves.size and 0 <= b_done <= b.moves.size
     invariant identical(from, a.target_after(a_done) + b.target_after(b_done))
-    invariant if is_modest {
+    invariant if has_few_small_moves {
       (value - (a.value_after(a_done, timeline) + b.value_after(b_done, timeline))).abs()
         <= F64(a_done + b_done + 1) * 4e-7
     }
@@ -126,11 +127,11 @@ internal fn Motion.aim_at(edit self, target: F64, timeline: Timeline) {
 // that rounding can't build up into a gap between the end of one and the start of the next.
 internal fn Motion.shift(edit self, distance: F64, share: Share, window: ProofOnly<Window>) {
   proved require distance.is_finite()
-  claim if share.latest {
+  claim if share.is_moved_last {
     is_same_number(@target, old @target + distance) or (old @target).is_nan()
   }
 
-  claim if not share.latest {
+  claim if not share.is_moved_last {
     is_same_number(@target, old @target) or (old @target).is_nan()
   }
 
@@ -141,7 +142,7 @@ internal fn Motion.shift(edit self, distance: F64, share: Share, window: ProofOn
   }
 
   if distance == 0.0 or share.is_nothing() { return }
-  var remade = Motion.resting_at(@start() + share.part_of(distance, 0))
+  var remade = Motion.resting_at(@start() + share.distance_after(distance, 0))
   var moves_done = 0, turns_done = 0
   loop {
     invariant 0 <= moves_done <= @moves.size and 0 <= turns_done <= share.turn_count()
@@ -149,7 +150,7 @@ internal fn Motion.shift(edit self, distance: F64, share: Share, window: ProofOn
     // The new moves so far lead where the old ones did, plus the share at that time.
     invariant identical(
       remade.target,
-      @target_after(moves_done) + share.part_of(distance, turns_done),
+      @target_after(moves_done) + share.distance_after(distance, turns_done),
     )
 
     decreases @moves.size - moves_done + share.turn_count() - turns_done
@@ -159,7 +160,7 @@ internal fn Motion.shift(edit self, distance: F64, share: Share, window: ProofOn
     began = earlier(next_move, next_turn) else break
     if next_move == began { moves_done += 1 }
     if next_turn == began { turns_done += 1 }
-    target = @target_after(moves_done) + share.part_of(distance, turns_done)
+    target = @target_after(moves_done) + share.distance_after(distance, turns_done)
     remade.add_move(target, began)
   }
 
@@ -221,7 +222,7 @@ internal spec fn Motion.ends_by(self, other: Motion) -> Bool {
 }
 
 // The number has up to 100 moves, within 100,000 of zero, and each ends where the next begins.
-internal spec fn Past.is_modest(self, timeline: Timeline) -> Bool {
+internal spec fn Past.has_few_small_moves(self, timeline: Timeline) -> Bool {
   @moves.size <= 100 and @target.abs() <= 1e5 and every at, move in @moves {
     move.from.abs() <= 1e5
       and move.distance.abs() <= 3e5

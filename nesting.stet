@@ -8,22 +8,22 @@ import ./geometry { Rect }
 import ./transform { Pose, Transform, page }
 
 // Where a box is laid out and where it should show, along x or along y.
-internal spec data Span { start: F64, size: F64, shown_start: F64, shown_size: F64 }
+internal spec data Span { corner: F64, size: F64, shown_corner: F64, shown_size: F64 }
 
 internal spec fn along_x(pose: Pose) -> Span {
   Span {
-    start: pose.rect.x,
+    corner: pose.rect.x,
     size: pose.rect.width,
-    shown_start: pose.on_screen.x,
+    shown_corner: pose.on_screen.x,
     shown_size: pose.on_screen.width,
   }
 }
 
 internal spec fn along_y(pose: Pose) -> Span {
   Span {
-    start: pose.rect.y,
+    corner: pose.rect.y,
     size: pose.rect.height,
-    shown_start: pose.on_screen.y,
+    shown_corner: pose.on_screen.y,
     shown_size: pose.on_screen.height,
   }
 }
@@ -35,8 +35,8 @@ spec fn Span.zoom(self) -> F64 {
 
 // The numbers that the bounds on rounding are proved for.
 spec fn Span.is_in_range(self) -> Bool {
-  @start.abs() <= 1e20
-    and @shown_start.abs() <= 1e20
+  @corner.abs() <= 1e20
+    and @shown_corner.abs() <= 1e20
     and 0.0 <= @size <= 1e20
     and 0.0 <= @shown_size <= 1e20
     and (@size >= 1e-9 or @size == @shown_size)
@@ -47,7 +47,7 @@ spec fn Span.is_scalable(self) -> Bool { not @is_in_range() or 0.9e-6 <= @zoom()
 spec fn Span.fits_inside(self, parent: Span, shift: F64, scale: F64) -> Bool {
   if not (@is_in_range() and parent.is_in_range()) { return true }
   scales_to(@zoom(), scale, parent.zoom())
-    and moves_to(@shown_start - parent.shown_start, @start - parent.start, shift, parent.zoom())
+    and moves_to(@shown_corner - parent.shown_corner, @corner - parent.corner, shift, parent.zoom())
 }
 
 spec fn scales_to(wanted: F64, scale: F64, inherited: F64) -> Bool {
@@ -74,12 +74,12 @@ internal spec fn fits_inside(box: Pose, local: Transform, parent: Pose) -> Bool 
 }
 
 // Where the transforms so far have put a box's corner along x or y, and how much they've scaled it.
-spec data Drawn { start: F64, zoom: F64 }
+spec data Drawn { corner: F64, zoom: F64 }
 
-spec fn untouched() -> Drawn { Drawn { start: 0.0, zoom: 1.0 } }
+spec fn untouched() -> Drawn { Drawn { corner: 0.0, zoom: 1.0 } }
 
 spec fn Drawn.child(self, offset: F64, shift: F64, scale: F64) -> Drawn {
-  Drawn { start: @start + (offset + shift) * @zoom, zoom: scale * @zoom }
+  Drawn { corner: @corner + (offset + shift) * @zoom, zoom: scale * @zoom }
 }
 
 spec fn parent_at(frame: [Placement], at: Int) -> Int? {
@@ -113,26 +113,30 @@ internal spec fn rendered(frame: [Placement], at: Int) -> Rect {
 
   (x, y) = drawn(frame, at)
   Rect {
-    x: x.start,
-    y: y.start,
+    x: x.corner,
+    y: y.corner,
     width: frame[at].rect.width * x.zoom,
     height: frame[at].rect.height * y.zoom,
   }
 }
 
 // The box is at most `levels` deep, and neither it nor an ancestor has a number over 100,000.
-internal spec fn is_modest(frame: [Placement], at: Int, levels: Int) -> Bool {
+internal spec fn is_small_and_shallow(frame: [Placement], at: Int, levels: Int) -> Bool {
   require 0 <= at < frame.size
   decreases at
 
   levels > 0
-    and along_x(frame[at].pose()).is_modest()
-    and along_y(frame[at].pose()).is_modest()
-    and (if parent_at(frame, at) is some(i) { is_modest(frame, i, levels - 1) } else { true })
+    and along_x(frame[at].pose()).is_small()
+    and along_y(frame[at].pose()).is_small()
+    and (if parent_at(frame, at) is some(i) {
+      is_small_and_shallow(frame, i, levels - 1)
+    } else {
+      true
+    })
 }
 
-spec fn Span.is_modest(self) -> Bool {
-  @is_in_range() and @start.abs() <= 1e5 and @shown_start.abs() <= 1e5 and @shown_size <= 1e5
+spec fn Span.is_small(self) -> Bool {
+  @is_in_range() and @corner.abs() <= 1e5 and @shown_corner.abs() <= 1e5 and @shown_size <= 1e5
 }
 
 internal spec fn is_near(a: Rect, b: Rect, tolerance: F64) -> Bool {
@@ -145,6 +149,8 @@ internal spec fn is_near(a: Rect, b: Rect, tolerance: F64) -> Bool {
 // A nested renderer draws each box at `on_screen`, apart from rounding.
 internal spec fn is_rendered_on_screen(frame: [Placement]) -> Bool {
   every at in 0..frame.size {
-    if is_modest(frame, at, 100) { is_near(rendered(frame, at), frame[at].on_screen, 0.04) }
+    if is_small_and_shallow(frame, at, 100) {
+      is_near(rendered(frame, at), frame[at].on_screen, 0.04)
+    }
   }
 }

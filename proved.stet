@@ -3,7 +3,7 @@
 import ./actor { far_edges_are_near, looks_alike }
 import ./layout { flattened }
 import ./nesting {
-  both_near, is_modest, is_near, is_rendered_on_screen, rendered, renders_on_screen,
+  both_near, is_near, is_rendered_on_screen, is_small_and_shallow, rendered, renders_on_screen,
 }
 import ./transitions {
   Easing, GestureError, Layout, LayoutError, Node, Placement, PositiveDuration, Rect, Transition,
@@ -176,7 +176,9 @@ pub fn nested_frames_around_a_layout(
   // A box gets a new `rect` and a new `transform`, but together they leave it where it was.
   claim every i, was in before {
     every j, box in after {
-      if box.key == was.key and is_modest(before, i, 100) and is_modest(after, j, 100) {
+      if box.key == was.key
+          and is_small_and_shallow(before, i, 100)
+          and is_small_and_shallow(after, j, 100) {
         is_near(rendered(before, i), rendered(after, j), 0.1)
       }
     }
@@ -272,7 +274,7 @@ pub fn frames_of_twins(
         if box.key == exact.key {
           plain.rounds(box, exact.on_screen)
             and (box.on_screen == exact.on_screen
-              or not (plain.holds_still(box.key) and plain.actors()[box.key].target().is_valid()))
+              or not (plain.has_no_moves(box.key) and plain.actors()[box.key].target().is_valid()))
             and identical(box.opacity, exact.opacity)
             and box.parent == exact.parent
             and box.is_lifted == exact.is_lifted
@@ -284,7 +286,9 @@ pub fn frames_of_twins(
   // Right and bottom edges have sums of their own, which keep close to those of the plain frame.
   claim every box in result.0 {
     every exact in result.1 {
-      if are_twins and box.key == exact.key and plain.actors()[box.key].is_modest(plain.clock()) {
+      if are_twins
+          and box.key == exact.key
+          and plain.actors()[box.key].has_few_small_moves(plain.clock()) {
         box.on_screen.ends_within_half_of(exact.on_screen)
       }
     }

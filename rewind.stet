@@ -25,19 +25,20 @@ internal fn shares(
   }
 
   claim result.size == cast.size
-  spec is_calm = lineage.changes.all(change => change.is_gone)
-  claim if is_calm {
+  claim if lineage.has_no_flights() {
     every share in result { share.turn_count() == 0 }
   }
 
-  claim every at, share in result { share.latest == reached[at] and share.is_current(window) }
+  claim every at, share in result {
+    share.is_moved_last == reached[at] and share.is_current(window)
+  }
 
   // The key's own box has the same share in every layout.
   claim if cast.position(gesture.key) is some(own) { result[own].turn_count() == 0 }
 
   var tree = List<Branch>()
   for key, actor in cast {
-    invariant every i, branch in tree { branch.share.latest == reached[i] }
+    invariant every i, branch in tree { branch.share.is_moved_last == reached[i] }
     invariant tree.size == cast.size - _rest.size()
     invariant every i, branch in tree {
       branch.has_key == (cast.key_at(i) == gesture.key) and branch.share.turn_count() == 0
@@ -51,11 +52,11 @@ internal fn shares(
   // A key that faded out and came back is two boxes. Earlier changes mean the one that's restored.
   var restored = Map<Text, Int>()
   for change in reverse lineage.changes {
-    invariant if is_calm {
+    invariant if lineage.has_no_flights() {
       every branch in tree { branch.share.turn_count() == 0 }
     }
 
-    invariant every i in 0..cast.size { tree[i].share.latest == reached[i] }
+    invariant every i in 0..cast.size { tree[i].share.is_moved_last == reached[i] }
     invariant if cast.position(gesture.key) is some(own) { tree[own].is_own_box_of(gesture) }
 
     if change.is_gone {
@@ -99,7 +100,10 @@ fn update_shares(
 ) {
   proved require is_current(tree, window) and window.has(time)
   claim tree.size == old tree.size and is_current(tree, window)
-  claim every i, branch in tree { branch.share.latest == (old tree)[i].share.latest }
+  claim every i, branch in tree {
+    branch.share.is_moved_last == (old tree)[i].share.is_moved_last
+  }
+
   claim every i, was in old tree {
     if was.is_own_box_of(gesture) { tree[i].is_own_box_of(gesture) }
   }
@@ -107,7 +111,7 @@ fn update_shares(
   var pending: List<Int> = [top]
   while pending.pop() is some(at) {
     was_moved = is_moved(tree, at, gesture)
-    if was_moved == tree[at].share.earliest() { continue }
+    if was_moved == tree[at].share.is_moved_first() { continue }
     tree[at].share.set_before(time, was_moved)
     pending.extend(tree[at].children)
   }
@@ -118,7 +122,7 @@ fn update_shares(
 fn is_moved(tree: [Branch], at: Int, gesture: Gesture) -> Bool {
   if tree[at].has_key { return gesture.kind is :drag }
   parent = tree[tree[at].parent else return false]
-  parent.has_key or parent.share.earliest()
+  parent.has_key or parent.share.is_moved_first()
 }
 
 spec fn is_current(tree: [Branch], window: Window) -> Bool {
@@ -127,5 +131,5 @@ spec fn is_current(tree: [Branch], window: Window) -> Bool {
 
 // The box has the gesture's key, and in every layout a drag moves it and a scroll doesn't.
 spec fn Branch.is_own_box_of(self, gesture: Gesture) -> Bool {
-  @has_key and @share.turn_count() == 0 and @share.latest == (gesture.kind is :drag)
+  @has_key and @share.turn_count() == 0 and @share.is_moved_last == (gesture.kind is :drag)
 }

@@ -6,14 +6,14 @@ import ./timeline { Window }
 // Whether the box moves in the layouts that arrived before this time.
 data Turn { at: Duration, is_moved: Bool }
 
-// The turns are newest first, and `latest` is for the layouts that came after them all.
-internal type Share { internal readonly latest: Bool, turns: List<Turn> }
+// The turns are newest first, and `is_moved_last` is for the layouts that came after them all.
+internal type Share { internal readonly is_moved_last: Bool, turns: List<Turn> }
 
-internal fn Share.new(latest: Bool) -> Share { Share { latest, turns: [] } }
+internal fn Share.new(is_moved_last: Bool) -> Share { Share { is_moved_last, turns: [] } }
 
-internal fn Share.is_nothing(self) -> Bool { not @latest and @turns.is_empty() }
+internal fn Share.is_nothing(self) -> Bool { not @is_moved_last and @turns.is_empty() }
 
-internal fn Share.earliest(self) -> Bool { @is_moved_after(0) }
+internal fn Share.is_moved_first(self) -> Bool { @is_moved_after(0) }
 
 // `time` is no later than any that was given before.
 internal fn Share.set_before(edit self, time: Duration, is_moved: Bool) {
@@ -23,11 +23,11 @@ internal fn Share.set_before(edit self, time: Duration, is_moved: Bool) {
 
 // The share once the first few turns have passed.
 fn Share.is_moved_after(self, count: Size) -> Bool {
-  @turns.get(@turns.size - 1 - count)?.is_moved else @latest
+  @turns.get(@turns.size - 1 - count)?.is_moved else @is_moved_last
 }
 
 // How far the box moves once the first few turns have passed.
-internal fn Share.part_of(self, distance: F64, count: Size) -> F64 {
+internal fn Share.distance_after(self, distance: F64, count: Size) -> F64 {
   if @is_moved_after(count) { distance } else { 0.0 }
 }
 

@@ -2,7 +2,9 @@
 // given that it will also inherit its parent's.
 
 import ./geometry { Rect }
-import ./nesting { along_x, along_y, fits_inside, is_scalable, span_cancels, still_span_fits }
+import ./nesting {
+  along_x, along_y, fits_inside, is_scalable, span_cancels, untransformed_span_fits,
+}
 
 // Scales a box about its top left corner, and then moves it. It's applied inside the parent's
 // transform, as CSS applies `translate(dx, dy) scale(scale_x, scale_y)` with
@@ -37,17 +39,17 @@ fn laid_out_size(target: F64, shown: F64) -> F64 {
   if shown <= target * max_stretch and target <= shown * max_stretch { target } else { shown }
 }
 
-internal fn Pose.is_still(self) -> Bool { @on_screen == @rect }
+internal fn Pose.shows_as_laid_out(self) -> Bool { @on_screen == @rect }
 
 internal fn Pose.transform_inside(self, parent: Pose) -> Transform {
-  claim if @is_still() and parent.is_still() { result.is_identity() }
+  claim if @shows_as_laid_out() and parent.shows_as_laid_out() { result.is_identity() }
   claim if is_scalable(self) and is_scalable(parent) { fits_inside(self, result, parent) }
 
   proof span_cancels(along_x(self), along_x(parent))
   proof span_cancels(along_y(self), along_y(parent))
-  proof still_span_fits(along_x(self), along_x(parent))
-  proof still_span_fits(along_y(self), along_y(parent))
-  if @is_still() and parent.is_still() { return Transform {} }
+  proof untransformed_span_fits(along_x(self), along_x(parent))
+  proof untransformed_span_fits(along_y(self), along_y(parent))
+  if @shows_as_laid_out() and parent.shows_as_laid_out() { return Transform {} }
   inherited_x = stretch(parent.rect.width, parent.on_screen.width)
   inherited_y = stretch(parent.rect.height, parent.on_screen.height)
   Transform {

@@ -64,7 +64,7 @@ pub fn Transition.new(
   whole_pixels: Bool = false,
 ) -> Transition {
   claim identical(result.latest, first) and is_at_rest(result.cast)
-  claim every key, _ in first.slots { result.holds_still(key) }
+  claim every key, _ in first.slots { result.has_no_moves(key) }
   claim result.shown.is_empty()
   claim result.timeline == Timeline { now: earliest_time, duration, easing }
   claim never panics
@@ -106,10 +106,10 @@ pub fn Transition.set_layout(edit self, next: Layout, now: Duration) {
 
   // A still box that keeps its rectangle stays still. Zero and minus zero count as the same.
   claim every key, slot in next.slots {
-    if (old self).holds_still(key)
+    if (old self).has_no_moves(key)
         and (old @latest).slots.get(key) is some(was)
         and was.rect == slot.rect {
-      @holds_still(key)
+      @has_no_moves(key)
     }
   }
 
@@ -117,7 +117,7 @@ pub fn Transition.set_layout(edit self, next: Layout, now: Duration) {
   prove every key, slot in (old @latest).slots {
     @cast.get(key) is some(actor)
       and actor.target() == slot.rect
-      and (actor.stands_still() or not (old self).holds_still(key))
+      and (actor.has_no_moves() or not (old self).has_no_moves(key))
   }
 
   cast = recast(@cast, next, @timeline)
@@ -203,9 +203,9 @@ pub fn Transition.frame(edit self, now: Duration) -> List<Placement> {
   }
 
   // A box that isn't moving is exactly at its rectangle, whatever else moves.
-  claim every key, _ in @latest.slots { @holds_still(key) or not (old self).holds_still(key) }
+  claim every key, _ in @latest.slots { @has_no_moves(key) or not (old self).has_no_moves(key) }
   claim every box in result {
-    if @holds_still(box.key) and @latest.slots.get(box.key) is some(slot) {
+    if @has_no_moves(box.key) and @latest.slots.get(box.key) is some(slot) {
       box.on_screen == slot.rect
     }
   }
@@ -236,7 +236,7 @@ pub fn Transition.frame(edit self, now: Duration) -> List<Placement> {
     @cast.get(key) is some(actor) and actor.target() == slot.rect and actor.target().is_valid()
   }
 
-  prove if is_at_rest(@cast) { frame.is_still(@cast) }
+  prove if is_at_rest(@cast) { frame.rests_on_valid_targets(@cast) }
   prove every box in boxes {
     if @latest.slots.get(box.key) is some(slot) { box.is_laid_out_at(slot.rect) }
   } by {
@@ -317,10 +317,10 @@ spec fn Transition.follows(self, was: Transition, action: Gesture, now: Duration
       was.cast.get(key) is some(before) and (before.is_lifted() or not actor.is_lifted())
     }
     and every key: Text {
-      if was.holds_still(key)
+      if was.has_no_moves(key)
           and was.latest.slots.has(key)
           and (key == action.key or is_grounded(was.cast)) {
-        @holds_still(key)
+        @has_no_moves(key)
       }
     }
 }
@@ -370,8 +370,8 @@ internal spec fn Transition.is_shown_by(self, boxes: [Placement]) -> Bool {
     }
 }
 
-internal spec fn Transition.holds_still(self, key: Str) -> Bool {
-  @cast.get(key) is some(actor) and actor.stands_still()
+internal spec fn Transition.has_no_moves(self, key: Str) -> Bool {
+  @cast.get(key) is some(actor) and actor.has_no_moves()
 }
 
 // Whether a box's edges follow the rules for whole pixels, given where it would be with them off.

@@ -12,10 +12,10 @@ internal proof fn looks_alike(a: Actor, b: Actor, timeline: Timeline) {
 internal proof fn far_edges_are_near(actor: Actor, timeline: Timeline) {
   spec shown = actor.on_screen(timeline, true)
   spec exact = actor.on_screen(timeline, false)
-  claim if actor.is_modest(timeline) { shown.ends_within_half_of(exact) }
+  claim if actor.has_few_small_moves(timeline) { shown.ends_within_half_of(exact) }
 
   spec edges = actor.edges(timeline)
-  if actor.is_modest(timeline) {
+  if actor.has_few_small_moves(timeline) {
     ends_near(shown.x, shown.width, edges.left, edges.right, actor.width.value(timeline))
     ends_near(shown.y, shown.height, edges.top, edges.bottom, actor.height.value(timeline))
   }

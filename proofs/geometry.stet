@@ -13,21 +13,21 @@ internal proof fn ends_near(place: F64, size: F64, near: F64, far: F64, exact_si
   claim ends_within_half(place + size, near, max(exact_size, 0.0))
 }
 
-proof fn size_reaches(start: F64, end: F64) {
-  claim if is_small_and_whole(start) and is_small_and_whole(end) { start + (end - start) == end }
+proof fn size_reaches(near: F64, far: F64) {
+  claim if is_small_and_whole(near) and is_small_and_whole(far) { near + (far - near) == far }
 
-  if is_small_and_whole(start) and is_small_and_whole(end) { size_is_exact(start, end) }
+  if is_small_and_whole(near) and is_small_and_whole(far) { size_is_exact(near, far) }
 }
 
 // Whole numbers add up with no error, so a size leads from one rounded edge exactly to the other.
-proof fn size_is_exact(start: F64, end: F64) {
-  require is_small_and_whole(start), is_small_and_whole(end)
-  claim start + (end - start) == end
+proof fn size_is_exact(near: F64, far: F64) {
+  require is_small_and_whole(near), is_small_and_whole(far)
+  claim near + (far - near) == far
 
-  spec a = as_int(start)
-  spec b = as_int(end)
-  equal_floats_agree(end, start, F64(b), F64(a))
-  equal_floats_agree(start, end - start, F64(a), F64(b - a))
+  spec a = as_int(near)
+  spec b = as_int(far)
+  equal_floats_agree(far, near, F64(b), F64(a))
+  equal_floats_agree(near, far - near, F64(a), F64(b - a))
 }
 
 spec fn is_small_and_whole(number: F64) -> Bool { number.abs() <= 1e6 and number == number.floor() }

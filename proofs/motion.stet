@@ -24,7 +24,7 @@ spec fn Past.step(self, done: Int, next_done: Int, timeline: Timeline) -> Step {
   }
 }
 
-spec fn Step.is_modest(self, progress: F64) -> Bool {
+spec fn Step.is_in_range(self, progress: F64) -> Bool {
   @from.abs() <= 1e5
     and @to.abs() <= 1e5
     and @distance.abs() <= 3e5
@@ -41,7 +41,7 @@ proof fn progress_is_bounded(timeline: Timeline, began: Duration) {
 }
 
 proof fn value_steps(past: Past, done: Int, timeline: Timeline) {
-  require past.is_modest(timeline), 0 <= done < past.moves.size
+  require past.has_few_small_moves(timeline), 0 <= done < past.moves.size
 
   spec move = past.moves[done]
   claim identical(
@@ -57,7 +57,7 @@ proof fn size_adds(value: F64, distance: F64, progress: F64, count: Int) {
 }
 
 proof fn value_is_bounded(past: Past, count: Int, timeline: Timeline) {
-  require past.is_modest(timeline), 0 <= count <= past.moves.size
+  require past.has_few_small_moves(timeline), 0 <= count <= past.moves.size
   decreases count
   claim past.value_after(count, timeline).abs() <= F64(count + 1) * 1e6
 
@@ -74,16 +74,16 @@ proof fn value_is_bounded(past: Past, count: Int, timeline: Timeline) {
   }
 }
 
-proof fn step_is_modest(
+proof fn step_is_in_range(
   past: Past,
   done: Int,
   next_done: Int,
   began: Duration,
   timeline: Timeline,
 ) {
-  require past.is_modest(timeline), past.goes_to(done, next_done, began)
+  require past.has_few_small_moves(timeline), past.goes_to(done, next_done, began)
   require timeline.progress(began).abs() <= 3.2
-  claim past.step(done, next_done, timeline).is_modest(timeline.progress(began))
+  claim past.step(done, next_done, timeline).is_in_range(timeline.progress(began))
 
   value_is_bounded(past, done, timeline)
   prove past.value_after(done, timeline).abs() <= 1.1e8
@@ -91,7 +91,7 @@ proof fn step_is_modest(
 }
 
 proof fn errors_add(a: Step, b: Step, sum: F64, progress: F64, steps: Int, next_steps: Int) {
-  require a.is_modest(progress), b.is_modest(progress), progress.abs() <= 3.2
+  require a.is_in_range(progress), b.is_in_range(progress), progress.abs() <= 3.2
   require 0 <= steps < next_steps <= 200,
     (sum - (a.before + b.before)).abs() <= F64(steps + 1) * 4e-7
 
@@ -121,8 +121,8 @@ proof fn sum_keeps_up(
 
   spec x = a.step(a_was, a_done, timeline)
   spec y = b.step(b_was, b_done, timeline)
-  spec was_close = a.is_modest(timeline)
-    and b.is_modest(timeline)
+  spec was_close = a.has_few_small_moves(timeline)
+    and b.has_few_small_moves(timeline)
     and (sum - (x.before + y.before)).abs() <= F64(a_was + b_was + 1) * 4e-7
   spec next = sum + ((x.to + y.to) - (x.from + y.from)) * timeline.progress(began)
   claim if was_close {
@@ -131,8 +131,8 @@ proof fn sum_keeps_up(
 
   if was_close {
     progress_is_bounded(timeline, began)
-    step_is_modest(a, a_was, a_done, began, timeline)
-    step_is_modest(b, b_was, b_done, began, timeline)
+    step_is_in_range(a, a_was, a_done, began, timeline)
+    step_is_in_range(b, b_was, b_done, began, timeline)
     errors_add(x, y, sum, timeline.progress(began), a_was + b_was, a_done + b_done)
   }
 }

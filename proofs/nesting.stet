@@ -13,21 +13,22 @@ proof fn shift_cancels(wanted: F64, offset: F64, inherited: F64) {
 }
 
 internal proof fn span_cancels(box: Span, parent: Span) {
-  spec shift = (box.shown_start - parent.shown_start) / parent.zoom() - (box.start - parent.start)
+  spec shift =
+    (box.shown_corner - parent.shown_corner) / parent.zoom() - (box.corner - parent.corner)
   claim if box.is_scalable() and parent.is_scalable() {
     box.fits_inside(parent, shift, box.zoom() / parent.zoom())
   }
 
   if box.is_scalable() and parent.is_scalable() and box.is_in_range() and parent.is_in_range() {
     scale_cancels(box.zoom(), parent.zoom())
-    shift_cancels(box.shown_start - parent.shown_start, box.start - parent.start, parent.zoom())
+    shift_cancels(box.shown_corner - parent.shown_corner, box.corner - parent.corner, parent.zoom())
   }
 }
 
-internal proof fn still_span_fits(box: Span, parent: Span) {
-  claim if box.start == box.shown_start
+internal proof fn untransformed_span_fits(box: Span, parent: Span) {
+  claim if box.corner == box.shown_corner
       and box.size == box.shown_size
-      and parent.start == parent.shown_start
+      and parent.corner == parent.shown_corner
       and parent.size == parent.shown_size {
     box.fits_inside(parent, 0.0, 1.0)
   }
@@ -36,7 +37,7 @@ internal proof fn still_span_fits(box: Span, parent: Span) {
 // Each level of nesting adds at most this much error to a corner, and this share to a scale.
 spec fn Drawn.matches(self, span: Span, levels: Int) -> Bool {
   0 <= levels <= 100
-    and (@start - span.shown_start).abs() <= F64(levels) * 3e-4
+    and (@corner - span.shown_corner).abs() <= F64(levels) * 3e-4
     and (@zoom / span.zoom() - 1.0).abs() <= F64(levels) * 1e-14
 }
 
@@ -68,13 +69,13 @@ proof fn shift_error_adds(
   require 0 <= levels < 100, 0.9e-6 <= inherited <= 1.1e6, shown.abs() <= 1e5, outer.abs() <= 1e5
   require (moved * inherited - (shown - outer)).abs() <= 2.5e-4
   require (parent.zoom / inherited - 1.0).abs() <= 2e-12
-  require (parent.start - outer).abs() <= F64(levels) * 3e-4
-  claim (parent.start + moved * parent.zoom - shown).abs() <= F64(levels + 1) * 3e-4
+  require (parent.corner - outer).abs() <= F64(levels) * 3e-4
+  claim (parent.corner + moved * parent.zoom - shown).abs() <= F64(levels + 1) * 3e-4
 
   spec so_far = parent.zoom / inherited
   spec distance = moved * inherited
   prove 1e-7 <= parent.zoom <= 2e6
-  prove parent.start.abs() <= 2e5
+  prove parent.corner.abs() <= 2e5
   prove distance.abs() <= 3e5
   prove moved.abs() <= 1e12
   prove (distance * so_far - distance).abs() <= 1e-6
@@ -83,15 +84,15 @@ proof fn shift_error_adds(
 }
 
 proof fn child_matches(box: Span, parent: Span, outer: Drawn, shift: F64, scale: F64, levels: Int) {
-  require box.is_modest(), parent.is_modest(), box.is_scalable(), parent.is_scalable()
+  require box.is_small(), parent.is_small(), box.is_scalable(), parent.is_scalable()
   require box.fits_inside(parent, shift, scale), levels < 100, outer.matches(parent, levels)
-  claim outer.child(box.start - parent.start, shift, scale).matches(box, levels + 1)
+  claim outer.child(box.corner - parent.corner, shift, scale).matches(box, levels + 1)
 
   scale_error_adds(box.zoom(), scale, parent.zoom(), outer.zoom, levels)
   shift_error_adds(
-    box.shown_start,
-    parent.shown_start,
-    (box.start - parent.start) + shift,
+    box.shown_corner,
+    parent.shown_corner,
+    (box.corner - parent.corner) + shift,
     parent.zoom(),
     outer,
     levels,
@@ -99,8 +100,8 @@ proof fn child_matches(box: Span, parent: Span, outer: Drawn, shift: F64, scale:
 }
 
 proof fn matching_is_near(box: Span, place: Drawn) {
-  require box.is_modest(), box.is_scalable(), place.matches(box, 100)
-  claim (place.start - box.shown_start).abs() <= 0.04
+  require box.is_small(), box.is_scalable(), place.matches(box, 100)
+  claim (place.corner - box.shown_corner).abs() <= 0.04
   claim (box.size * place.zoom - box.shown_size).abs() <= 0.04
 }
 
@@ -112,7 +113,10 @@ internal spec fn is_drawable(frame: [Placement]) -> Bool {
 }
 
 proof fn drawn_matches(frame: [Placement], at: Int, levels: Int) {
-  require 0 <= at < frame.size, levels <= 100, is_drawable(frame), is_modest(frame, at, levels)
+  require 0 <= at < frame.size,
+    levels <= 100,
+    is_drawable(frame),
+    is_small_and_shallow(frame, at, levels)
   decreases at
   claim drawn(frame, at).0.matches(along_x(frame[at].pose()), levels)
   claim drawn(frame, at).1.matches(along_y(frame[at].pose()), levels)
@@ -149,7 +153,9 @@ internal proof fn renders_on_screen(frame: [Placement]) {
   claim is_rendered_on_screen(frame)
 
   prove every at in 0..frame.size {
-    if is_modest(frame, at, 100) { is_near(rendered(frame, at), frame[at].on_screen, 0.04) }
+    if is_small_and_shallow(frame, at, 100) {
+      is_near(rendered(frame, at), frame[at].on_screen, 0.04)
+    }
   } by {
     drawn_matches(frame, at, 100)
     matching_is_near(along_x(frame[at].pose()), drawn(frame, at).0)
