@@ -36,9 +36,7 @@ internal fn Actor.resting_in(slot: Slot) -> Actor {
 // A box with no old place fades in, and keeps its distance from its parent's top left corner.
 internal fn Actor.entering(slot: Slot, parent: read Actor?, timeline: Timeline) -> Actor {
   claim result.opacity_at(timeline) == 0.0 and result.is_bound_for(slot)
-  claim if parent?.is_current(timeline, timeline.now) else true {
-    result.is_current(timeline, timeline.now)
-  }
+  claim if parent?.is_current(timeline.window()) else true { result.is_current(timeline.window()) }
 
   var actor = Actor { ..Actor.resting_in(slot), opacity: Motion.resting_at(0.0) }
   actor.opacity.aim_at(1.0, timeline)
@@ -55,7 +53,7 @@ internal fn Actor.moved_to(self, slot: Slot, timeline: Timeline) -> Actor {
   claim result.looks_like(self, timeline) and result.is_bound_for(slot)
   claim if result.is_at_rest() { @is_at_rest() }
   claim result.flies_on(self, timeline.now)
-  claim if @is_current(timeline, timeline.now) { result.is_current(timeline, timeline.now) }
+  claim if @is_current(timeline.window()) { result.is_current(timeline.window()) }
 
   // A layout that has the box where it already rests sets nothing going.
   claim if @has_no_moves() and @target() == slot.rect { result.has_no_moves() }
@@ -83,7 +81,7 @@ internal fn Actor.leaving(
 ) -> Actor {
   claim result.looks_like(self, timeline) and result.is_leaving()
   claim result.flies_on(self, timeline.now)
-  claim if @is_current(timeline, timeline.now) { result.is_current(timeline, timeline.now) }
+  claim if @is_current(timeline.window()) { result.is_current(timeline.window()) }
   claim if result.is_gone() { @is_gone() }
   claim if result.is_at_rest() { @is_at_rest() }
   claim result.is_dropped_from(self, timeline)
@@ -111,9 +109,7 @@ internal fn Actor.shift(edit self, dx: F64, dy: F64, share: Share, window: Proof
       == if share.is_moved_last { Rect { ..was, x: was.x + dx, y: was.y + dy } } else { was }
   }
 
-  claim if (old self).is_current(window.timeline, window.latest) and share.is_current(window) {
-    @is_current(window.timeline, window.latest)
-  }
+  claim if (old self).is_current(window) and share.is_current(window) { @is_current(window) }
 
   @x.shift(dx, share, window)
   @y.shift(dy, share, window)
@@ -221,19 +217,14 @@ internal spec fn Actor.is_bound_for(self, slot: Slot) -> Bool {
     and @opacity.target == 1.0
 }
 
-// Whether all of the box's changes began no later than `latest`, and it has dropped those that are
-// over.
-internal spec fn Actor.is_current(self, timeline: Timeline, latest: Duration) -> Bool {
-  (if @lifted_at is some(began) {
-    timeline.is_running(began, latest) and @flies_from(began)
-  } else {
-    true
-  })
-    and @x.is_current(timeline, latest)
-    and @y.is_current(timeline, latest)
-    and @width.is_current(timeline, latest)
-    and @height.is_current(timeline, latest)
-    and @opacity.is_current(timeline, latest)
+// Whether all of the box's changes began in the window, so it has dropped those that are over.
+internal spec fn Actor.is_current(self, window: Window) -> Bool {
+  (if @lifted_at is some(began) { window.has(began) and @flies_from(began) } else { true })
+    and @x.is_current(window)
+    and @y.is_current(window)
+    and @width.is_current(window)
+    and @height.is_current(window)
+    and @opacity.is_current(window)
 }
 
 // Whether this is the same box with the same goal, and with just its changes that aren't over.

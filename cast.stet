@@ -4,7 +4,7 @@ part proofs/cast
 
 import ./actor { Actor }
 import ./layout { Layout }
-import ./timeline { Timeline }
+import ./timeline { Timeline, Window }
 
 // The actors by key, in tree order: each is followed by its descendants, and then its next sibling.
 internal type Cast = Map<Text, Actor>
@@ -15,8 +15,8 @@ internal fn recast(before: Cast, layout: Layout, timeline: Timeline) -> Cast {
   claim lists_parents_first(result)
   claim is_recast(before, result, layout, timeline)
   claim is_bound_for(result, layout)
-  claim if is_current(before, timeline, timeline.now) { is_current(result, timeline, timeline.now) }
-  claim if is_current(before, timeline, timeline.now) and parents_outlast(before) {
+  claim if is_current(before, timeline.window()) { is_current(result, timeline.window()) }
+  claim if is_current(before, timeline.window()) and parents_outlast(before) {
     parents_outlast(result)
   }
 
@@ -31,17 +31,15 @@ fn paired(before: Cast, layout: Layout, timeline: Timeline) -> Cast {
   claim lists_parents_first(result)
   claim is_recast(before, result, layout, timeline)
   claim is_bound_for(result, layout)
-  claim if is_current(before, timeline, timeline.now) { is_current(result, timeline, timeline.now) }
-  claim if is_current(before, timeline, timeline.now) and parents_outlast(before) {
+  claim if is_current(before, timeline.window()) { is_current(result, timeline.window()) }
+  claim if is_current(before, timeline.window()) and parents_outlast(before) {
     parents_outlast(result)
   }
 
   var after = Cast()
   for key, slot in layout.slots {
     invariant lists_parents_first(after)
-    invariant if is_current(before, timeline, timeline.now) {
-      is_current(after, timeline, timeline.now)
-    }
+    invariant if is_current(before, timeline.window()) { is_current(after, timeline.window()) }
 
     invariant every k: Text { after.has(k) == (layout.slots.has(k) and not _rest.has(k)) }
     invariant every k, actor in after {
@@ -63,9 +61,7 @@ fn paired(before: Cast, layout: Layout, timeline: Timeline) -> Cast {
     }
 
     invariant lists_parents_first(after)
-    invariant if is_current(before, timeline, timeline.now) {
-      is_current(after, timeline, timeline.now)
-    }
+    invariant if is_current(before, timeline.window()) { is_current(after, timeline.window()) }
 
     invariant every k: Text {
       after.has(k) == (layout.slots.has(k) or (before.has(k) and not _rest.has(k)))
@@ -267,9 +263,9 @@ spec fn has_goal(layout: Layout, key: Text, actor: Actor) -> Bool {
   if layout.slots.get(key) is some(slot) { actor.is_bound_for(slot) } else { actor.is_leaving() }
 }
 
-// The page has no box that has faded out, and no change that's over or began after `latest`.
-internal spec fn is_current(cast: Cast, timeline: Timeline, latest: Duration) -> Bool {
-  every _, actor in cast { actor.is_current(timeline, latest) and not actor.is_gone() }
+// The page has no box that has faded out, and no change that began outside the window.
+internal spec fn is_current(cast: Cast, window: Window) -> Bool {
+  every _, actor in cast { actor.is_current(window) and not actor.is_gone() }
 }
 
 // Each box's parent is on the page, and comes before it.

@@ -38,11 +38,11 @@ internal fn Gesture.apply(
   window: ProofOnly<Window>,
 ) -> Bool fails GestureError {
   proved require is_bound_for(cast, latest) and lists_parents_first(cast)
-  proved require lineage.is_current(window) and is_current(cast, window.timeline, window.latest)
+  proved require lineage.is_current(window) and is_current(cast, window)
   proved require lineage.is_in_flight(cast)
   claim lineage.is_in_flight(cast)
   claim is_at_rest(cast) == is_at_rest(old cast)
-  claim is_current(cast, window.timeline, window.latest) and differs_only_in_places(cast, old cast)
+  claim is_current(cast, window) and differs_only_in_places(cast, old cast)
   claim if @kind is :scroll { identical(cast.get(@key), (old cast).get(@key)) }
   claim every key, was in old cast {
     if was.has_no_moves() and (key == @key or is_grounded(old cast)) {
@@ -89,7 +89,7 @@ internal fn Gesture.apply(
 
     invariant every i in at..cast.size { identical(cast.value_at(i), (old cast).value_at(i)) }
     invariant every i in 0..at {
-      cast.value_at(i).is_current(window.timeline, window.latest)
+      cast.value_at(i).is_current(window)
         and (not (old cast).value_at(i).target().is_valid()
           or cast.value_at(i).target() == @moved_if(reached[i], (old cast).value_at(i).target()))
     }

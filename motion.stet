@@ -137,9 +137,7 @@ internal fn Motion.shift(edit self, distance: F64, share: Share, window: ProofOn
 
   claim if (old self).is_at_rest() and share.turn_count() == 0 { @is_at_rest() }
   claim if @is_at_rest() { (old self).is_at_rest() }
-  claim if (old self).is_current(window.timeline, window.latest) and share.is_current(window) {
-    @is_current(window.timeline, window.latest)
-  }
+  claim if (old self).is_current(window) and share.is_current(window) { @is_current(window) }
 
   if distance == 0.0 or share.is_nothing() { return }
   var remade = Motion.resting_at(@start() + share.distance_after(distance, 0))
@@ -198,8 +196,8 @@ spec fn moved(start: F64, moves: [Move], timeline: Timeline) -> F64 {
   }
 }
 
-internal spec fn Motion.is_current(self, timeline: Timeline, latest: Duration) -> Bool {
-  every move in @moves { timeline.is_running(move.began, latest) }
+internal spec fn Motion.is_current(self, window: Window) -> Bool {
+  every move in @moves { window.has(move.began) }
 }
 
 internal spec fn Motion.continues(self, was: Motion, timeline: Timeline) -> Bool {

@@ -53,7 +53,7 @@ test "many shifts take no more memory than one, and leave no gap before the end"
   var motion = Motion.resting_at(0.3), share = Share(true)
   motion.aim_at(100.1, at(0s))
   share.set_before(500ms, false)
-  window = Window { timeline: at(500ms), latest: 500ms }
+  window = Window { timeline: at(500ms), arrived: 500ms }
   for _ in 0..1000 { motion.shift(1e12 / 7.0, share, proof_only(window)) }
   motion.shift(-motion.target, Share(true), proof_only(window))
   expect motion.moves.map(move => move.began) == [0s, 500ms]

@@ -23,12 +23,13 @@ internal fn Timeline.progress(self, began: Duration) -> F64 {
   eased(@easing, F64((@now - began).micros()) / F64(@duration.micros()))
 }
 
-// Whether a change began no later than `latest`, and isn't over yet.
-internal spec fn Timeline.is_running(self, began: Duration, latest: Duration) -> Bool {
-  began <= latest and not @is_over(began)
+// For proofs: the times at which a change that's still under way can have begun. `arrived` is the
+// time of the latest layout, since no change begins after that.
+internal data Window { timeline: Timeline, arrived: Duration }
+
+// The window just as a layout arrives.
+internal spec fn Timeline.window(self) -> Window { Window { timeline: self, arrived: @now } }
+
+internal spec fn Window.has(self, began: Duration) -> Bool {
+  began <= @arrived and not @timeline.is_over(began)
 }
-
-// For proofs: the times at which a change that's still under way can have begun.
-internal data Window { timeline: Timeline, latest: Duration }
-
-internal spec fn Window.has(self, began: Duration) -> Bool { @timeline.is_running(began, @latest) }

@@ -50,8 +50,8 @@ pub type Transition {
   claim if @is_settled() { is_final_frame(@shown, @latest) and is_at_rest(@cast) }
 
   claim is_bound_for(@cast, @latest)
-  claim @arrived <= @timeline.now and is_current(@cast, @timeline, @arrived)
-  claim @lineage.is_current(Window { timeline: @timeline, latest: @arrived })
+  claim @arrived <= @timeline.now and is_current(@cast, @window())
+  claim @lineage.is_current(@window())
   claim @lineage.is_in_flight(@cast)
   claim lists_parents_first(@cast) and parents_outlast(@cast)
 
@@ -226,9 +226,9 @@ pub fn Transition.frame(edit self, now: Duration) -> List<Placement> {
   @advance(now)
   prove @timeline == Timeline { ..old @timeline, now: max(now, old @timeline.now) }
   prove if is_at_rest(old @cast) { is_at_rest(@cast) }
-  prove is_current(@cast, @timeline, @arrived)
+  prove is_current(@cast, @window())
   prove if now - @arrived >= @timeline.duration { is_at_rest(@cast) } by {
-    ends_on_time(@cast, @timeline, @arrived)
+    ends_on_time(@cast, @window())
   }
 
   boxes = frame.draw(@cast, @timeline, @whole_pixels)
@@ -264,7 +264,7 @@ fn Transition.perform(edit self, action: Gesture, now: Duration) fails GestureEr
     succeeds and @follows(old self, action, now)
   }
 
-  spec window = Window { timeline: @timeline, latest: @arrived }
+  spec window = @window()
   if action.apply(edit @cast, @lineage, @latest, proof_only(window)) {
     @needs_frame = true
     @latest = proof_only(@latest.at_targets_of(@cast))
@@ -357,6 +357,8 @@ internal spec fn Transition.is_twin_of(self, plain: Transition) -> Bool {
     and @arrived == plain.arrived
     and @needs_frame == plain.needs_frame
 }
+
+spec fn Transition.window(self) -> Window { Window { timeline: @timeline, arrived: @arrived } }
 
 internal spec fn Transition.actors(self) -> Cast { @cast }
 

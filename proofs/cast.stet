@@ -59,7 +59,7 @@ proof fn none_ready_means_all_ranked(cast: Cast, ranks: Map<Text, Int>) {
 }
 
 // One duration after the latest layout, no change can still be under way.
-internal proof fn ends_on_time(cast: Cast, timeline: Timeline, latest: Duration) {
-  require is_current(cast, timeline, latest), timeline.is_over(latest)
+internal proof fn ends_on_time(cast: Cast, window: Window) {
+  require is_current(cast, window), window.timeline.is_over(window.arrived)
   claim is_at_rest(cast)
 }
