@@ -4,7 +4,7 @@ part proofs/actor
 
 import ./geometry { Edges, Rect, ends_near }
 import ./layout { Slot }
-import ./motion { Motion }
+import ./motion { Motion, sum_is_close }
 import ./share { Share }
 import ./timeline { Timeline, Window }
 
@@ -195,10 +195,10 @@ internal spec fn Actor.looks_like(self, other: Actor, timeline: Timeline) -> Boo
 
 // Whether the box's moves are few and short enough for the proof about its right and bottom edges.
 internal spec fn Actor.has_few_small_moves(self, timeline: Timeline) -> Bool {
-  @x.past(timeline).has_few_small_moves(timeline)
-    and @y.past(timeline).has_few_small_moves(timeline)
-    and @width.past(timeline).has_few_small_moves(timeline)
-    and @height.past(timeline).has_few_small_moves(timeline)
+  @x.so_far(timeline).has_few_small_moves(timeline)
+    and @y.so_far(timeline).has_few_small_moves(timeline)
+    and @width.so_far(timeline).has_few_small_moves(timeline)
+    and @height.so_far(timeline).has_few_small_moves(timeline)
 }
 
 // Whether the box has no move under way. It may be fading or lifted.

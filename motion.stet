@@ -8,10 +8,21 @@
 part proofs/motion
 
 import ./geometry { is_same_number }
+import ./merge { Merge }
 import ./share { Share }
 import ./timeline { Timeline, Window }
 
 data Move { from: F64, distance: F64, began: Duration }
+
+// A box's right edge only stays with its neighbor's left one if `value_plus` does exactly the
+// arithmetic of `add_move` and `value`, in the same order. So they all leave it to these two.
+fn Move.new(from: F64, to: F64, began: Duration) -> Move {
+  Move { from, distance: to - from, began }
+}
+
+fn Move.added_to(self, value: F64, timeline: Timeline) -> F64 {
+  value + @distance * timeline.progress(@began)
+}
 
 // The moves are those that are under way, oldest first.
 internal type Motion { internal readonly target: F64, moves: List<Move> }
@@ -33,15 +44,20 @@ internal fn Motion.is_over(self, timeline: Timeline) -> Bool {
 // Where the number would be if the moves that are under way hadn't begun.
 internal fn Motion.start(self) -> F64 { @target_after(0) }
 
+// Where the first few moves lead.
+fn Motion.target_after(self, count: Int) -> F64 { @moves.get(count)?.from else @target }
+
+// Leaves out a move that has only just begun, since it has had no effect yet.
+fn Motion.moves_so_far(self, timeline: Timeline) -> [Move] {
+  if @moves.last()?.began == timeline.now { @moves[..@moves.size - 1] } else { @moves }
+}
+
+// Any change to this has to be made in `value_plus` too.
 internal fn Motion.value(self, timeline: Timeline) -> F64 {
   claim identical(result, @value_at(timeline))
 
-  oldest = @moves.first() else return @target
-  var value = oldest.from
-  for move in @moves {
-    if move.began < timeline.now { value += move.distance * timeline.progress(move.began) }
-  }
-
+  var value = @start()
+  for move in @moves_so_far(timeline) { value = move.added_to(value, timeline) }
   value
 }
 
@@ -49,73 +65,41 @@ internal fn Motion.value(self, timeline: Timeline) -> F64 {
 // differently from the sum of their values, and this gives a box's right edge exactly the value of
 // its neighbor's left one.
 internal fn Motion.value_plus(self, other: Motion, timeline: Timeline) -> F64 {
+  spec a = @so_far(timeline)
+  spec b = other.so_far(timeline)
+  claim identical(result, sum_at(a, b, timeline))
   claim if @is_at_rest() and other.is_at_rest() { identical(result, @target + other.target) }
-  claim if @past(timeline).has_few_small_moves(timeline)
-      and other.past(timeline).has_few_small_moves(timeline) {
-    (result - (@value_at(timeline) + other.value_at(timeline))).abs() <= 1e-4
+
+  (own, others) = (@moves_so_far(timeline), other.moves_so_far(timeline))
+  var done = Merge {}, from = @start() + other.start(), value = from
+  while done.advance(own.get(done.first)?.began, others.get(done.second)?.began) is some(began) {
+    invariant 0 <= done.first <= own.size and 0 <= done.second <= others.size
+    invariant identical(from, a.target_after(done.first) + b.target_after(done.second))
+    invariant identical(
+      sum_from(a, done.first, b, done.second, value, timeline),
+      sum_at(a, b, timeline),
+    )
+    decreases own.size - done.first + others.size - done.second
+
+    to = @target_after(done.first) + other.target_after(done.second)
+    value = Move(from, to, began).added_to(value, timeline)
+    from = to
   }
 
-  sum_of(@past(timeline), other.past(timeline), timeline)
-}
-
-// A number as it was before any target that has only just arrived, which has no effect yet.
-internal type Past { target: F64, moves: [Move] }
-
-internal fn Motion.past(self, timeline: Timeline) -> Past {
-  if @moves.last() is some(newest) and newest.began == timeline.now {
-    Past { target: newest.from, moves: @moves[..@moves.size - 1] }
-  } else {
-    Past { target: @target, moves: @moves }
-  }
-}
-
-fn Past.target_after(self, count: Int) -> F64 { @moves.get(count)?.from else @target }
-
-// This has to do the same arithmetic as `add_move` and `value`, in the same order.
-fn sum_of(a: Past, b: Past, timeline: Timeline) -> F64 {
-  claim if a.moves.is_empty() and b.moves.is_empty() { identical(result, a.target + b.target) }
-
-  spec has_few_small_moves = a.has_few_small_moves(timeline) and b.has_few_small_moves(timeline)
-  claim if has_few_small_moves {
-    (result - (a.value_after(a.moves.size, timeline) + b.value_after(b.moves.size, timeline))).abs()
-      <= 1e-4
-  }
-
-  var a_done = 0, b_done = 0, from = a.target_after(0) + b.target_after(0), value = from
-  loop {
-    invariant 0 <= a_done <= a.moves.size and 0 <= b_done <= b.moves.size
-    invariant identical(from, a.target_after(a_done) + b.target_after(b_done))
-    invariant if has_few_small_moves {
-      (value - (a.value_after(a_done, timeline) + b.value_after(b_done, timeline))).abs()
-        <= F64(a_done + b_done + 1) * 4e-7
-    }
-
-    decreases a.moves.size - a_done + b.moves.size - b_done
-
-    (next_a, next_b) = (a.moves.get(a_done)?.began, b.moves.get(b_done)?.began)
-    began = earlier(next_a, next_b) else return value
-    spec a_was = a_done
-    spec b_was = b_done
-    if next_a == began { a_done += 1 }
-    if next_b == began { b_done += 1 }
-    proof sum_keeps_up(a, a_was, a_done, b, b_was, b_done, value, began, timeline)
-    target = a.target_after(a_done) + b.target_after(b_done)
-    value += (target - from) * timeline.progress(began)
-    from = target
-  }
+  value
 }
 
 internal fn Motion.aim_at(edit self, target: F64, timeline: Timeline) {
   claim identical(@value_at(timeline), (old self).value_at(timeline))
   claim identical(@start(), (old self).start())
-  claim identical(@past(timeline), (old self).past(timeline))
+  claim identical(@so_far(timeline), (old self).so_far(timeline))
   claim is_same_number(@target, target)
 
   if target == @target { return }
 
   // Targets that arrive together share a move, so that moves can't pile up while time is paused.
   if edit @moves.last() is some(newest) and newest.began == timeline.now {
-    newest.distance = target - newest.from
+    newest = Move(newest.from, target, timeline.now)
     @target = target
   } else {
     @add_move(target, timeline.now)
@@ -140,40 +124,27 @@ internal fn Motion.shift(edit self, distance: F64, share: Share, window: ProofOn
   claim if (old self).is_current(window) and share.is_current(window) { @is_current(window) }
 
   if distance == 0.0 or share.is_nothing() { return }
-  var remade = Motion.resting_at(@start() + share.distance_after(distance, 0))
-  var moves_done = 0, turns_done = 0
-  loop {
-    invariant 0 <= moves_done <= @moves.size and 0 <= turns_done <= share.turn_count()
+  var done = Merge {}, remade = Motion.resting_at(@start() + share.distance_after(distance, 0))
+  while done.advance(@moves.get(done.first)?.began, share.turn_after(done.second)) is some(began) {
+    invariant 0 <= done.first <= @moves.size and 0 <= done.second <= share.turn_count()
 
     // The new moves so far lead where the old ones did, plus the share at that time.
     invariant identical(
       remade.target,
-      @target_after(moves_done) + share.distance_after(distance, turns_done),
+      @target_after(done.first) + share.distance_after(distance, done.second),
     )
 
-    decreases @moves.size - moves_done + share.turn_count() - turns_done
+    decreases @moves.size - done.first + share.turn_count() - done.second
 
-    next_move = @moves.get(moves_done)?.began
-    next_turn = share.turn_after(turns_done)
-    began = earlier(next_move, next_turn) else break
-    if next_move == began { moves_done += 1 }
-    if next_turn == began { turns_done += 1 }
-    target = @target_after(moves_done) + share.distance_after(distance, turns_done)
-    remade.add_move(target, began)
+    remade.add_move(@target_after(done.first) + share.distance_after(distance, done.second), began)
   }
 
   self = remade
 }
 
-fn earlier(a: Duration?, b: Duration?) -> Duration? {
-  if a is some(first) and b is some(second) { min(first, second) } else { a else b }
-}
-
-// Where the first few moves lead.
-fn Motion.target_after(self, count: Int) -> F64 { @moves.get(count)?.from else @target }
-
+// Any change to this has to be made in `value_plus` too.
 fn Motion.add_move(edit self, target: F64, began: Duration) {
-  @moves.push(Move { from: @target, distance: target - @target, began })
+  @moves.push(Move(@target, target, began))
   @target = target
 }
 
@@ -182,18 +153,50 @@ internal fn Motion.drop_finished_moves(edit self, timeline: Timeline) {
   @moves.retain(move => not timeline.is_over(move.began))
 }
 
+// The number as it was before any target that has only just arrived.
+internal spec fn Motion.so_far(self, timeline: Timeline) -> Motion {
+  moves = @moves_so_far(timeline)
+  Motion { target: @target_after(moves.size), moves }
+}
+
 internal spec fn Motion.value_at(self, timeline: Timeline) -> F64 {
-  if @moves.size == 0 { @target } else { moved(@moves[0].from, @moves, timeline) }
+  moved(@start(), @moves_so_far(timeline), timeline)
 }
 
 spec fn moved(start: F64, moves: [Move], timeline: Timeline) -> F64 {
   last = moves.last() else return start
-  before = moved(start, moves[..moves.size - 1], timeline)
-  if last.began < timeline.now {
-    before + last.distance * timeline.progress(last.began)
-  } else {
-    before
-  }
+  moved(start, moves[..moves.size - 1], timeline) + last.distance * timeline.progress(last.began)
+}
+
+spec fn sum_at(a: Motion, b: Motion, timeline: Timeline) -> F64 {
+  sum_from(a, 0, b, 0, a.start() + b.start(), timeline)
+}
+
+// Adds to a sum the moves that are left after the first few of each number's, oldest first. Two
+// that began together count as one.
+spec fn sum_from(
+  a: Motion,
+  a_done: Int,
+  b: Motion,
+  b_done: Int,
+  sum: F64,
+  timeline: Timeline,
+) -> F64 {
+  require 0 <= a_done <= a.moves.size, 0 <= b_done <= b.moves.size
+  decreases a.moves.size - a_done + b.moves.size - b_done
+
+  if a_done == a.moves.size and b_done == b.moves.size { return sum }
+  (a_next, b_next) = (a.done_next(a_done, b, b_done), b.done_next(b_done, a, a_done))
+  began = if a_next > a_done { a.moves[a_done].began } else { b.moves[b_done].began }
+  from = a.target_after(a_done) + b.target_after(b_done)
+  to = a.target_after(a_next) + b.target_after(b_next)
+  sum_from(a, a_next, b, b_next, sum + (to - from) * timeline.progress(began), timeline)
+}
+
+// Counts one more move as done, unless the other number has one left that began earlier.
+spec fn Motion.done_next(self, done: Int, other: Motion, other_done: Int) -> Int {
+  next = @moves.get(done) else return done
+  if other.moves.get(other_done) is some(its) and its.began < next.began { done } else { done + 1 }
 }
 
 internal spec fn Motion.is_current(self, window: Window) -> Bool {
@@ -220,7 +223,7 @@ internal spec fn Motion.ends_by(self, other: Motion) -> Bool {
 }
 
 // The number has up to 100 moves, within 100,000 of zero, and each ends where the next begins.
-internal spec fn Past.has_few_small_moves(self, timeline: Timeline) -> Bool {
+internal spec fn Motion.has_few_small_moves(self, timeline: Timeline) -> Bool {
   @moves.size <= 100 and @target.abs() <= 1e5 and every at, move in @moves {
     move.from.abs() <= 1e5
       and move.distance.abs() <= 3e5

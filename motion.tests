@@ -59,3 +59,19 @@ test "many shifts take no more memory than one, and leave no gap before the end"
   expect motion.moves.map(move => move.began) == [0s, 500ms]
   expect motion.moves[1].from + motion.moves[1].distance == motion.target
 }
+
+test "a sum has exactly the value of one number that's sent to the sums of the targets" (
+  steps: [(u8, u8, u8)],
+) {
+  var a = Motion.resting_at(0.1), b = Motion.resting_at(0.7), sum = Motion.resting_at(0.1 + 0.7)
+  var now = 0s
+  for (wait, a_step, b_step) in steps {
+    now += Int(wait % 4) * 170ms
+    for_now = at(now, :ease_out)
+    _ = (a.advance(for_now), b.advance(for_now), sum.advance(for_now))
+    a.aim_at(F64(a_step) / 3.0, for_now)
+    b.aim_at(F64(b_step) / 7.0, for_now)
+    sum.aim_at(a.target + b.target, for_now)
+    expect a.value_plus(b, for_now) == sum.value(for_now)
+  }
+}

@@ -16,6 +16,8 @@ internal proof fn far_edges_are_near(actor: Actor, timeline: Timeline) {
 
   spec edges = actor.edges(timeline)
   if actor.has_few_small_moves(timeline) {
+    sum_is_close(actor.x, actor.width, timeline)
+    sum_is_close(actor.y, actor.height, timeline)
     ends_near(shown.x, shown.width, edges.left, edges.right, actor.width.value(timeline))
     ends_near(shown.y, shown.height, edges.top, edges.bottom, actor.height.value(timeline))
   }

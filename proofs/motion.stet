@@ -3,7 +3,7 @@
 part of motion
 
 // Where the first few moves have got to.
-spec fn Past.value_after(self, count: Int, timeline: Timeline) -> F64 {
+spec fn Motion.value_after(self, count: Int, timeline: Timeline) -> F64 {
   require 0 <= count <= @moves.size
 
   moved(@target_after(0), @moves[..count], timeline)
@@ -12,7 +12,7 @@ spec fn Past.value_after(self, count: Int, timeline: Timeline) -> F64 {
 // What one moment adds to a number: a move, or none if the distance is zero.
 spec data Step { from: F64, to: F64, distance: F64, before: F64, after: F64 }
 
-spec fn Past.step(self, done: Int, next_done: Int, timeline: Timeline) -> Step {
+spec fn Motion.step(self, done: Int, next_done: Int, timeline: Timeline) -> Step {
   require 0 <= done <= next_done <= @moves.size
 
   Step {
@@ -40,13 +40,13 @@ proof fn progress_is_bounded(timeline: Timeline, began: Duration) {
   prove 0 < (timeline.now - began).micros() < timeline.duration.micros()
 }
 
-proof fn value_steps(past: Past, done: Int, timeline: Timeline) {
-  require past.has_few_small_moves(timeline), 0 <= done < past.moves.size
+proof fn value_steps(motion: Motion, done: Int, timeline: Timeline) {
+  require motion.has_few_small_moves(timeline), 0 <= done < motion.moves.size
 
-  spec move = past.moves[done]
+  spec move = motion.moves[done]
   claim identical(
-    past.value_after(done + 1, timeline),
-    past.value_after(done, timeline) + move.distance * timeline.progress(move.began),
+    motion.value_after(done + 1, timeline),
+    motion.value_after(done, timeline) + move.distance * timeline.progress(move.began),
   )
 }
 
@@ -56,17 +56,17 @@ proof fn size_adds(value: F64, distance: F64, progress: F64, count: Int) {
   claim (value + distance * progress).abs() <= F64(count + 1) * 1e6
 }
 
-proof fn value_is_bounded(past: Past, count: Int, timeline: Timeline) {
-  require past.has_few_small_moves(timeline), 0 <= count <= past.moves.size
+proof fn value_is_bounded(motion: Motion, count: Int, timeline: Timeline) {
+  require motion.has_few_small_moves(timeline), 0 <= count <= motion.moves.size
   decreases count
-  claim past.value_after(count, timeline).abs() <= F64(count + 1) * 1e6
+  claim motion.value_after(count, timeline).abs() <= F64(count + 1) * 1e6
 
   if count > 0 {
-    spec move = past.moves[count - 1]
-    value_is_bounded(past, count - 1, timeline)
+    spec move = motion.moves[count - 1]
+    value_is_bounded(motion, count - 1, timeline)
     progress_is_bounded(timeline, move.began)
     size_adds(
-      past.value_after(count - 1, timeline),
+      motion.value_after(count - 1, timeline),
       move.distance,
       timeline.progress(move.began),
       count,
@@ -75,19 +75,19 @@ proof fn value_is_bounded(past: Past, count: Int, timeline: Timeline) {
 }
 
 proof fn step_is_in_range(
-  past: Past,
+  motion: Motion,
   done: Int,
   next_done: Int,
   began: Duration,
   timeline: Timeline,
 ) {
-  require past.has_few_small_moves(timeline), past.goes_to(done, next_done, began)
+  require motion.has_few_small_moves(timeline), motion.goes_to(done, next_done, began)
   require timeline.progress(began).abs() <= 3.2
-  claim past.step(done, next_done, timeline).is_in_range(timeline.progress(began))
+  claim motion.step(done, next_done, timeline).is_in_range(timeline.progress(began))
 
-  value_is_bounded(past, done, timeline)
-  prove past.value_after(done, timeline).abs() <= 1.1e8
-  if next_done > done { value_steps(past, done, timeline) }
+  value_is_bounded(motion, done, timeline)
+  prove motion.value_after(done, timeline).abs() <= 1.1e8
+  if next_done > done { value_steps(motion, done, timeline) }
 }
 
 proof fn errors_add(a: Step, b: Step, sum: F64, progress: F64, steps: Int, next_steps: Int) {
@@ -99,16 +99,16 @@ proof fn errors_add(a: Step, b: Step, sum: F64, progress: F64, steps: Int, next_
   claim (sum + distance * progress - (a.after + b.after)).abs() <= F64(next_steps + 1) * 4e-7
 }
 
-spec fn Past.goes_to(self, done: Int, next_done: Int, began: Duration) -> Bool {
+spec fn Motion.goes_to(self, done: Int, next_done: Int, began: Duration) -> Bool {
   0 <= done <= next_done <= @moves.size
     and (next_done == done or (next_done == done + 1 and @moves[done].began == began))
 }
 
 proof fn sum_keeps_up(
-  a: Past,
+  a: Motion,
   a_was: Int,
   a_done: Int,
-  b: Past,
+  b: Motion,
   b_was: Int,
   b_done: Int,
   sum: F64,
@@ -135,4 +135,45 @@ proof fn sum_keeps_up(
     step_is_in_range(b, b_was, b_done, began, timeline)
     errors_add(x, y, sum, timeline.progress(began), a_was + b_was, a_done + b_done)
   }
+}
+
+proof fn rest_keeps_up(
+  a: Motion,
+  a_done: Int,
+  b: Motion,
+  b_done: Int,
+  sum: F64,
+  timeline: Timeline,
+) {
+  require a.has_few_small_moves(timeline), b.has_few_small_moves(timeline)
+  require 0 <= a_done <= a.moves.size, 0 <= b_done <= b.moves.size
+  require (sum - (a.value_after(a_done, timeline) + b.value_after(b_done, timeline))).abs()
+    <= F64(a_done + b_done + 1) * 4e-7
+  decreases a.moves.size - a_done + b.moves.size - b_done
+
+  spec exact = a.value_after(a.moves.size, timeline) + b.value_after(b.moves.size, timeline)
+  claim (sum_from(a, a_done, b, b_done, sum, timeline) - exact).abs() <= 1e-4
+
+  if a_done < a.moves.size or b_done < b.moves.size {
+    spec a_next = a.done_next(a_done, b, b_done)
+    spec b_next = b.done_next(b_done, a, a_done)
+    spec began = if a_next > a_done { a.moves[a_done].began } else { b.moves[b_done].began }
+    spec from = a.target_after(a_done) + b.target_after(b_done)
+    spec to = a.target_after(a_next) + b.target_after(b_next)
+    sum_keeps_up(a, a_done, a_next, b, b_done, b_next, sum, began, timeline)
+    rest_keeps_up(a, a_next, b, b_next, sum + (to - from) * timeline.progress(began), timeline)
+  } else {
+    prove identical(sum_from(a, a_done, b, b_done, sum, timeline), sum)
+    prove F64(a_done + b_done + 1) * 4e-7 <= 1e-4
+    prove identical(exact, a.value_after(a_done, timeline) + b.value_after(b_done, timeline))
+    prove (sum - exact).abs() <= 1e-4
+  }
+}
+
+internal proof fn sum_is_close(a: Motion, b: Motion, timeline: Timeline) {
+  require a.so_far(timeline).has_few_small_moves(timeline),
+    b.so_far(timeline).has_few_small_moves(timeline)
+  claim (a.value_plus(b, timeline) - (a.value_at(timeline) + b.value_at(timeline))).abs() <= 1e-4
+
+  rest_keeps_up(a.so_far(timeline), 0, b.so_far(timeline), 0, a.start() + b.start(), timeline)
 }
