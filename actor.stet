@@ -2,9 +2,10 @@
 
 part proofs/actor
 
-import ./geometry { Edges, Rect, ends_near }
+import ./geometry { Rect }
 import ./layout { Slot }
-import ./motion { Motion, sum_is_close }
+import ./motion { Motion }
+import ./pixels
 import ./share { Share }
 import ./timeline { Timeline, Window }
 
@@ -13,10 +14,10 @@ internal type Actor {
   internal readonly parent: Text?,
   internal readonly clips_children: Bool,
   lifted_at: Duration?,  // When it changed parents, if it hasn't landed yet.
-  x: Motion,
-  y: Motion,
-  width: Motion,
-  height: Motion,
+  internal readonly x: Motion,
+  internal readonly y: Motion,
+  internal readonly width: Motion,
+  internal readonly height: Motion,
   opacity: Motion,
 }
 
@@ -150,15 +151,10 @@ internal fn Actor.is_at_rest(self) -> Bool {
 
 internal fn Actor.target(self) -> Rect { Rect(@x.target, @y.target, @width.target, @height.target) }
 
-// Where the box would be if its moves that are under way hadn't begun.
-internal fn Actor.start(self) -> Rect {
-  Rect(@x.start(), @y.start(), @width.start(), @height.start())
-}
-
 internal fn Actor.on_screen(self, timeline: Timeline, whole_pixels: Bool) -> Rect {
   claim if @has_no_moves() and @target().is_valid() { result == @target() }
 
-  if whole_pixels { return @edges(timeline).on_whole_pixels(@start()) }
+  if whole_pixels { return pixels.rounded_rect(self, timeline) }
 
   // Rounding can take a size that's nearly zero just below it.
   Rect {
@@ -169,36 +165,17 @@ internal fn Actor.on_screen(self, timeline: Timeline, whole_pixels: Bool) -> Rec
   }
 }
 
-internal fn Actor.edges(self, timeline: Timeline) -> Edges {
-  Edges {
-    left: @x.value(timeline),
-    top: @y.value(timeline),
-    right: @x.value_plus(@width, timeline),
-    bottom: @y.value_plus(@height, timeline),
-  }
-}
-
 internal fn Actor.opacity_at(self, timeline: Timeline) -> F64 {
   @opacity.value(timeline).clamp(0.0, 1.0)  // Only rounding can take it out of this range.
 }
 
 // Whether two boxes are at the same place, and as opaque, at this moment.
 internal spec fn Actor.looks_like(self, other: Actor, timeline: Timeline) -> Bool {
-  identical(@x.value_at(timeline), other.x.value_at(timeline))
-    and identical(@y.value_at(timeline), other.y.value_at(timeline))
-    and identical(@width.value_at(timeline), other.width.value_at(timeline))
-    and identical(@height.value_at(timeline), other.height.value_at(timeline))
-    and identical(@start(), other.start())
-    and identical(@edges(timeline), other.edges(timeline))
-    and identical(@opacity.value_at(timeline), other.opacity.value_at(timeline))
-}
-
-// Whether the box's moves are few and short enough for the proof about its right and bottom edges.
-internal spec fn Actor.has_few_small_moves(self, timeline: Timeline) -> Bool {
-  @x.so_far(timeline).has_few_small_moves(timeline)
-    and @y.so_far(timeline).has_few_small_moves(timeline)
-    and @width.so_far(timeline).has_few_small_moves(timeline)
-    and @height.so_far(timeline).has_few_small_moves(timeline)
+  @x.looks_like(other.x, timeline)
+    and @y.looks_like(other.y, timeline)
+    and @width.looks_like(other.width, timeline)
+    and @height.looks_like(other.height, timeline)
+    and @opacity.looks_like(other.opacity, timeline)
 }
 
 // Whether the box has no move under way. It may be fading or lifted.

@@ -5,14 +5,12 @@
 // is always a weighted mean of its targets. The weights depend only on when the targets arrived, so
 // two numbers that are the same distance apart in every layout stay that far apart in between.
 
-part proofs/motion
-
 import ./geometry { is_same_number }
 import ./merge { Merge }
 import ./share { Share }
 import ./timeline { Timeline, Window }
 
-data Move { from: F64, distance: F64, began: Duration }
+internal data Move { from: F64, distance: F64, began: Duration }
 
 // A box's right edge only stays with its neighbor's left one if `value_plus` does exactly the
 // arithmetic of `add_move` and `value`, in the same order. So they all leave it to these two.
@@ -25,7 +23,7 @@ fn Move.added_to(self, value: F64, timeline: Timeline) -> F64 {
 }
 
 // The moves are those that are under way, oldest first.
-internal type Motion { internal readonly target: F64, moves: List<Move> }
+internal type Motion { internal readonly target: F64, internal readonly moves: List<Move> }
 
 internal fn Motion.resting_at(target: F64) -> Motion { Motion { target, moves: [] } }
 
@@ -45,7 +43,7 @@ internal fn Motion.is_over(self, timeline: Timeline) -> Bool {
 internal fn Motion.start(self) -> F64 { @target_after(0) }
 
 // Where the first few moves lead.
-fn Motion.target_after(self, count: Int) -> F64 { @moves.get(count)?.from else @target }
+internal fn Motion.target_after(self, count: Int) -> F64 { @moves.get(count)?.from else @target }
 
 // Leaves out a move that has only just begun, since it has had no effect yet.
 fn Motion.moves_so_far(self, timeline: Timeline) -> [Move] {
@@ -90,9 +88,7 @@ internal fn Motion.value_plus(self, other: Motion, timeline: Timeline) -> F64 {
 }
 
 internal fn Motion.aim_at(edit self, target: F64, timeline: Timeline) {
-  claim identical(@value_at(timeline), (old self).value_at(timeline))
-  claim identical(@start(), (old self).start())
-  claim identical(@so_far(timeline), (old self).so_far(timeline))
+  claim @looks_like(old self, timeline)
   claim is_same_number(@target, target)
 
   if target == @target { return }
@@ -159,11 +155,18 @@ internal spec fn Motion.so_far(self, timeline: Timeline) -> Motion {
   Motion { target: @target_after(moves.size), moves }
 }
 
+// Whether two numbers differ at most in a target that has only just arrived.
+internal spec fn Motion.looks_like(self, other: Motion, timeline: Timeline) -> Bool {
+  identical(@so_far(timeline), other.so_far(timeline))
+    and identical(@start(), other.start())
+    and identical(@value_at(timeline), other.value_at(timeline))
+}
+
 internal spec fn Motion.value_at(self, timeline: Timeline) -> F64 {
   moved(@start(), @moves_so_far(timeline), timeline)
 }
 
-spec fn moved(start: F64, moves: [Move], timeline: Timeline) -> F64 {
+internal spec fn moved(start: F64, moves: [Move], timeline: Timeline) -> F64 {
   last = moves.last() else return start
   moved(start, moves[..moves.size - 1], timeline) + last.distance * timeline.progress(last.began)
 }
@@ -174,7 +177,7 @@ spec fn sum_at(a: Motion, b: Motion, timeline: Timeline) -> F64 {
 
 // Adds to a sum the moves that are left after the first few of each number's, oldest first. Two
 // that began together count as one.
-spec fn sum_from(
+internal spec fn sum_from(
   a: Motion,
   a_done: Int,
   b: Motion,
@@ -194,7 +197,7 @@ spec fn sum_from(
 }
 
 // Counts one more move as done, unless the other number has one left that began earlier.
-spec fn Motion.done_next(self, done: Int, other: Motion, other_done: Int) -> Int {
+internal spec fn Motion.done_next(self, done: Int, other: Motion, other_done: Int) -> Int {
   next = @moves.get(done) else return done
   if other.moves.get(other_done) is some(its) and its.began < next.began { done } else { done + 1 }
 }
@@ -220,15 +223,4 @@ internal spec fn Motion.ends_by(self, other: Motion) -> Bool {
   prove @moves.size == 0 or not other.is_at_rest() or not other.has_move_from(@moves[0].began)
 
   every move in @moves { other.has_move_from(move.began) }
-}
-
-// The number has up to 100 moves, within 100,000 of zero, and each ends where the next begins.
-internal spec fn Motion.has_few_small_moves(self, timeline: Timeline) -> Bool {
-  @moves.size <= 100 and @target.abs() <= 1e5 and every at, move in @moves {
-    move.from.abs() <= 1e5
-      and move.distance.abs() <= 3e5
-      and (move.from + move.distance - @target_after(at + 1)).abs() <= 1e-9
-      and move.began < timeline.now
-      and not timeline.is_over(move.began)
-  }
 }

@@ -1,10 +1,11 @@
 // The package's rules that take more than one call to state. This file is only here for its proofs.
 
-import ./actor { far_edges_are_near, looks_alike }
+import ./actor { looks_alike }
 import ./layout { flattened }
 import ./nesting {
   both_near, is_near, is_rendered_on_screen, is_small_and_shallow, rendered, renders_on_screen,
 }
+import ./pixels { far_edges_are_near, has_far_edges_near, has_few_small_moves, is_rounded }
 import ./transitions {
   Easing, GestureError, Layout, LayoutError, Node, Placement, PositiveDuration, Rect, Transition,
 }
@@ -47,12 +48,12 @@ pub fn frames_around_a_layout(
   claim is_rendered_on_screen(before) and is_rendered_on_screen(after)
 
   first = nested_frame(edit transition, now)
-  spec earlier = transition.actors()
+  spec earlier = transition.cast
   prove transition.is_shown_by(first)
   transition.set_layout(next, now)
-  spec later = transition.actors()
+  spec later = transition.cast
   prove every key, _ in earlier { later.has(key) }
-  spec timeline = transition.clock()
+  spec timeline = transition.timeline
   prove every key, actor in later {
     if earlier.get(key) is some(was) {
       actor.is_lifted()
@@ -63,8 +64,8 @@ pub fn frames_around_a_layout(
   }
 
   second = nested_frame(edit transition, now)
-  prove identical(transition.actors(), later)
-  prove transition.is_shown_by(second) and transition.clock() == timeline
+  prove identical(transition.cast, later)
+  prove transition.is_shown_by(second) and transition.timeline == timeline
   prove every box in second {
     earlier.has(box.key) or (box.opacity == 0.0 and not box.is_lifted)
   }
@@ -232,6 +233,19 @@ pub fn frame_after_a_gesture(
   transition.frame(drawn)
 }
 
+// The two transitions differ only in that the first has whole pixels on, and the second has them
+// off.
+spec fn are_twins(rounded: Transition, plain: Transition) -> Bool {
+  rounded.whole_pixels
+    and not plain.whole_pixels
+    and rounded.timeline == plain.timeline
+    and identical(rounded.cast, plain.cast)
+    and identical(rounded.lineage, plain.lineage)
+    and identical(rounded.latest, plain.latest)
+    and rounded.arrived == plain.arrived
+    and rounded.needs_frame == plain.needs_frame
+}
+
 // Returns two new transitions, with whole pixels on and off. The next two laws keep them twins
 // through any series of layouts and frames, so rounding never builds up.
 pub fn new_twins(
@@ -239,7 +253,7 @@ pub fn new_twins(
   duration: PositiveDuration,
   easing: Easing,
 ) -> (Transition, Transition) {
-  claim result.0.is_twin_of(result.1)
+  claim are_twins(result.0, result.1)
 
   (Transition(first, duration, easing, whole_pixels: true), Transition(first, duration, easing))
 }
@@ -250,7 +264,7 @@ pub fn twins_after_a_layout(
   next: Layout,
   now: Duration,
 ) {
-  claim if (old rounded).is_twin_of(old plain) { rounded.is_twin_of(plain) }
+  claim if are_twins(old rounded, old plain) { are_twins(rounded, plain) }
 
   rounded.set_layout(next, now)
   plain.set_layout(next, now)
@@ -262,19 +276,20 @@ pub fn frames_of_twins(
   edit plain: Transition,
   now: Duration,
 ) -> (List<Placement>, List<Placement>) {
-  spec are_twins = (old rounded).is_twin_of(old plain)
-  claim if are_twins {
-    rounded.is_twin_of(plain) and rounded.is_settled() == plain.is_settled()
+  spec were_twins = are_twins(old rounded, old plain)
+  claim if were_twins {
+    are_twins(rounded, plain) and rounded.is_settled() == plain.is_settled()
   }
 
   // Each edge is at its start or rounded, and never far off. A still box isn't off at all.
-  claim if are_twins {
+  claim if were_twins {
     every box in result.0 {
       every exact in result.1 {
         if box.key == exact.key {
-          plain.rounds(box, exact.on_screen)
+          plain.cast.get(box.key) is some(actor)
+            and is_rounded(box.on_screen, exact.on_screen, actor, plain.timeline)
             and (box.on_screen == exact.on_screen
-              or not (plain.has_no_moves(box.key) and plain.actors()[box.key].target().is_valid()))
+              or not (actor.has_no_moves() and actor.target().is_valid()))
             and identical(box.opacity, exact.opacity)
             and box.parent == exact.parent
             and box.is_lifted == exact.is_lifted
@@ -286,18 +301,18 @@ pub fn frames_of_twins(
   // Right and bottom edges have sums of their own, which keep close to those of the plain frame.
   claim every box in result.0 {
     every exact in result.1 {
-      if are_twins
+      if were_twins
           and box.key == exact.key
-          and plain.actors()[box.key].has_few_small_moves(plain.clock()) {
-        box.on_screen.ends_within_half_of(exact.on_screen)
+          and has_few_small_moves(plain.cast[box.key], plain.timeline) {
+        has_far_edges_near(box.on_screen, exact.on_screen)
       }
     }
   } by {
-    far_edges_are_near(plain.actors()[box.key], plain.clock())
+    far_edges_are_near(plain.cast[box.key], plain.timeline)
   }
 
   // No box is lost or added.
-  claim if are_twins {
+  claim if were_twins {
     every key: Text {
       result.0.count(box => box.key == key) == result.1.count(box => box.key == key)
     }

@@ -9,7 +9,7 @@ import ./cast {
   lists_parents_first, parents_outlast, recast,
 }
 import ./frame
-import ./geometry { Edges }
+import ./geometry
 import ./gesture { Gesture }
 import ./layout
 import ./lineage { Lineage }
@@ -33,15 +33,15 @@ pub type Transform = transform.Transform
 // counts as no time passing, since an event's time and a frame's often arrive a little out of
 // order.
 pub type Transition {
-  timeline: Timeline,
-  cast: Cast,
-  lineage: Lineage,
-  needs_frame: Bool,  // No frame has shown the latest layout at rest yet.
-  whole_pixels: Bool,
+  internal readonly timeline: Timeline,
+  internal readonly cast: Cast,
+  internal readonly lineage: Lineage,
+  internal readonly needs_frame: Bool,  // No frame has shown the latest layout at rest yet.
+  internal readonly whole_pixels: Bool,
 
   // The latest layout, as scrolls and drags have moved it, and the time when it arrived.
-  latest: ProofOnly<Layout>,
-  arrived: ProofOnly<Duration>,
+  internal readonly latest: ProofOnly<Layout>,
+  internal readonly arrived: ProofOnly<Duration>,
 
   // The latest frame, which is what the caller has on its screen.
   shown: ProofOnly<List<Placement>>,
@@ -346,23 +346,7 @@ spec fn is_final_frame(boxes: [Placement], goal: Layout) -> Bool {
   }
 }
 
-// The two transitions differ only in that this one has whole pixels on, and the other has them off.
-internal spec fn Transition.is_twin_of(self, plain: Transition) -> Bool {
-  @whole_pixels
-    and not plain.whole_pixels
-    and @timeline == plain.timeline
-    and identical(@cast, plain.cast)
-    and identical(@lineage, plain.lineage)
-    and identical(@latest, plain.latest)
-    and @arrived == plain.arrived
-    and @needs_frame == plain.needs_frame
-}
-
 spec fn Transition.window(self) -> Window { Window { timeline: @timeline, arrived: @arrived } }
-
-internal spec fn Transition.actors(self) -> Cast { @cast }
-
-internal spec fn Transition.clock(self) -> Timeline { @timeline }
 
 // The frame has each box that's on the page once, as it is at this moment.
 internal spec fn Transition.is_shown_by(self, boxes: [Placement]) -> Bool {
@@ -374,11 +358,4 @@ internal spec fn Transition.is_shown_by(self, boxes: [Placement]) -> Bool {
 
 internal spec fn Transition.has_no_moves(self, key: Str) -> Bool {
   @cast.get(key) is some(actor) and actor.has_no_moves()
-}
-
-// Whether a box's edges follow the rules for whole pixels, given where it would be with them off.
-internal spec fn Transition.rounds(self, box: Placement, exact: Rect) -> Bool {
-  actor = @cast.get(box.key) else return false
-  edges = Edges { ..actor.edges(@timeline), left: exact.x, top: exact.y }
-  box.on_screen.is_rounded_from(edges, actor.start()) and box.on_screen.is_within_half_of(edges)
 }

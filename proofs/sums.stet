@@ -1,26 +1,26 @@
 // Lemmas about how far floats can put `value_plus` from the sum of two values.
 
-part of motion
+part of pixels
 
 // Where the first few moves have got to.
-spec fn Motion.value_after(self, count: Int, timeline: Timeline) -> F64 {
-  require 0 <= count <= @moves.size
+spec fn value_after(motion: Motion, count: Int, timeline: Timeline) -> F64 {
+  require 0 <= count <= motion.moves.size
 
-  moved(@target_after(0), @moves[..count], timeline)
+  moved(motion.target_after(0), motion.moves[..count], timeline)
 }
 
 // What one moment adds to a number: a move, or none if the distance is zero.
 spec data Step { from: F64, to: F64, distance: F64, before: F64, after: F64 }
 
-spec fn Motion.step(self, done: Int, next_done: Int, timeline: Timeline) -> Step {
-  require 0 <= done <= next_done <= @moves.size
+spec fn step_of(motion: Motion, done: Int, next_done: Int, timeline: Timeline) -> Step {
+  require 0 <= done <= next_done <= motion.moves.size
 
   Step {
-    from: @target_after(done),
-    to: @target_after(next_done),
-    distance: if next_done > done { @moves[done].distance } else { 0.0 },
-    before: @value_after(done, timeline),
-    after: @value_after(next_done, timeline),
+    from: motion.target_after(done),
+    to: motion.target_after(next_done),
+    distance: if next_done > done { motion.moves[done].distance } else { 0.0 },
+    before: value_after(motion, done, timeline),
+    after: value_after(motion, next_done, timeline),
   }
 }
 
@@ -41,12 +41,12 @@ proof fn progress_is_bounded(timeline: Timeline, began: Duration) {
 }
 
 proof fn value_steps(motion: Motion, done: Int, timeline: Timeline) {
-  require motion.has_few_small_moves(timeline), 0 <= done < motion.moves.size
+  require is_in_limits(motion, timeline), 0 <= done < motion.moves.size
 
   spec move = motion.moves[done]
   claim identical(
-    motion.value_after(done + 1, timeline),
-    motion.value_after(done, timeline) + move.distance * timeline.progress(move.began),
+    value_after(motion, done + 1, timeline),
+    value_after(motion, done, timeline) + move.distance * timeline.progress(move.began),
   )
 }
 
@@ -57,16 +57,16 @@ proof fn size_adds(value: F64, distance: F64, progress: F64, count: Int) {
 }
 
 proof fn value_is_bounded(motion: Motion, count: Int, timeline: Timeline) {
-  require motion.has_few_small_moves(timeline), 0 <= count <= motion.moves.size
+  require is_in_limits(motion, timeline), 0 <= count <= motion.moves.size
   decreases count
-  claim motion.value_after(count, timeline).abs() <= F64(count + 1) * 1e6
+  claim value_after(motion, count, timeline).abs() <= F64(count + 1) * 1e6
 
   if count > 0 {
     spec move = motion.moves[count - 1]
     value_is_bounded(motion, count - 1, timeline)
     progress_is_bounded(timeline, move.began)
     size_adds(
-      motion.value_after(count - 1, timeline),
+      value_after(motion, count - 1, timeline),
       move.distance,
       timeline.progress(move.began),
       count,
@@ -81,12 +81,12 @@ proof fn step_is_in_range(
   began: Duration,
   timeline: Timeline,
 ) {
-  require motion.has_few_small_moves(timeline), motion.goes_to(done, next_done, began)
+  require is_in_limits(motion, timeline), goes_to(motion, done, next_done, began)
   require timeline.progress(began).abs() <= 3.2
-  claim motion.step(done, next_done, timeline).is_in_range(timeline.progress(began))
+  claim step_of(motion, done, next_done, timeline).is_in_range(timeline.progress(began))
 
   value_is_bounded(motion, done, timeline)
-  prove motion.value_after(done, timeline).abs() <= 1.1e8
+  prove value_after(motion, done, timeline).abs() <= 1.1e8
   if next_done > done { value_steps(motion, done, timeline) }
 }
 
@@ -99,9 +99,9 @@ proof fn errors_add(a: Step, b: Step, sum: F64, progress: F64, steps: Int, next_
   claim (sum + distance * progress - (a.after + b.after)).abs() <= F64(next_steps + 1) * 4e-7
 }
 
-spec fn Motion.goes_to(self, done: Int, next_done: Int, began: Duration) -> Bool {
-  0 <= done <= next_done <= @moves.size
-    and (next_done == done or (next_done == done + 1 and @moves[done].began == began))
+spec fn goes_to(motion: Motion, done: Int, next_done: Int, began: Duration) -> Bool {
+  0 <= done <= next_done <= motion.moves.size
+    and (next_done == done or (next_done == done + 1 and motion.moves[done].began == began))
 }
 
 proof fn sum_keeps_up(
@@ -115,14 +115,14 @@ proof fn sum_keeps_up(
   began: Duration,
   timeline: Timeline,
 ) {
-  require a.goes_to(a_was, a_done, began),
-    b.goes_to(b_was, b_done, began),
+  require goes_to(a, a_was, a_done, began),
+    goes_to(b, b_was, b_done, began),
     a_was + b_was < a_done + b_done
 
-  spec x = a.step(a_was, a_done, timeline)
-  spec y = b.step(b_was, b_done, timeline)
-  spec was_close = a.has_few_small_moves(timeline)
-    and b.has_few_small_moves(timeline)
+  spec x = step_of(a, a_was, a_done, timeline)
+  spec y = step_of(b, b_was, b_done, timeline)
+  spec was_close = is_in_limits(a, timeline)
+    and is_in_limits(b, timeline)
     and (sum - (x.before + y.before)).abs() <= F64(a_was + b_was + 1) * 4e-7
   spec next = sum + ((x.to + y.to) - (x.from + y.from)) * timeline.progress(began)
   claim if was_close {
@@ -145,13 +145,13 @@ proof fn rest_keeps_up(
   sum: F64,
   timeline: Timeline,
 ) {
-  require a.has_few_small_moves(timeline), b.has_few_small_moves(timeline)
+  require is_in_limits(a, timeline), is_in_limits(b, timeline)
   require 0 <= a_done <= a.moves.size, 0 <= b_done <= b.moves.size
-  require (sum - (a.value_after(a_done, timeline) + b.value_after(b_done, timeline))).abs()
+  require (sum - (value_after(a, a_done, timeline) + value_after(b, b_done, timeline))).abs()
     <= F64(a_done + b_done + 1) * 4e-7
   decreases a.moves.size - a_done + b.moves.size - b_done
 
-  spec exact = a.value_after(a.moves.size, timeline) + b.value_after(b.moves.size, timeline)
+  spec exact = value_after(a, a.moves.size, timeline) + value_after(b, b.moves.size, timeline)
   claim (sum_from(a, a_done, b, b_done, sum, timeline) - exact).abs() <= 1e-4
 
   if a_done < a.moves.size or b_done < b.moves.size {
@@ -165,14 +165,13 @@ proof fn rest_keeps_up(
   } else {
     prove identical(sum_from(a, a_done, b, b_done, sum, timeline), sum)
     prove F64(a_done + b_done + 1) * 4e-7 <= 1e-4
-    prove identical(exact, a.value_after(a_done, timeline) + b.value_after(b_done, timeline))
+    prove identical(exact, value_after(a, a_done, timeline) + value_after(b, b_done, timeline))
     prove (sum - exact).abs() <= 1e-4
   }
 }
 
-internal proof fn sum_is_close(a: Motion, b: Motion, timeline: Timeline) {
-  require a.so_far(timeline).has_few_small_moves(timeline),
-    b.so_far(timeline).has_few_small_moves(timeline)
+proof fn sum_is_close(a: Motion, b: Motion, timeline: Timeline) {
+  require is_in_limits(a.so_far(timeline), timeline), is_in_limits(b.so_far(timeline), timeline)
   claim (a.value_plus(b, timeline) - (a.value_at(timeline) + b.value_at(timeline))).abs() <= 1e-4
 
   rest_keeps_up(a.so_far(timeline), 0, b.so_far(timeline), 0, a.start() + b.start(), timeline)
