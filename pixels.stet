@@ -163,6 +163,6 @@ spec fn Extent.is_within_half_of(self, edges: Edges) -> Bool {
 }
 
 spec fn Extent.has_far_edge_near(self, plain: Extent) -> Bool {
-  if not (plain.place.abs() <= max_number and 0.0 < plain.size <= max_number) { return true }
+  if not (plain.place.abs() <= max_number and 0.0 <= plain.size <= max_number) { return true }
   (@place + @size - (plain.place + plain.size)).abs() <= half_pixel_between_sums
 }

@@ -10,16 +10,45 @@ internal proof fn far_edges_are_near(actor: Actor, timeline: Timeline) {
   if has_few_small_moves(actor, timeline) {
     sum_is_close(actor.x, actor.width, timeline)
     sum_is_close(actor.y, actor.height, timeline)
-    spec x = Edges(actor.x, actor.width, timeline)
-    spec y = Edges(actor.y, actor.height, timeline)
-    far_edge_is_near(x.rounded(), x, actor.width.value(timeline))
-    far_edge_is_near(y.rounded(), y, actor.height.value(timeline))
+    far_edge_is_near(Edges(actor.x, actor.width, timeline), actor.width.value(timeline))
+    far_edge_is_near(Edges(actor.y, actor.height, timeline), actor.height.value(timeline))
   }
 }
 
-proof fn far_edge_is_near(shown: Extent, edges: Edges, size: F64) {
-  require shown.is_within_half_of(edges), (edges.far - (edges.near + size)).abs() <= 1e-4
-  claim shown.has_far_edge_near(Extent { place: edges.near, size: max(size, 0.0) })
+// A plain frame shows a size that's below zero as zero.
+proof fn far_edge_is_near(edges: Edges, size: F64) {
+  require size.abs() <= 2e8, (edges.far - (edges.near + size)).abs() <= 1e-4
+  claim edges.rounded().has_far_edge_near(Extent { place: edges.near, size: max(size, 0.0) })
+
+  if edges.near.abs() <= max_number and size <= max_number {
+    prove -1e9 <= edges.far <= max_edge
+    prove (max(edges.near, edges.far) - (edges.near + max(size, 0.0))).abs() <= 1.1e-4
+    if edges.far < -max_edge { inside_out_has_no_size(edges) }
+    spec shown = edges.rounded()
+    prove (shown.place + shown.size - max(edges.near, edges.far)).abs() <= half_pixel
+    gaps_add(shown.place + shown.size, max(edges.near, edges.far), edges.near + max(size, 0.0))
+  }
+}
+
+proof fn gaps_add(shown: F64, unrounded: F64, plain: F64) {
+  require unrounded.abs() <= max_edge
+  require (shown - unrounded).abs() <= half_pixel, (unrounded - plain).abs() <= 1.1e-4
+  claim (shown - plain).abs() <= half_pixel_between_sums
+}
+
+// Nothing says that a size stays near zero once it's below it, so this covers one that doesn't.
+proof fn inside_out_has_no_size(edges: Edges) {
+  require edges.near.abs() <= max_number, -1e9 <= edges.far < -max_edge
+
+  spec shown = edges.rounded()
+  claim (shown.place + shown.size - edges.near).abs() <= half_pixel
+
+  prove (shown.place - edges.near).abs() <= half_pixel
+  spec far = shown_edge(edges.far, edges.start.place + edges.start.size)
+  prove -2e9 <= far <= -2e5
+  prove far - shown.place < 0.0
+  prove if identical(far, shown.place + edges.start.size) { edges.start.size < 0.0 }
+  prove shown.size == 0.0
 }
 
 proof fn rule_keeps_within_half(shown: Extent, edges: Edges) {

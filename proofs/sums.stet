@@ -173,6 +173,8 @@ proof fn rest_keeps_up(
 proof fn sum_is_close(a: Motion, b: Motion, timeline: Timeline) {
   require is_in_limits(a.so_far(timeline), timeline), is_in_limits(b.so_far(timeline), timeline)
   claim (a.value_plus(b, timeline) - (a.value_at(timeline) + b.value_at(timeline))).abs() <= 1e-4
+  claim b.value_at(timeline).abs() <= 2e8
 
+  value_is_bounded(b.so_far(timeline), b.so_far(timeline).moves.size, timeline)
   rest_keeps_up(a.so_far(timeline), 0, b.so_far(timeline), 0, a.start() + b.start(), timeline)
 }
