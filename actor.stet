@@ -36,8 +36,12 @@ internal fn Actor.resting_in(slot: Slot) -> Actor {
 
 // A box with no old place fades in, and keeps its distance from its parent's top left corner.
 internal fn Actor.entering(slot: Slot, parent: read Actor?, timeline: Timeline) -> Actor {
+  proved require if parent is some(carrier) {
+    carrier.is_current(timeline.window()) and carrier.is_joined()
+  }
+
   claim result.opacity_at(timeline) == 0.0 and result.is_bound_for(slot)
-  claim if parent?.is_current(timeline.window()) else true { result.is_current(timeline.window()) }
+  claim result.is_current(timeline.window()) and result.is_joined()
 
   var actor = Actor { ..Actor.resting_in(slot), opacity: Motion.resting_at(0.0) }
   actor.opacity.aim_at(1.0, timeline)
@@ -51,10 +55,11 @@ internal fn Actor.entering(slot: Slot, parent: read Actor?, timeline: Timeline) 
 
 // Returns the box as it sets off for its place in a new layout.
 internal fn Actor.moved_to(self, slot: Slot, timeline: Timeline) -> Actor {
+  proved require @is_current(timeline.window()) and @is_joined()
   claim result.looks_like(self, timeline) and result.is_bound_for(slot)
   claim if result.is_at_rest() { @is_at_rest() }
   claim result.flies_on(self, timeline.now)
-  claim if @is_current(timeline.window()) { result.is_current(timeline.window()) }
+  claim result.is_current(timeline.window()) and result.is_joined()
 
   // A layout that has the box where it already rests sets nothing going.
   claim if @has_no_moves() and @target() == slot.rect { result.has_no_moves() }
@@ -80,9 +85,10 @@ internal fn Actor.leaving(
   new_parent: read Actor?,
   timeline: Timeline,
 ) -> Actor {
+  proved require @is_current(timeline.window()) and @is_joined()
   claim result.looks_like(self, timeline) and result.is_leaving()
   claim result.flies_on(self, timeline.now)
-  claim if @is_current(timeline.window()) { result.is_current(timeline.window()) }
+  claim result.is_current(timeline.window()) and result.is_joined()
   claim if result.is_gone() { @is_gone() }
   claim if result.is_at_rest() { @is_at_rest() }
   claim result.is_dropped_from(self, timeline)
@@ -100,6 +106,7 @@ internal fn Actor.leaving(
 internal fn Actor.shift(edit self, dx: F64, dy: F64, share: Share, window: ProofOnly<Window>) {
   proved require dx.is_finite() and dy.is_finite()
   claim @differs_only_in_place(old self)
+  claim if (old self).is_joined() { @is_joined() }
   claim if share.is_nothing() { identical(self, old self) }
   claim if (old self).is_at_rest() and share.turn_count() == 0 { @is_at_rest() }
   claim if (old self).has_no_moves() and share.turn_count() == 0 { @has_no_moves() }
@@ -223,6 +230,26 @@ internal spec fn Actor.continues(self, was: Actor, timeline: Timeline) -> Bool {
     and @width.continues(was.width, timeline)
     and @height.continues(was.height, timeline)
     and @opacity.continues(was.opacity, timeline)
+    and (@is_joined() or not was.is_joined())
+}
+
+// The box's moves are oldest first, and join up, apart from those that it copied from its parent as
+// it began to fade in.
+internal spec fn Actor.is_joined(self) -> Bool {
+  opaque
+  @x.is_in_order()
+    and @y.is_in_order()
+    and @width.is_in_order()
+    and @height.is_in_order()
+    and every time: Duration {
+      not (@width.has_gap_at(time) or @height.has_gap_at(time))
+        and (@fades_in_from(time) or not (@x.has_gap_at(time) or @y.has_gap_at(time)))
+    }
+}
+
+// Whether the box has a fade in under way that began at this time or later.
+internal spec fn Actor.fades_in_from(self, time: Duration) -> Bool {
+  any move in @opacity.moves { move.from == 0.0 and move.began >= time }
 }
 
 // Whether the box will be lifted, and on the page, until one duration after this time.

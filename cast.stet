@@ -11,14 +11,13 @@ internal type Cast = Map<Text, Actor>
 
 // Returns the boxes that are on the page just after a new layout arrives.
 internal fn recast(before: Cast, layout: Layout, timeline: Timeline) -> Cast {
-  proved require lists_parents_first(before)
+  proved require lists_parents_first(before) and is_current(before, timeline.window())
+  proved require is_joined(before)
   claim lists_parents_first(result)
   claim is_recast(before, result, layout, timeline)
   claim is_bound_for(result, layout)
-  claim if is_current(before, timeline.window()) { is_current(result, timeline.window()) }
-  claim if is_current(before, timeline.window()) and parents_outlast(before) {
-    parents_outlast(result)
-  }
+  claim is_current(result, timeline.window()) and is_joined(result)
+  claim if parents_outlast(before) { parents_outlast(result) }
 
   after = paired(before, layout, timeline)
   if after.size == layout.slots.size { return after }  // Nothing is leaving, so it's in order.
@@ -27,19 +26,18 @@ internal fn recast(before: Cast, layout: Layout, timeline: Timeline) -> Cast {
 
 // Returns the layout's boxes in its order, and then those that are leaving in their old order.
 fn paired(before: Cast, layout: Layout, timeline: Timeline) -> Cast {
-  proved require lists_parents_first(before)
+  proved require lists_parents_first(before) and is_current(before, timeline.window())
+  proved require is_joined(before)
   claim lists_parents_first(result)
   claim is_recast(before, result, layout, timeline)
   claim is_bound_for(result, layout)
-  claim if is_current(before, timeline.window()) { is_current(result, timeline.window()) }
-  claim if is_current(before, timeline.window()) and parents_outlast(before) {
-    parents_outlast(result)
-  }
+  claim is_current(result, timeline.window()) and is_joined(result)
+  claim if parents_outlast(before) { parents_outlast(result) }
 
   var after = Cast()
   for key, slot in layout.slots {
     invariant lists_parents_first(after)
-    invariant if is_current(before, timeline.window()) { is_current(after, timeline.window()) }
+    invariant is_current(after, timeline.window()) and is_joined(after)
 
     invariant every k: Text { after.has(k) == (layout.slots.has(k) and not _rest.has(k)) }
     invariant every k, actor in after {
@@ -61,7 +59,7 @@ fn paired(before: Cast, layout: Layout, timeline: Timeline) -> Cast {
     }
 
     invariant lists_parents_first(after)
-    invariant if is_current(before, timeline.window()) { is_current(after, timeline.window()) }
+    invariant is_current(after, timeline.window()) and is_joined(after)
 
     invariant every k: Text {
       after.has(k) == (layout.slots.has(k) or (before.has(k) and not _rest.has(k)))
@@ -273,6 +271,10 @@ internal spec fn lists_parents_first(cast: Cast) -> Bool {
   every at in 0..cast.size {
     if cast.value_at(at).parent is some(parent) { cast.position(parent) is some(i) and i < at }
   }
+}
+
+internal spec fn is_joined(cast: Cast) -> Bool {
+  every _, actor in cast { actor.is_joined() }
 }
 
 internal spec fn is_grounded(cast: Cast) -> Bool {

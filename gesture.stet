@@ -3,7 +3,7 @@
 part proofs/gesture
 
 import ./cast {
-  Cast, differs_only_in_places, is_at_rest, is_bound_for, is_current, is_grounded,
+  Cast, differs_only_in_places, is_at_rest, is_bound_for, is_current, is_grounded, is_joined,
   lists_parents_first, position_in,
 }
 import ./geometry { Rect, max_coordinate }
@@ -41,6 +41,7 @@ internal fn Gesture.apply(
   proved require lineage.is_current(window) and is_current(cast, window)
   proved require lineage.is_in_flight(cast)
   claim lineage.is_in_flight(cast)
+  claim if is_joined(old cast) { is_joined(cast) }
   claim is_at_rest(cast) == is_at_rest(old cast)
   claim is_current(cast, window) and differs_only_in_places(cast, old cast)
   claim if @kind is :scroll { identical(cast.get(@key), (old cast).get(@key)) }
@@ -71,6 +72,7 @@ internal fn Gesture.apply(
     equal_rects_move_alike(self, cast[key].target(), slot.rect)
   }
 
+  prove @has_valid_distance(cast, reached) == (@refusal_by(latest) is none)
   if not @has_valid_distance(cast, reached) { fail :invalid_distance(@key) }
 
   prove if is_grounded(cast) { lineage.has_no_flights() }
@@ -79,6 +81,7 @@ internal fn Gesture.apply(
   if (@dx == 0.0 and @dy == 0.0) or shares.all(share => share.is_nothing()) { return false }
   for at, share in shares {
     invariant differs_only_in_places(cast, old cast)
+    invariant if is_joined(old cast) { is_joined(cast) }
     invariant is_at_rest(cast) == is_at_rest(old cast)
     invariant if @kind is :scroll { identical(cast.get(@key), (old cast).get(@key)) }
     invariant every i in 0..cast.size {

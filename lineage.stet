@@ -11,6 +11,7 @@ internal data Change { key: Text, old_parent: Text?, at: Duration, is_gone: Bool
 // and then those that changed parents, in their new tree order. So undoing the changes from last to
 // first never puts a box inside itself, or inside one that's missing.
 internal type Lineage { internal readonly changes: List<Change> }
+  claim is_oldest_first(@changes)
 
 internal fn Lineage.new() -> Lineage { Lineage { changes: [] } }
 
@@ -19,6 +20,7 @@ internal fn Lineage.has_no_flights(self) -> Bool { @changes.all(change => change
 
 // Logs the boxes that a new layout has given other parents.
 internal fn Lineage.record(edit self, before: Cast, after: Cast, now: Duration) {
+  proved require every change in @changes { change.is_gone or change.at <= now }
   claim every change in @changes {
     (change.at == now and after.get(change.key) is some(actor) and actor.was_lifted_at(now))
       or (old @changes).has(change)
@@ -64,6 +66,15 @@ internal fn Lineage.advance(edit self, cast: Cast, timeline: Timeline) {
       at: timeline.now,
       is_gone: true,
     })
+  }
+}
+
+spec fn is_oldest_first(changes: [Change]) -> Bool {
+  opaque
+  every j in 0..changes.size {
+    every i in 0..j {
+      changes[i].is_gone or changes[j].is_gone or changes[i].at <= changes[j].at
+    }
   }
 }
 

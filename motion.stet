@@ -5,6 +5,8 @@
 // is always a weighted mean of its targets. The weights depend only on when the targets arrived, so
 // two numbers that are the same distance apart in every layout stay that far apart in between.
 
+part proofs/motion
+
 import ./geometry { is_same_number }
 import ./merge { Merge }
 import ./share { Share }
@@ -27,7 +29,8 @@ internal type Motion { internal readonly target: F64, internal readonly moves: L
 
 internal fn Motion.resting_at(target: F64) -> Motion { Motion { target, moves: [] } }
 
-// A number that stays the same distance from this one, all the way to its own target.
+// A number that stays the same distance from this one, all the way to its own target. The
+// copied moves keep their distances but their ends are rounded, so there may be gaps between them.
 internal fn Motion.parallel_to(self, target: F64) -> Motion {
   offset = target - @target
   Motion { target, moves: @moves.map(move => Move { ..move, from: move.from + offset }) }
@@ -88,7 +91,9 @@ internal fn Motion.value_plus(self, other: Motion, timeline: Timeline) -> F64 {
 }
 
 internal fn Motion.aim_at(edit self, target: F64, timeline: Timeline) {
+  proved require @is_current(timeline.window())
   claim @looks_like(old self, timeline)
+  claim @stays_joined(old self)
   claim is_same_number(@target, target)
 
   if target == @target { return }
@@ -107,6 +112,7 @@ internal fn Motion.aim_at(edit self, target: F64, timeline: Timeline) {
 // that rounding can't build up into a gap between the end of one and the start of the next.
 internal fn Motion.shift(edit self, distance: F64, share: Share, window: ProofOnly<Window>) {
   proved require distance.is_finite()
+  claim @stays_joined(old self)
   claim if share.is_moved_last {
     is_same_number(@target, old @target + distance) or (old @target).is_nan()
   }
@@ -130,6 +136,14 @@ internal fn Motion.shift(edit self, distance: F64, share: Share, window: ProofOn
       @target_after(done.first) + share.distance_after(distance, done.second),
     )
 
+    invariant every at in 0..remade.moves.size { remade.joins_up_at(at) }
+    invariant if @is_in_order() {
+      remade.is_in_order() and every move in remade.moves {
+        move.began <= (@moves.get(done.first)?.began else move.began)
+          and move.began <= (share.turn_after(done.second) else move.began)
+      }
+    }
+
     decreases @moves.size - done.first + share.turn_count() - done.second
 
     remade.add_move(@target_after(done.first) + share.distance_after(distance, done.second), began)
@@ -146,7 +160,36 @@ fn Motion.add_move(edit self, target: F64, began: Duration) {
 
 // This has to be called whenever the timeline advances.
 internal fn Motion.drop_finished_moves(edit self, timeline: Timeline) {
+  claim @stays_joined(old self)
+
+  proof finished_moves_come_first(@moves, timeline)
   @moves.retain(move => not timeline.is_over(move.began))
+}
+
+internal spec fn Motion.is_in_order(self) -> Bool { is_oldest_first(@moves) }
+
+spec fn is_oldest_first(moves: [Move]) -> Bool {
+  every j in 0..moves.size {
+    every i in 0..j { moves[i].began <= moves[j].began }
+  }
+}
+
+// Whether a move covers just the distance to where the next one begins, or else to the target.
+internal spec fn Motion.joins_up_at(self, at: Int) -> Bool {
+  require 0 <= at < @moves.size
+
+  identical(@moves[at].distance, @target_after(at + 1) - @moves[at].from)
+}
+
+// Whether a move that began at this time doesn't join up.
+internal spec fn Motion.has_gap_at(self, time: Duration) -> Bool {
+  any at, move in @moves { move.began == time and not @joins_up_at(at) }
+}
+
+// Moves that were in order still are, and have no new gap.
+spec fn Motion.stays_joined(self, was: Motion) -> Bool {
+  if not was.is_in_order() { return true }
+  @is_in_order() and every time: Duration { was.has_gap_at(time) or not @has_gap_at(time) }
 }
 
 // The number as it was before any target that has only just arrived.

@@ -4,8 +4,8 @@ part proofs/pixels, proofs/sums
 
 import ./actor { Actor }
 import ./geometry { Rect }
-import ./motion { Motion, moved, sum_from }
-import ./timeline { Timeline }
+import ./motion { Motion, Move, moved, sum_from }
+import ./timeline { Timeline, Window }
 
 // Where a box is along x or along y.
 data Extent { place: F64, size: F64 }
@@ -111,23 +111,33 @@ internal spec fn has_far_edges_near(shown: Rect, plain: Rect) -> Bool {
 
 // Whether a box is within the limits of the proof of `has_far_edges_near`.
 internal spec fn has_few_small_moves(actor: Actor, timeline: Timeline) -> Bool {
-  is_in_limits(actor.x.so_far(timeline), timeline)
-    and is_in_limits(actor.y.so_far(timeline), timeline)
-    and is_in_limits(actor.width.so_far(timeline), timeline)
-    and is_in_limits(actor.height.so_far(timeline), timeline)
+  is_in_limits(actor.x.so_far(timeline))
+    and is_in_limits(actor.y.so_far(timeline))
+    and is_in_limits(actor.width.so_far(timeline))
+    and is_in_limits(actor.height.so_far(timeline))
 }
 
-// The number has few moves, none of them far out, and each ends where the next begins.
-spec fn is_in_limits(motion: Motion, timeline: Timeline) -> Bool {
+spec fn is_in_limits(motion: Motion) -> Bool {
   motion.moves.size <= max_moves
     and motion.target.abs() <= max_number
-    and every at, move in motion.moves {
-      move.from.abs() <= max_number
-        and move.distance.abs() <= 3e5
-        and (move.from + move.distance - motion.target_after(at + 1)).abs() <= 1e-9
-        and move.began < timeline.now
-        and not timeline.is_over(move.began)
-    }
+    and every move in motion.moves { move.from.abs() <= max_number }
+}
+
+// That proof also needs moves to join up. Transition claims that they do, apart from those that
+// began no later than a fade in. They may be a parent's, and are only as exact as its numbers were.
+internal spec fn rides_in_smoothly(actor: Actor, timeline: Timeline) -> Bool {
+  early_moves_join(actor.x.so_far(timeline), actor)
+    and early_moves_join(actor.y.so_far(timeline), actor)
+}
+
+spec fn early_moves_join(motion: Motion, actor: Actor) -> Bool {
+  every at, move in motion.moves {
+    if actor.fades_in_from(move.began) { nearly_leads_to(move, motion.target_after(at + 1)) }
+  }
+}
+
+spec fn nearly_leads_to(move: Move, to: F64) -> Bool {
+  move.distance.abs() <= 3.0 * max_number and (move.from + move.distance - to).abs() <= 1e-9
 }
 
 spec fn horizontal(rect: Rect) -> Extent { Extent { place: rect.x, size: rect.width } }

@@ -5,7 +5,9 @@ import ./layout { flattened }
 import ./nesting {
   both_near, is_near, is_rendered_on_screen, is_small_and_shallow, rendered, renders_on_screen,
 }
-import ./pixels { far_edges_are_near, has_far_edges_near, has_few_small_moves, is_rounded }
+import ./pixels {
+  far_edges_are_near, has_far_edges_near, has_few_small_moves, is_rounded, rides_in_smoothly,
+}
 import ./transitions {
   Easing, GestureError, Layout, LayoutError, Node, Placement, PositiveDuration, Rect, Transition,
 }
@@ -303,11 +305,14 @@ pub fn frames_of_twins(
     every exact in result.1 {
       if were_twins
           and box.key == exact.key
-          and has_few_small_moves(plain.cast[box.key], plain.timeline) {
+          and has_few_small_moves(plain.cast[box.key], plain.timeline)
+          and rides_in_smoothly(plain.cast[box.key], plain.timeline) {
         has_far_edges_near(box.on_screen, exact.on_screen)
       }
     }
   } by {
+    prove plain.cast[box.key].is_joined()
+    prove plain.cast[box.key].is_current(plain.timeline.window())
     far_edges_are_near(plain.cast[box.key], plain.timeline)
   }
 

@@ -51,7 +51,11 @@ internal fn shares(
 
   // A key that faded out and came back is two boxes. Earlier changes mean the one that's restored.
   var restored = Map<Text, Int>()
-  for change in reverse lineage.changes {
+  for left, change in reverse lineage.changes {
+    invariant every i in 0..left {
+      lineage.changes[i].is_gone or has_no_turn_before(tree, lineage.changes[i].at)
+    }
+
     invariant if lineage.has_no_flights() {
       every branch in tree { branch.share.turn_count() == 0 }
     }
@@ -99,6 +103,8 @@ fn update_shares(
   window: ProofOnly<Window>,
 ) {
   proved require is_current(tree, window) and window.has(time)
+  proved require has_no_turn_before(tree, time)
+  claim has_no_turn_before(tree, time)
   claim tree.size == old tree.size and is_current(tree, window)
   claim every i, branch in tree {
     branch.share.is_moved_last == (old tree)[i].share.is_moved_last
@@ -127,6 +133,10 @@ fn is_moved(tree: [Branch], at: Int, gesture: Gesture) -> Bool {
 
 spec fn is_current(tree: [Branch], window: Window) -> Bool {
   every branch in tree { branch.share.is_current(window) }
+}
+
+spec fn has_no_turn_before(tree: [Branch], time: Duration) -> Bool {
+  every branch in tree { branch.share.has_no_turn_before(time) }
 }
 
 // The box has the gesture's key, and in every layout a drag moves it and a scroll doesn't.

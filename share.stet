@@ -8,6 +8,9 @@ data Turn { at: Duration, is_moved: Bool }
 
 // The turns are newest first, and `is_moved_last` is for the layouts that came after them all.
 internal type Share { internal readonly is_moved_last: Bool, turns: List<Turn> }
+  claim every j in 0..@turns.size {
+    every i in 0..j { @turns[i].at >= @turns[j].at }
+  }
 
 internal fn Share.new(is_moved_last: Bool) -> Share { Share { is_moved_last, turns: [] } }
 
@@ -15,8 +18,10 @@ internal fn Share.is_nothing(self) -> Bool { not @is_moved_last and @turns.is_em
 
 internal fn Share.is_moved_first(self) -> Bool { @is_moved_after(0) }
 
-// `time` is no later than any that was given before.
 internal fn Share.set_before(edit self, time: Duration, is_moved: Bool) {
+  proved require @has_no_turn_before(time)
+  claim @has_no_turn_before(time)
+
   if @turns.last()?.at == time { _ = @turns.pop() }
   @turns.push(Turn { at: time, is_moved })
 }
@@ -40,4 +45,8 @@ internal spec fn Share.turn_count(self) -> Int { @turns.size }
 
 internal spec fn Share.is_current(self, window: Window) -> Bool {
   every turn in @turns { window.has(turn.at) }
+}
+
+internal spec fn Share.has_no_turn_before(self, time: Duration) -> Bool {
+  every turn in @turns { turn.at >= time }
 }

@@ -5,8 +5,8 @@ pub module
 
 import ./actor { Actor }
 import ./cast {
-  Cast, drop_finished, ends_on_time, is_at_rest, is_bound_for, is_current, is_grounded, is_same,
-  lists_parents_first, parents_outlast, recast,
+  Cast, drop_finished, ends_on_time, is_at_rest, is_bound_for, is_current, is_grounded, is_joined,
+  is_same, lists_parents_first, parents_outlast, recast,
 }
 import ./frame
 import ./geometry
@@ -54,6 +54,7 @@ pub type Transition {
   claim @lineage.is_current(@window())
   claim @lineage.is_in_flight(@cast)
   claim lists_parents_first(@cast) and parents_outlast(@cast)
+  claim is_joined(@cast)
 
 // Starts at rest in a layout. Each later layout takes `duration` to reach. With `whole_pixels`,
 // an edge that's on its way is rounded to a whole number.

@@ -3,11 +3,16 @@
 part of pixels
 
 internal proof fn far_edges_are_near(actor: Actor, timeline: Timeline) {
-  claim if has_few_small_moves(actor, timeline) {
+  require actor.is_current(timeline.window()), actor.is_joined()
+  claim if has_few_small_moves(actor, timeline) and rides_in_smoothly(actor, timeline) {
     has_far_edges_near(actor.on_screen(timeline, true), actor.on_screen(timeline, false))
   }
 
-  if has_few_small_moves(actor, timeline) {
+  if has_few_small_moves(actor, timeline) and rides_in_smoothly(actor, timeline) {
+    limits_suffice(actor.x, timeline)
+    limits_suffice(actor.y, timeline)
+    limits_suffice(actor.width, timeline)
+    limits_suffice(actor.height, timeline)
     sum_is_close(actor.x, actor.width, timeline)
     sum_is_close(actor.y, actor.height, timeline)
     far_edge_is_near(Edges(actor.x, actor.width, timeline), actor.width.value(timeline))

@@ -2,6 +2,38 @@
 
 part of pixels
 
+// What the lemmas below need of a number.
+spec fn is_summable(motion: Motion, timeline: Timeline) -> Bool {
+  motion.moves.size <= max_moves
+    and motion.target.abs() <= max_number
+    and every at, move in motion.moves {
+      move.from.abs() <= max_number
+        and nearly_leads_to(move, motion.target_after(at + 1))
+        and timeline.window().has(move.began)
+    }
+}
+
+proof fn limits_suffice(motion: Motion, timeline: Timeline) {
+  spec past = motion.so_far(timeline)
+
+  require is_in_limits(past), motion.is_current(timeline.window())
+  require every at, move in past.moves {
+    not motion.has_gap_at(move.began) or nearly_leads_to(move, past.target_after(at + 1))
+  }
+
+  claim is_summable(past, timeline)
+
+  prove every at, move in past.moves { nearly_leads_to(move, past.target_after(at + 1)) } by {
+    prove motion.has_gap_at(move.began) or motion.joins_up_at(at)
+    distance_reaches(move, past.target_after(at + 1))
+  }
+}
+
+proof fn distance_reaches(move: Move, to: F64) {
+  require move.from.abs() <= max_number, to.abs() <= max_number
+  claim if identical(move.distance, to - move.from) { nearly_leads_to(move, to) }
+}
+
 // Where the first few moves have got to.
 spec fn value_after(motion: Motion, count: Int, timeline: Timeline) -> F64 {
   require 0 <= count <= motion.moves.size
@@ -34,14 +66,14 @@ spec fn Step.is_in_range(self, progress: F64) -> Bool {
 }
 
 proof fn progress_is_bounded(timeline: Timeline, began: Duration) {
-  require began < timeline.now, not timeline.is_over(began)
+  require began <= timeline.now, not timeline.is_over(began)
   claim timeline.progress(began).abs() <= 3.2
 
-  prove 0 < (timeline.now - began).micros() < timeline.duration.micros()
+  prove 0 <= (timeline.now - began).micros() < timeline.duration.micros()
 }
 
 proof fn value_steps(motion: Motion, done: Int, timeline: Timeline) {
-  require is_in_limits(motion, timeline), 0 <= done < motion.moves.size
+  require is_summable(motion, timeline), 0 <= done < motion.moves.size
 
   spec move = motion.moves[done]
   claim identical(
@@ -57,7 +89,7 @@ proof fn size_adds(value: F64, distance: F64, progress: F64, count: Int) {
 }
 
 proof fn value_is_bounded(motion: Motion, count: Int, timeline: Timeline) {
-  require is_in_limits(motion, timeline), 0 <= count <= motion.moves.size
+  require is_summable(motion, timeline), 0 <= count <= motion.moves.size
   decreases count
   claim value_after(motion, count, timeline).abs() <= F64(count + 1) * 1e6
 
@@ -81,13 +113,36 @@ proof fn step_is_in_range(
   began: Duration,
   timeline: Timeline,
 ) {
-  require is_in_limits(motion, timeline), goes_to(motion, done, next_done, began)
+  require is_summable(motion, timeline), goes_to(motion, done, next_done, began)
   require timeline.progress(began).abs() <= 3.2
   claim step_of(motion, done, next_done, timeline).is_in_range(timeline.progress(began))
 
   value_is_bounded(motion, done, timeline)
   prove value_after(motion, done, timeline).abs() <= 1.1e8
-  if next_done > done { value_steps(motion, done, timeline) }
+  prove motion.target_after(done).abs() <= 1e5 and motion.target_after(next_done).abs() <= 1e5
+  spec step = step_of(motion, done, next_done, timeline)
+  spec progress = timeline.progress(began)
+  if next_done > done {
+    value_steps(motion, done, timeline)
+    prove nearly_leads_to(motion.moves[done], step.to)
+    prove identical(step.after, step.before + step.distance * progress)
+    move_is_in_range(step, progress)
+  } else {
+    pause_is_in_range(step, progress)
+  }
+}
+
+proof fn move_is_in_range(step: Step, progress: F64) {
+  require step.from.abs() <= 1e5, step.to.abs() <= 1e5, step.before.abs() <= 1.1e8
+  require step.distance.abs() <= 3e5, (step.from + step.distance - step.to).abs() <= 1e-9
+  require progress.abs() <= 3.2, identical(step.after, step.before + step.distance * progress)
+  claim step.is_in_range(progress)
+}
+
+proof fn pause_is_in_range(step: Step, progress: F64) {
+  require step.from.abs() <= 1e5, step.before.abs() <= 1.1e8, progress.abs() <= 3.2
+  require identical((step.to, step.distance, step.after), (step.from, 0.0, step.before))
+  claim step.is_in_range(progress)
 }
 
 proof fn errors_add(a: Step, b: Step, sum: F64, progress: F64, steps: Int, next_steps: Int) {
@@ -121,8 +176,8 @@ proof fn sum_keeps_up(
 
   spec x = step_of(a, a_was, a_done, timeline)
   spec y = step_of(b, b_was, b_done, timeline)
-  spec was_close = is_in_limits(a, timeline)
-    and is_in_limits(b, timeline)
+  spec was_close = is_summable(a, timeline)
+    and is_summable(b, timeline)
     and (sum - (x.before + y.before)).abs() <= F64(a_was + b_was + 1) * 4e-7
   spec next = sum + ((x.to + y.to) - (x.from + y.from)) * timeline.progress(began)
   claim if was_close {
@@ -145,7 +200,7 @@ proof fn rest_keeps_up(
   sum: F64,
   timeline: Timeline,
 ) {
-  require is_in_limits(a, timeline), is_in_limits(b, timeline)
+  require is_summable(a, timeline), is_summable(b, timeline)
   require 0 <= a_done <= a.moves.size, 0 <= b_done <= b.moves.size
   require (sum - (value_after(a, a_done, timeline) + value_after(b, b_done, timeline))).abs()
     <= F64(a_done + b_done + 1) * 4e-7
@@ -171,7 +226,7 @@ proof fn rest_keeps_up(
 }
 
 proof fn sum_is_close(a: Motion, b: Motion, timeline: Timeline) {
-  require is_in_limits(a.so_far(timeline), timeline), is_in_limits(b.so_far(timeline), timeline)
+  require is_summable(a.so_far(timeline), timeline), is_summable(b.so_far(timeline), timeline)
   claim (a.value_plus(b, timeline) - (a.value_at(timeline) + b.value_at(timeline))).abs() <= 1e-4
   claim b.value_at(timeline).abs() <= 2e8
 
