@@ -75,3 +75,10 @@ test "a sum has exactly the value of one number that's sent to the sums of the t
     expect a.value_plus(b, for_now) == sum.value(for_now)
   }
 }
+
+test "a move that's copied from a number far away needn't join up" {
+  var parent = Motion.resting_at(1e15 - 10.0)
+  parent.aim_at(1e15, at(0s))
+  child = parent.parallel_to(0.3)
+  expect child.start() + child.moves[0].distance == 0.25 and child.target == 0.3
+}

@@ -44,6 +44,17 @@ pub fn expect_rounded(history: History, frame: [Placement], exact: [Placement], 
   }
 }
 
+// The frames are for the same calls, with whole pixels on and off. The plain one's sums are only
+// good to about 15 digits of the largest number that has gone into them.
+pub fn expect_within_half(frame: [Placement], exact: [Placement], largest: F64) {
+  limit = 0.5 + 2e-9 + largest * 2e-15
+  for at, box in frame {
+    (rounded, place) = (box.on_screen, exact[at].on_screen)
+    expect (rounded.x + rounded.width).is_near(place.x + place.width, limit)
+    expect (rounded.y + rounded.height).is_near(place.y + place.height, limit)
+  }
+}
+
 fn apart_from_geometry(box: Placement) -> (Text, Text?, Bool, Bool, Bool, F64) {
   (box.key, box.parent, box.is_lifted, box.is_leaving, box.clips_children, box.opacity)
 }

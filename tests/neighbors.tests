@@ -2,6 +2,7 @@
 
 import random
 import transitions { Easing, Layout, Node, Placement, Rect, Transition }
+import ./checks { expect_within_half }
 import ./helpers { between, find, node, pick, rect, rounded_between, shown }
 
 // Two boxes that share a corner, and so an edge along both x and y.
@@ -99,17 +100,6 @@ fn expect_together(frame: [Placement], name: Str, error: F64) {
     next = find(frame, "{name}{step}").on_screen
     expect box.width == 0.0 or (box.x + box.width).is_near(next.x, error)
     expect box.height == 0.0 or (box.y + box.height).is_near(next.y, error)
-  }
-}
-
-// The frames are for the same calls, with whole pixels on and off. The plain one's sums are only
-// good to about 15 digits of the largest number that has gone into them.
-fn expect_within_half(frame: [Placement], exact: [Placement], largest: F64) {
-  limit = 0.5 + 2e-9 + largest * 2e-15
-  for at, box in frame {
-    (rounded, place) = (box.on_screen, exact[at].on_screen)
-    expect (rounded.x + rounded.width).is_near(place.x + place.width, limit)
-    expect (rounded.y + rounded.height).is_near(place.y + place.height, limit)
   }
 }
 

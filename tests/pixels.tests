@@ -1,5 +1,9 @@
-import transitions { Layout, Node, Rect, Transition }
-import ./helpers { clipping, find, is_near, keys, node, rect, rendered, rounded_between, shown }
+import random
+import transitions { Easing, Layout, Node, Rect, Transition }
+import ./checks { expect_within_half }
+import ./helpers {
+  clipping, find, is_near, keys, node, pick, rect, rendered, rounded_between, shown,
+}
 
 test "a half goes to the greater number" {
   var transition =
@@ -198,5 +202,39 @@ test "a new box's start is where it rides in from" {
   for (now, card_x, tag_x) in [(10ms, 0.0, 5.25), (100ms, 3.0, 8.0), (400ms, 10.0, 15.25)] {
     expect shown(edit transition, "card", now).x == card_x
     expect shown(edit transition, "tag", now) == Rect { ..tag.rect, x: tag_x }
+  }
+}
+
+// Each box is inside the one before, and is near zero or near `origin`. Some have no size.
+fn chain(edit rng: random.Rng, depth: Int, origin: F64) -> Layout {
+  var inner = List<Node>()
+  for level in reverse 0..depth {
+    (x, y) = (pick(edit rng, [0.0, origin]), pick(edit rng, [0.0, origin]))
+    n = List.filled_by(4, _ => if rng.chance(0.2) { 0.0 } else { F64(rng.below(400)) * 0.1 })
+    inner = [node("{level}", Rect(x + n[0], y + n[1], n[2], n[3]), inner)]
+  }
+
+  Layout(inner)
+}
+
+// The proof of this bound leaves out the moves that a box copies from its parent.
+test "a box that rides in with its parents keeps its right and bottom within half a pixel" (
+  seed: Int,
+) {
+  var rng = random.new(seed), now = 0s
+  (origin, easing) = (pick(edit rng, [0.0, -300.0, 9e4, 2e7, -1e12]), pick(edit rng, Easing.all))
+  first = chain(edit rng, 1, origin)
+  var rounded = Transition(first, 400ms, easing, whole_pixels: true)
+  var plain = Transition(first, 400ms, easing)
+  for _ in 0..80 {
+    if rng.chance(0.2) {
+      depth = pick(edit rng, [1, 1, 1, 2, 4, 8])
+      next = chain(edit rng, depth, origin)
+      rounded.set_layout(next, now)
+      plain.set_layout(next, now)
+    }
+
+    now += rng.below(12) * 10ms
+    expect_within_half(rounded.frame(now), plain.frame(now), origin.abs())
   }
 }
