@@ -9,6 +9,19 @@ import ./timeline { Timeline, Window }
 // The actors by key, in tree order: each is followed by its descendants, and then its next sibling.
 internal type Cast = Map<Text, Actor>
 
+// Returns a layout's boxes, with nothing under way.
+internal fn resting_cast(first: Layout) -> Cast {
+  var cast = Cast()
+  for key, slot in first.slots {
+    // Each box so far is in its own slot.
+    invariant every k, actor in cast { first.slots.get(k) is some(its) and actor.is_bound_for(its) }
+
+    cast[key] = Actor.resting_in(slot)
+  }
+
+  cast
+}
+
 // Returns the boxes that are on the page just after a new layout arrives.
 internal fn recast(before: Cast, layout: Layout, timeline: Timeline) -> Cast {
   proved require lists_parents_first(before) and is_current(before, timeline.window())
@@ -270,6 +283,13 @@ internal spec fn is_current(cast: Cast, window: Window) -> Bool {
 internal spec fn lists_parents_first(cast: Cast) -> Bool {
   every at in 0..cast.size {
     if cast.value_at(at).parent is some(parent) { cast.position(parent) is some(i) and i < at }
+  }
+}
+
+// The page has no new box, and no box that's newly lifted.
+internal spec fn lifts_nothing(before: Cast, after: Cast) -> Bool {
+  every key, actor in after {
+    before.get(key) is some(was) and (was.is_lifted() or not actor.is_lifted())
   }
 }
 

@@ -2,9 +2,10 @@
 
 part proofs/frame
 
-import ./actor { Actor }
-import ./cast { Cast, lists_parents_first, position_in }
+import ./actor { Actor, looks_alike }
+import ./cast { Cast, is_recast, lists_parents_first, position_in }
 import ./geometry { Rect, is_same_number }
+import ./layout { Layout }
 import ./nesting { fits_inside, is_scalable }
 import ./timeline { Timeline }
 import ./transform { Pose, Transform, page }
@@ -37,11 +38,7 @@ internal fn draw(cast: Cast, timeline: Timeline, whole_pixels: Bool) -> List<Pla
   proved require lists_parents_first(cast)
   claim is_nested(result)
   claim every box in result { is_scalable(box.pose()) }
-  claim every key: Text { result.count(box => box.key == key) == Int(cast.has(key)) }
-  claim every box in result {
-    cast.get(box.key) is some(actor) and box.shows(actor, timeline, whole_pixels)
-  }
-
+  claim shows_each_once(result, cast, timeline, whole_pixels)
   claim if rests_on_valid_targets(cast) {
     every box in result { box.is_exactly_at(cast[box.key].target()) }
   }
@@ -135,6 +132,19 @@ internal fn Placement.pose(self) -> Pose { Pose { rect: @rect, on_screen: @on_sc
 fn Placement.clip_for_children(self) -> Rect? {
   if not @clips_children { return @clip }
   @clip?.intersection(@on_screen) else @on_screen
+}
+
+// The frame has each box that's on the page once, as it is at this moment.
+internal spec fn shows_each_once(
+  frame: [Placement],
+  cast: Cast,
+  timeline: Timeline,
+  whole_pixels: Bool,
+) -> Bool {
+  (every key: Text { frame.count(box => box.key == key) == Int(cast.has(key)) })
+    and every box in frame {
+      cast.get(box.key) is some(actor) and box.shows(actor, timeline, whole_pixels)
+    }
 }
 
 internal spec fn Placement.shows(

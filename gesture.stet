@@ -154,7 +154,7 @@ spec fn Gesture.reaches(self, layout: Layout, key: Text) -> Bool {
 }
 
 // Where the gesture puts one of a layout's boxes.
-spec fn Gesture.place_of(self, layout: Layout, key: Text, was: Rect) -> Rect {
+internal spec fn Gesture.place_of(self, layout: Layout, key: Text, was: Rect) -> Rect {
   if not @reaches(layout, key) { return was }
   Rect { ..was, x: was.x + @dx, y: was.y + @dy }
 }

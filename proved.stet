@@ -1,6 +1,7 @@
 // The package's rules that take more than one call to state. This file is only here for its proofs.
 
-import ./actor { looks_alike }
+import ./cast { is_recast }
+import ./frame { frames_match, shows_each_once }
 import ./layout { flattened }
 import ./nesting {
   both_near, is_near, is_rendered_on_screen, is_small_and_shallow, rendered, renders_on_screen,
@@ -51,56 +52,14 @@ pub fn frames_around_a_layout(
 
   first = nested_frame(edit transition, now)
   spec earlier = transition.cast
-  prove transition.is_shown_by(first)
+  spec timeline = transition.timeline
+  prove shows_each_once(first, earlier, timeline, transition.whole_pixels)
   transition.set_layout(next, now)
   spec later = transition.cast
-  prove every key, _ in earlier { later.has(key) }
-  spec timeline = transition.timeline
-  prove every key, actor in later {
-    if earlier.get(key) is some(was) {
-      actor.is_lifted()
-        == (was.is_lifted() or (next.slots.get(key) is some(slot) and slot.parent != was.parent))
-    } else {
-      not actor.is_lifted() and actor.opacity_at(timeline) == 0.0
-    }
-  }
-
+  prove is_recast(earlier, later, next, timeline)
   second = nested_frame(edit transition, now)
-  prove identical(transition.cast, later)
-  prove transition.is_shown_by(second) and transition.timeline == timeline
-  prove every box in second {
-    earlier.has(box.key) or (box.opacity == 0.0 and not box.is_lifted)
-  }
-
-  prove every box in second {
-    if earlier.has(box.key) { first.count(was => was.key == box.key) == 1 }
-  }
-
-  prove every was in first {
-    earlier.get(was.key) is some(actor)
-      and was.is_lifted == actor.is_lifted()
-      and (was.is_lifted or was.parent == actor.parent)
-  }
-
-  prove every key, was in earlier {
-    later.get(key) is some(actor) and actor.looks_like(was, timeline)
-  }
-
-  prove every was in first {
-    every box in second {
-      if box.key == was.key {
-        identical(box.on_screen, was.on_screen) and identical(box.opacity, was.opacity)
-      }
-    }
-  } by {
-    looks_alike(later[was.key], earlier[was.key], timeline)
-  }
-
-  prove every was in first { second.count(box => box.key == was.key) == 1 }
-  prove every box in second {
-    if box.is_lifted { first.count(was => was.key == box.key) == 1 }
-  }
-
+  prove shows_each_once(second, later, timeline, transition.whole_pixels)
+  proof frames_match(first, second, earlier, later, next, timeline, transition.whole_pixels)
   (first, second)
 }
 

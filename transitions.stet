@@ -3,10 +3,12 @@
 
 pub module
 
-import ./actor { Actor }
+part proofs/transitions
+
 import ./cast {
-  Cast, drop_finished, ends_on_time, is_at_rest, is_bound_for, is_current, is_grounded, is_joined,
-  is_same, lists_parents_first, parents_outlast, recast,
+  Cast, drop_finished, ends_on_time, differs_only_in_places, is_at_rest, is_bound_for, is_recast,
+  is_current, is_grounded, is_joined, is_same, lifts_nothing, lists_parents_first, parents_outlast,
+  recast, resting_cast,
 }
 import ./frame
 import ./geometry
@@ -56,6 +58,13 @@ pub type Transition {
   claim lists_parents_first(@cast) and parents_outlast(@cast)
   claim is_joined(@cast)
 
+spec fn Transition.window(self) -> Window { Window { timeline: @timeline, arrived: @arrived } }
+
+// Whether a box is on the page, and has no move under way. It may be fading or lifted.
+spec fn Transition.has_no_moves(self, key: Str) -> Bool {
+  @cast.get(key) is some(actor) and actor.has_no_moves()
+}
+
 // Starts at rest in a layout. Each later layout takes `duration` to reach. With `whole_pixels`,
 // an edge that's on its way is rounded to a whole number.
 pub fn Transition.new(
@@ -83,18 +92,6 @@ pub fn Transition.new(
   }
 }
 
-fn resting_cast(first: Layout) -> Cast {
-  var cast = Cast()
-  for key, slot in first.slots {
-    // The proof can do without this, but takes much longer.
-    invariant every k, actor in cast { first.slots.get(k) is some(its) and actor.is_bound_for(its) }
-
-    cast[key] = Actor.resting_in(slot)
-  }
-
-  cast
-}
-
 const earliest_time = Duration.from_ms(Int.min_value())
 
 // Sends the boxes to a new layout, from wherever they are at `now`.
@@ -104,6 +101,9 @@ pub fn Transition.set_layout(edit self, next: Layout, now: Duration) {
   claim @timeline == Timeline { ..old @timeline, now: max(now, old @timeline.now) }
   claim never panics
   claim terminates
+
+  // Every box looks as it did, and only one that has changed parents is newly lifted.
+  claim if now <= old @timeline.now { is_recast(old @cast, @cast, next, @timeline) }
 
   // A still box that keeps its rectangle stays still. Zero and minus zero count as the same.
   claim every key, slot in next.slots {
@@ -115,29 +115,8 @@ pub fn Transition.set_layout(edit self, next: Layout, now: Duration) {
   }
 
   @advance(now)
-  prove every key, slot in (old @latest).slots {
-    @cast.get(key) is some(actor)
-      and actor.target() == slot.rect
-      and (actor.has_no_moves() or not (old self).has_no_moves(key))
-  }
-
   cast = recast(@cast, next, @timeline)
-
-  // The proof can do without this, but takes much longer.
-  prove every key, was in @cast {
-    was.is_at_rest() or (cast.get(key) is some(actor) and not actor.is_at_rest())
-  }
-
-  // It can do without this too.
-  prove if is_same(@cast, cast) {
-    (every key, _ in @latest.slots { next.slots.has(key) }) and every key, slot in next.slots {
-      @latest.slots.get(key) is some(was)
-        and was.rect == slot.rect
-        and was.parent == slot.parent
-        and was.clips_children == slot.clips_children
-    }
-  }
-
+  proof recast_keeps_promises(@cast, cast, @latest, next, @timeline)
   @needs_frame = @needs_frame or not is_same(@cast, cast)
   @lineage.record(@cast, cast, @timeline.now)
   @cast = cast
@@ -152,7 +131,7 @@ pub fn Transition.scroll(edit self, key: Str, dx: F64, dy: F64, now: Duration) f
   claim if action.refusal_by(old @latest) is some(reason) {
     fails error and error == reason and identical(self, old self)
   } else {
-    succeeds and @follows(old self, action, now)
+    succeeds and @has_performed(old self, action, now)
   }
 
   @perform(Gesture { kind: :scroll, key, dx, dy }, now)
@@ -164,19 +143,51 @@ pub fn Transition.drag(edit self, key: Str, dx: F64, dy: F64, now: Duration) fai
   claim if action.refusal_by(old @latest) is some(reason) {
     fails error and error == reason and identical(self, old self)
   } else {
-    succeeds and @follows(old self, action, now)
+    succeeds and @has_performed(old self, action, now)
   }
 
   @perform(Gesture { kind: :drag, key, dx, dy }, now)
 }
 
+// What `scroll` and `drag` promise. The latest layout has moved, but keeps its time of arrival, so
+// the end comes no later. A page that was at rest still is, so its next frame shows the whole
+// distance. No box is newly lifted, and a scroll leaves its own box alone. A still box stays still,
+// unless it or an ancestor may be flying in or out of the key, so it too shows the whole distance.
+spec fn Transition.has_performed(self, was: Transition, action: Gesture, now: Duration) -> Bool {
+  action.leads_from(was.latest, @latest)
+    and (action.kind is :drag or @has_left_alone(action.key, was))
+    and @arrived == was.arrived
+    and (is_at_rest(@cast) or not is_at_rest(was.cast))
+    and identical(@shown, was.shown)
+    and @timeline == Timeline { ..was.timeline, now: max(now, was.timeline.now) }
+    and lifts_nothing(was.cast, @cast)
+    and every key: Text {
+      if was.has_no_moves(key)
+          and was.latest.slots.has(key)
+          and (key == action.key or is_grounded(was.cast)) {
+        @has_no_moves(key)
+      }
+    }
+}
+
+// Only the passing of time has changed this box.
+spec fn Transition.has_left_alone(self, key: Str, was: Transition) -> Bool {
+  @cast.get(key) is some(actor)
+    and was.cast.get(key) is some(before)
+    and (identical(actor, before) or actor.continues(before, @timeline))
+}
+
 // Returns what to draw at `now`, from back to front.
 pub fn Transition.frame(edit self, now: Duration) -> List<Placement> {
   claim identical(@latest, old @latest) and @arrived == old @arrived
-  claim identical(@shown, result) and @is_shown_by(result)
+  claim identical(@shown, result) and frame.shows_each_once(result, @cast, @timeline, @whole_pixels)
   claim @timeline == Timeline { ..old @timeline, now: max(now, old @timeline.now) }
   claim never panics
   claim terminates
+
+  // Drawing changes no box unless time has passed, and time lifts nothing.
+  claim if now <= old @timeline.now { identical(@cast, old @cast) }
+  claim lifts_nothing(old @cast, @cast)
 
   // Each of the latest layout's keys is drawn exactly once, and no key is drawn twice.
   claim every key, _ in @latest.slots { result.count(box => box.key == key) == 1 }
@@ -225,112 +236,11 @@ pub fn Transition.frame(edit self, now: Duration) -> List<Placement> {
   claim if @is_settled() { is_final_frame(result, @latest) }
 
   @advance(now)
-  prove @timeline == Timeline { ..old @timeline, now: max(now, old @timeline.now) }
-  prove if is_at_rest(old @cast) { is_at_rest(@cast) }
-  prove is_current(@cast, @window())
-  prove if now - @arrived >= @timeline.duration { is_at_rest(@cast) } by {
-    ends_on_time(@cast, @window())
-  }
-
   boxes = frame.draw(@cast, @timeline, @whole_pixels)
-  prove every key, slot in @latest.slots {
-    @cast.get(key) is some(actor) and actor.target() == slot.rect and actor.target().is_valid()
-  }
-
-  prove if is_at_rest(@cast) { frame.rests_on_valid_targets(@cast) }
-  prove every box in boxes {
-    if @latest.slots.get(box.key) is some(slot) { box.is_laid_out_at(slot.rect) }
-  } by {
-    frame.laid_out_alike(box, @cast[box.key].target(), @latest.slots[box.key].rect)
-  }
-
+  proof frame_has_supplied_rects(boxes, @cast, @latest, @timeline, @whole_pixels)
   @needs_frame = not is_at_rest(@cast)
   @shown = proof_only(boxes)
   boxes
-}
-
-// Whether the latest frame showed the latest layout at rest. If so, you can stop drawing until the
-// next layout, scroll or drag.
-pub fn Transition.is_settled(self) -> Bool {
-  claim never panics
-  claim terminates
-
-  not @needs_frame
-}
-
-fn Transition.perform(edit self, action: Gesture, now: Duration) fails GestureError {
-  claim if action.refusal_by(old @latest) is some(reason) {
-    fails error and error == reason and identical(self, old self)
-  } else {
-    succeeds and @follows(old self, action, now)
-  }
-
-  spec window = @window()
-  if action.apply(edit @cast, @lineage, @latest, proof_only(window)) {
-    @needs_frame = true
-    @latest = proof_only(@latest.at_targets_of(@cast))
-  }
-
-  // The proof can do without these, but takes much longer.
-  prove action.leads_from(old @latest, @latest)
-  prove every key, actor in @cast {
-    (old @cast).get(key) is some(was) and was.is_lifted() == actor.is_lifted()
-  }
-
-  spec moved = @cast
-  @advance(now)  // This comes last, so that a refusal leaves the time alone.
-
-  // The proof can do without these too.
-  prove every key, _ in @latest.slots {
-    @cast.get(key) is some(actor)
-      and moved.get(key) is some(was)
-      and (identical(actor, was) or actor.continues(was, @timeline))
-  }
-
-  prove action.kind is :drag or @has_left_alone(action.key, old self)
-}
-
-fn Transition.advance(edit self, now: Duration) {
-  if now <= @timeline.now { return }
-  @timeline.now = now
-  @lineage.advance(@cast, @timeline)
-  drop_finished(edit @cast, @timeline)
-  prove every change in @lineage.changes {
-    change.is_gone
-      or ((old @cast).get(change.key) is some(was)
-        and was.flies_from(change.at)
-        and not was.is_gone_by(@timeline))
-  }
-}
-
-// The latest layout has moved, but keeps its time of arrival, so the end comes no later. A page
-// that was at rest still is, so its next frame shows the whole distance. No box is newly lifted,
-// and a scroll leaves its own box alone. A still box stays still, unless it or an ancestor may be
-// flying in or out of the key, so it too shows the whole distance.
-spec fn Transition.follows(self, was: Transition, action: Gesture, now: Duration) -> Bool {
-  action.leads_from(was.latest, @latest)
-    and (action.kind is :drag or @has_left_alone(action.key, was))
-    and @arrived == was.arrived
-    and (is_at_rest(@cast) or not is_at_rest(was.cast))
-    and identical(@shown, was.shown)
-    and @timeline == Timeline { ..was.timeline, now: max(now, was.timeline.now) }
-    and every key, actor in @cast {
-      was.cast.get(key) is some(before) and (before.is_lifted() or not actor.is_lifted())
-    }
-    and every key: Text {
-      if was.has_no_moves(key)
-          and was.latest.slots.has(key)
-          and (key == action.key or is_grounded(was.cast)) {
-        @has_no_moves(key)
-      }
-    }
-}
-
-// Only the passing of time has changed this box.
-spec fn Transition.has_left_alone(self, key: Str, was: Transition) -> Bool {
-  @cast.get(key) is some(actor)
-    and was.cast.get(key) is some(before)
-    and (identical(actor, before) or actor.continues(before, @timeline))
 }
 
 // The frame has just the layout's boxes, each exactly as the layout gives it.
@@ -347,16 +257,51 @@ spec fn is_final_frame(boxes: [Placement], goal: Layout) -> Bool {
   }
 }
 
-spec fn Transition.window(self) -> Window { Window { timeline: @timeline, arrived: @arrived } }
+// Whether the latest frame showed the latest layout at rest. If so, you can stop drawing until the
+// next layout, scroll or drag.
+pub fn Transition.is_settled(self) -> Bool {
+  claim never panics
+  claim terminates
 
-// The frame has each box that's on the page once, as it is at this moment.
-internal spec fn Transition.is_shown_by(self, boxes: [Placement]) -> Bool {
-  (every key: Text { boxes.count(box => box.key == key) == Int(@cast.has(key)) })
-    and every box in boxes {
-      @cast.get(box.key) is some(actor) and box.shows(actor, @timeline, @whole_pixels)
-    }
+  not @needs_frame
 }
 
-internal spec fn Transition.has_no_moves(self, key: Str) -> Bool {
-  @cast.get(key) is some(actor) and actor.has_no_moves()
+fn Transition.perform(edit self, action: Gesture, now: Duration) fails GestureError {
+  claim if action.refusal_by(old @latest) is some(reason) {
+    fails error and error == reason and identical(self, old self)
+  } else {
+    succeeds and @has_performed(old self, action, now)
+  }
+
+  if action.apply(edit @cast, @lineage, @latest, proof_only(@window())) {
+    @needs_frame = true
+    @latest = proof_only(@latest.at_targets_of(@cast))
+  }
+
+  proof gesture_keeps_promises(action, old @cast, @cast, old @latest, @latest)
+  @advance(now)  // This comes last, so that a refusal leaves the time alone.
+}
+
+fn Transition.advance(edit self, now: Duration) {
+  claim @timeline == Timeline { ..old @timeline, now: max(now, old @timeline.now) }
+  claim if now - @arrived >= @timeline.duration or is_at_rest(old @cast) { is_at_rest(@cast) } by {
+    if @timeline.is_over(@arrived) { ends_on_time(@cast, @window()) }
+  }
+
+  claim every key, _ in @latest.slots {
+    @has_left_alone(key, old self) and (@has_no_moves(key) or not (old self).has_no_moves(key))
+  }
+
+  if now <= @timeline.now { return }
+  @timeline.now = now
+  @lineage.advance(@cast, @timeline)
+  drop_finished(edit @cast, @timeline)
+
+  // A box that's still logged as changing parents hasn't faded out, so it wasn't dropped.
+  prove every change in @lineage.changes {
+    change.is_gone
+      or ((old @cast).get(change.key) is some(was)
+        and was.flies_from(change.at)
+        and not was.is_gone_by(@timeline))
+  }
 }
