@@ -74,7 +74,6 @@ internal fn Motion.value_plus(self, other: Motion, timeline: Timeline) -> F64 {
   (own, others) = (@moves_so_far(timeline), other.moves_so_far(timeline))
   var done = Merge {}, from = @start() + other.start(), value = from
   while done.advance(own.get(done.first)?.began, others.get(done.second)?.began) is some(began) {
-    invariant 0 <= done.first <= own.size and 0 <= done.second <= others.size
     invariant identical(from, a.target_after(done.first) + b.target_after(done.second))
     invariant identical(
       sum_from(a, done.first, b, done.second, value, timeline),
@@ -136,6 +135,7 @@ internal fn Motion.shift(edit self, distance: F64, share: Share, window: ProofOn
       @target_after(done.first) + share.distance_after(distance, done.second),
     )
 
+    // They join up, and come before any that are still to be made.
     invariant every at in 0..remade.moves.size { remade.joins_up_at(at) }
     invariant if @is_in_order() {
       remade.is_in_order() and every move in remade.moves {

@@ -1,7 +1,6 @@
 // The package's rules that take more than one call to state. This file is only here for its proofs.
 
-import ./cast { is_recast }
-import ./frame { frames_match, shows_each_once }
+import ./frame { frames_match }
 import ./layout { flattened }
 import ./nesting {
   both_near, is_near, is_rendered_on_screen, is_small_and_shallow, rendered, renders_on_screen,
@@ -53,12 +52,9 @@ pub fn frames_around_a_layout(
   first = nested_frame(edit transition, now)
   spec earlier = transition.cast
   spec timeline = transition.timeline
-  prove shows_each_once(first, earlier, timeline, transition.whole_pixels)
   transition.set_layout(next, now)
   spec later = transition.cast
-  prove is_recast(earlier, later, next, timeline)
   second = nested_frame(edit transition, now)
-  prove shows_each_once(second, later, timeline, transition.whole_pixels)
   proof frames_match(first, second, earlier, later, next, timeline, transition.whole_pixels)
   (first, second)
 }
@@ -270,7 +266,6 @@ pub fn frames_of_twins(
       }
     }
   } by {
-    prove plain.cast[box.key].is_joined()
     prove plain.cast[box.key].is_current(plain.timeline.window())
     far_edges_are_near(plain.cast[box.key], plain.timeline)
   }

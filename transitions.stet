@@ -6,8 +6,8 @@ pub module
 part proofs/transitions
 
 import ./cast {
-  Cast, drop_finished, ends_on_time, differs_only_in_places, is_at_rest, is_bound_for, is_recast,
-  is_current, is_grounded, is_joined, is_same, lifts_nothing, lists_parents_first, parents_outlast,
+  Cast, differs_only_in_places, drop_finished, ends_on_time, is_at_rest, is_bound_for, is_current,
+  is_grounded, is_joined, is_recast, is_same, lifts_nothing, lists_parents_first, parents_outlast,
   recast, resting_cast,
 }
 import ./frame

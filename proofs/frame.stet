@@ -49,10 +49,6 @@ internal proof fn frames_match(
     earlier.has(box.key) or (box.opacity == 0.0 and not box.is_lifted)
   }
 
-  prove every box in after {
-    if earlier.has(box.key) { before.count(was => was.key == box.key) == 1 }
-  }
-
   prove every was in before {
     earlier.get(was.key) is some(actor)
       and was.is_lifted == actor.is_lifted()

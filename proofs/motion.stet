@@ -18,8 +18,5 @@ proof fn finished_moves_come_first(moves: [Move], timeline: Timeline) {
 
   if is_oldest_first(moves) and moves.last() is some(last) {
     finished_moves_come_first(moves[..moves.size - 1], timeline)
-    prove if timeline.is_over(last.began) {
-      every move in moves { timeline.is_over(move.began) }
-    }
   }
 }

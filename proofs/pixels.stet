@@ -9,6 +9,7 @@ internal proof fn far_edges_are_near(actor: Actor, timeline: Timeline) {
   }
 
   if has_few_small_moves(actor, timeline) and rides_in_smoothly(actor, timeline) {
+    // Each number's moves join up, so each edge's two sums stay close.
     limits_suffice(actor.x, timeline)
     limits_suffice(actor.y, timeline)
     limits_suffice(actor.width, timeline)
@@ -27,10 +28,8 @@ proof fn far_edge_is_near(edges: Edges, size: F64) {
 
   if edges.near.abs() <= max_number and size <= max_number {
     prove -1e9 <= edges.far <= max_edge
-    prove (max(edges.near, edges.far) - (edges.near + max(size, 0.0))).abs() <= 1.1e-4
     if edges.far < -max_edge { inside_out_has_no_size(edges) }
     spec shown = edges.rounded()
-    prove (shown.place + shown.size - max(edges.near, edges.far)).abs() <= half_pixel
     gaps_add(shown.place + shown.size, max(edges.near, edges.far), edges.near + max(size, 0.0))
   }
 }

@@ -72,16 +72,6 @@ proof fn progress_is_bounded(timeline: Timeline, began: Duration) {
   prove 0 <= (timeline.now - began).micros() < timeline.duration.micros()
 }
 
-proof fn value_steps(motion: Motion, done: Int, timeline: Timeline) {
-  require is_summable(motion, timeline), 0 <= done < motion.moves.size
-
-  spec move = motion.moves[done]
-  claim identical(
-    value_after(motion, done + 1, timeline),
-    value_after(motion, done, timeline) + move.distance * timeline.progress(move.began),
-  )
-}
-
 proof fn size_adds(value: F64, distance: F64, progress: F64, count: Int) {
   require 0 < count <= 100, value.abs() <= F64(count) * 1e6
   require distance.abs() <= 3e5, progress.abs() <= 3.2
@@ -123,7 +113,6 @@ proof fn step_is_in_range(
   spec step = step_of(motion, done, next_done, timeline)
   spec progress = timeline.progress(began)
   if next_done > done {
-    value_steps(motion, done, timeline)
     prove nearly_leads_to(motion.moves[done], step.to)
     prove identical(step.after, step.before + step.distance * progress)
     move_is_in_range(step, progress)

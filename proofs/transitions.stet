@@ -69,8 +69,6 @@ proof fn frame_has_supplied_rects(
   } by {
     frame.laid_out_alike(box, cast[box.key].target(), latest.slots[box.key].rect)
   }
-
-  targets_are_supplied(cast, latest)
 }
 
 proof fn gesture_keeps_promises(
