@@ -214,37 +214,6 @@ internal spec fn moved(start: F64, moves: [Move], timeline: Timeline) -> F64 {
   moved(start, moves[..moves.size - 1], timeline) + last.distance * timeline.progress(last.began)
 }
 
-spec fn sum_at(a: Motion, b: Motion, timeline: Timeline) -> F64 {
-  sum_from(a, 0, b, 0, a.start() + b.start(), timeline)
-}
-
-// Adds to a sum the moves that are left after the first few of each number's, oldest first. Two
-// that began together count as one.
-internal spec fn sum_from(
-  a: Motion,
-  a_done: Int,
-  b: Motion,
-  b_done: Int,
-  sum: F64,
-  timeline: Timeline,
-) -> F64 {
-  require 0 <= a_done <= a.moves.size, 0 <= b_done <= b.moves.size
-  decreases a.moves.size - a_done + b.moves.size - b_done
-
-  if a_done == a.moves.size and b_done == b.moves.size { return sum }
-  (a_next, b_next) = (a.done_next(a_done, b, b_done), b.done_next(b_done, a, a_done))
-  began = if a_next > a_done { a.moves[a_done].began } else { b.moves[b_done].began }
-  from = a.target_after(a_done) + b.target_after(b_done)
-  to = a.target_after(a_next) + b.target_after(b_next)
-  sum_from(a, a_next, b, b_next, sum + (to - from) * timeline.progress(began), timeline)
-}
-
-// Counts one more move as done, unless the other number has one left that began earlier.
-internal spec fn Motion.done_next(self, done: Int, other: Motion, other_done: Int) -> Int {
-  next = @moves.get(done) else return done
-  if other.moves.get(other_done) is some(its) and its.began < next.began { done } else { done + 1 }
-}
-
 internal spec fn Motion.is_current(self, window: Window) -> Bool {
   every move in @moves { window.has(move.began) }
 }

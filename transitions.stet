@@ -56,6 +56,8 @@ pub type Transition {
   claim @lineage.is_current(@window())
   claim @lineage.is_in_flight(@cast)
   claim lists_parents_first(@cast) and parents_outlast(@cast)
+
+  // Each move ends where the next begins, apart from those that a box copied as it faded in.
   claim is_joined(@cast)
 
 spec fn Transition.window(self) -> Window { Window { timeline: @timeline, arrived: @arrived } }
